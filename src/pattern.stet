@@ -1,0 +1,112 @@
+// A flower pattern, and what follows exactly from its whole-number turns.
+
+pub const max_number = 1000
+
+pub type Positive = Int where 1 <= it <= max_number
+
+// Clockwise turns are positive, and counterclockwise ones are negative.
+pub type Turns = Int where -max_number <= it <= max_number
+
+// The right arm and the right string make these turns in `counts` counts. A string's turns are
+// measured against the room, and not against the arm.
+pub data Pattern { name: Text, arm_turns: Turns, string_turns: Turns, counts: Positive = 4 }
+  where arm_turns != 0 or string_turns != 0
+
+pub data Fraction { numerator: Positive, denominator: Positive }
+
+pub fn Fraction.text(self) -> Text {
+  if @denominator == 1 { "{@numerator}" } else { "{@numerator}/{@denominator}" }
+}
+
+pub fn Fraction.to_float(self) -> F64 { F64(@numerator) / F64(@denominator) }
+
+// How many times the figure closes during the pattern's counts.
+fn Pattern.closings(self) -> Positive { @arm_turns.gcd(@string_turns) }
+
+pub fn Pattern.arm_turns_per_repeat(self) -> Turns { @arm_turns / @closings() }
+
+pub fn Pattern.string_turns_per_repeat(self) -> Turns { @string_turns / @closings() }
+
+// The counts until the figure first closes, in lowest terms.
+pub fn Pattern.repeat_length(self) -> Fraction {
+  // In that time, the arm and the string each make a whole number of turns.
+  claim @arm_turns * result.numerator == @arm_turns_per_repeat() * @counts * result.denominator
+  claim @string_turns * result.numerator
+    == @string_turns_per_repeat() * @counts * result.denominator
+
+  common = @counts.gcd(@closings())
+  Fraction { numerator: @counts / common, denominator: @closings() / common }
+}
+
+// If the arm and the string have both made whole turns after `ticks / per_count` counts, then at
+// least one repeat length has passed.
+pub proof fn no_shorter_repeat(pattern: Pattern, ticks: Int, per_count: Int) {
+  require ticks > 0, per_count > 0
+  require pattern.arm_turns.abs() * ticks % (pattern.counts * per_count) == 0
+  require pattern.string_turns.abs() * ticks % (pattern.counts * per_count) == 0
+
+  claim ticks * pattern.repeat_length().denominator >= pattern.repeat_length().numerator * per_count
+
+  spec arm = pattern.arm_turns.abs()
+  spec string = pattern.string_turns.abs()
+  spec closings = pattern.closings()
+  spec length = pattern.repeat_length()
+  euclid_keeps_multiples(arm, string, ticks, pattern.counts * per_count)
+  closings_are_greatest(pattern, euclid(arm, string))
+  prove euclid(arm, string) * ticks >= pattern.counts * per_count
+  prove closings * ticks >= pattern.counts * per_count
+  prove length.numerator * closings == length.denominator * pattern.counts
+}
+
+proof fn closings_are_greatest(pattern: Pattern, divisor: Int) {
+  require divisor > 0
+  require pattern.arm_turns.abs() % divisor == 0, pattern.string_turns.abs() % divisor == 0
+
+  claim divisor <= pattern.closings()
+
+  prove pattern.arm_turns % divisor == 0
+  prove pattern.string_turns % divisor == 0
+  prove divisor <= max_number
+  prove pattern.closings() % divisor == 0
+}
+
+spec fn euclid(a: Int, b: Int) -> Int {
+  require a >= 0, b >= 0
+  decreases b
+  claim if a > 0 or b > 0 { result > 0 and a % result == 0 and b % result == 0 }
+
+  if b == 0 { a } else { euclid(b, a % b) }
+}
+
+proof fn euclid_keeps_multiples(a: Int, b: Int, factor: Int, divisor: Int) {
+  require a >= 0, b >= 0, factor > 0, divisor > 0
+  require a * factor % divisor == 0, b * factor % divisor == 0
+  decreases b
+
+  claim euclid(a, b) * factor % divisor == 0
+
+  if b > 0 {
+    prove a % b * factor == (a * factor / divisor - a / b * (b * factor / divisor)) * divisor
+    euclid_keeps_multiples(b, a % b, factor, divisor)
+  }
+}
+
+pub type Figure = circle | inspin(petals: Int) | antispin(petals: Int)
+
+// A petal's tip comes each time that the string lines up with the arm.
+pub fn Pattern.figure(self) -> Figure {
+  arm = @arm_turns_per_repeat()
+  string = @string_turns_per_repeat()
+  if arm == 0 or string == 0 or arm == string { return :circle }
+
+  petals = (arm - string).abs()
+  if arm.sign() == string.sign() { :inspin(petals) } else { :antispin(petals) }
+}
+
+pub fn Figure.text(self) -> Text {
+  match self {
+    :circle => "circle"
+    :inspin(petals) => "{petals}-petal inspin"
+    :antispin(petals) => "{petals}-petal antispin"
+  }
+}

@@ -1,0 +1,37 @@
+fn flower(arm_turns: Turns, string_turns: Turns, counts: Positive = 4) -> Pattern {
+  Pattern { name: "flower", arm_turns, string_turns, counts }
+}
+
+test "repeat lengths are exact fractions of a count" {
+  expect flower(1, -3).repeat_length().text() == "4"
+  expect flower(2, -6).repeat_length().text() == "2"
+  expect flower(3, 9).repeat_length().text() == "4/3"
+  expect flower(0, -6).repeat_length().text() == "2/3"
+  expect flower(1000, -1000, 1).repeat_length().text() == "1/1000"
+}
+
+test "a repeat ends at the first moment when arm and string have both made whole turns" {
+  for arm in -6..=6 {
+    for string in -6..=6 {
+      if arm == 0 and string == 0 { continue }
+      for counts in 1..=6 {
+        // Every whole turn of these patterns ends on a sixtieth of a count.
+        var ticks = 1
+        while arm * ticks % (60 * counts) != 0 or string * ticks % (60 * counts) != 0 { ticks += 1 }
+
+        length = flower(arm, string, counts).repeat_length()
+        expect length.numerator * 60 == ticks * length.denominator
+      }
+    }
+  }
+}
+
+test "well-known flowers have their usual petals" {
+  expect flower(1, -3).figure().text() == "4-petal antispin"
+  expect flower(-1, 2).figure().text() == "3-petal antispin"
+  expect flower(2, -6).figure().text() == "4-petal antispin"
+  expect flower(2, -3).figure().text() == "5-petal antispin"
+  expect flower(-1, -5).figure().text() == "4-petal inspin"
+  expect flower(each(0, 2), 2).figure() == :circle
+  expect flower(2, 0).figure() == :circle
+}
