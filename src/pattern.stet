@@ -7,10 +7,27 @@ pub type Positive = Int where 1 <= it <= max_number
 // Clockwise turns are positive, and counterclockwise ones are negative.
 pub type Turns = Int where -max_number <= it <= max_number
 
+// How far the left hand trails the right, in quarters of a turn.
+pub table Timing | lag_quarters: Int {
+  together       | 0
+  quarter        | 1
+  split          | 2
+}
+
+// Whether the left hand turns the same way as the right.
+pub type Direction = same | opposite
+
 // The right arm and the right string make these turns in `counts` counts. A string's turns are
 // measured against the room, and not against the arm.
-pub data Pattern { name: Text, arm_turns: Turns, string_turns: Turns, counts: Positive = 4 }
-  where arm_turns != 0 or string_turns != 0
+pub data Pattern {
+  name: Text,
+  arm_turns: Turns,
+  string_turns: Turns,
+  counts: Positive = 4,
+  timing: Timing = :together,
+  direction: Direction = :same,
+  repeats: Positive = 1,
+} where arm_turns != 0 or string_turns != 0
 
 pub data Fraction { numerator: Positive, denominator: Positive }
 
