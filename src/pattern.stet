@@ -1,11 +1,6 @@
 // A flower pattern, and what follows exactly from its whole-number turns.
-
-pub const max_number = 1000
-
-pub type Positive = Int where 1 <= it <= max_number
-
-// Clockwise turns are positive, and counterclockwise ones are negative.
-pub type Turns = Int where -max_number <= it <= max_number
+import ./body { Angle, Joint, Limb, Pose, full_turn }
+import ./ranges { Positive, Turns, max_number }
 
 // How far the left hand trails the right, in quarters of a turn.
 pub table Timing | lag_quarters: Int {
@@ -106,6 +101,47 @@ proof fn euclid_keeps_multiples(a: Int, b: Int, factor: Int, divisor: Int) {
     prove a % b * factor == (a * factor / divisor - a / b * (b * factor / divisor)) * divisor
     euclid_keeps_multiples(b, a % b, factor, divisor)
   }
+}
+
+// A moment in a pattern's repeat. A repeat has as many phases as a turn has angles, so each joint
+// is at an exact angle at every phase.
+pub const phases_per_repeat = full_turn
+pub type Phase = Int where 0 <= it < phases_per_repeat
+
+// How long the pattern takes to advance by this many phases.
+pub fn Pattern.counts_for(self, phases: Int) -> F64 {
+  F64(phases) * @repeat_length().to_float() / F64(phases_per_repeat)
+}
+
+// The turns that the faster joint makes in one repeat.
+pub fn Pattern.most_turns_per_repeat(self) -> Positive {
+  max(@arm_turns_per_repeat().abs(), @string_turns_per_repeat().abs())
+}
+
+// At phase 0, the right arm and its string hang straight down.
+pub fn Pattern.pose(self, phase: Phase) -> Pose {
+  leading_turns = if @arm_turns != 0 { @arm_turns } else { @string_turns }
+  lag = leading_turns.sign() * @timing.lag_quarters * (full_turn / 4)
+  mirror = match @direction {
+    :same => 1
+    :opposite => -1
+  }
+
+  Pose { left: @limb(phase, mirror, lag), right: @limb(phase, 1, 0) }
+}
+
+fn Pattern.limb(self, phase: Phase, mirror: Int, lag: Int) -> Limb {
+  Limb {
+    arm: @joint(mirror * @arm_turns, phase, mirror * lag),
+    string: @joint(mirror * @string_turns, phase, mirror * lag),
+  }
+}
+
+// A joint that doesn't turn hangs down, whatever the timing.
+fn Pattern.joint(self, turns: Turns, phase: Phase, lag: Int) -> Joint {
+  if turns == 0 { return Joint {} }
+  angle: Angle = (turns / @closings() * phase - lag).floor_mod(full_turn)
+  Joint { angle, rate: F64(turns) / F64(@counts) }
 }
 
 pub type Figure = circle | inspin(petals: Int) | antispin(petals: Int)

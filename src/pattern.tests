@@ -35,3 +35,37 @@ test "well-known flowers have their usual petals" {
   expect flower(each(0, 2), 2).figure() == :circle
   expect flower(2, 0).figure() == :circle
 }
+
+// The left arm, the left string, the right arm and the right string, in degrees.
+fn degrees(pose: Pose) -> List<Int> {
+  [pose.left.arm, pose.left.string, pose.right.arm, pose.right.string].map(
+    joint => joint.angle / 10_000
+  )
+}
+
+test "the left hand trails or mirrors the right" {
+  base = flower(2, -6)
+  phase = phases_per_repeat / 12
+  expect degrees(base.pose(phase)) == [30, 270, 30, 270]
+  expect degrees(Pattern { ..base, timing: :split }.pose(phase)) == [210, 90, 30, 270]
+  expect degrees(Pattern { ..base, timing: :quarter }.pose(phase)) == [300, 180, 30, 270]
+  expect degrees(Pattern { ..base, direction: :opposite }.pose(phase)) == [330, 90, 30, 270]
+  expect degrees(Pattern { ..base, timing: :quarter, direction: :opposite }.pose(phase))
+    == [60, 180, 30, 270]
+  expect degrees(Pattern { ..flower(0, -3), timing: :quarter }.pose(phase)) == [0, 60, 0, 330]
+}
+
+test "a flower has as many petals as the times that its light is farthest out" {
+  arm = each(1, 2, 3, 4)
+  string = each(-6, -3, -1, 5, 6)
+  pattern = flower(arm, string)
+  performer = body.Performer {}
+  reach = List.filled_by(3600, i => performer.light(pattern.pose(i * 1000).right.swing()).length())
+
+  var tips = 0
+  for i in 0..3600 {
+    if reach[i] > reach[(i + 1) % 3600] and reach[i] > reach[(i + 3599) % 3600] { tips += 1 }
+  }
+
+  expect pattern.figure() == if string < 0 { Figure.antispin(tips) } else { Figure.inspin(tips) }
+}

@@ -1,9 +1,8 @@
 // A routine, as the performer lists it: some settings, and a line for each pattern.
 import unicode
-import ./pattern { Direction, Pattern, Positive, Timing, Turns }
-
-// Lengths are in centimeters, and the tempo is in counts a minute.
-pub data Performer { arm: Positive = 60, string: Positive = 60, tempo: Positive = 90 }
+import ./body { Performer }
+import ./pattern { Direction, Pattern, Timing }
+import ./ranges { Positive, Turns, max_number }
 
 // How far apart two patterns may be where one flows into the next, in cm and in cm/s.
 pub data Smoothness { position: Positive = 10, velocity: Positive = 75 }
@@ -83,7 +82,10 @@ fn apply_setting(edit routine: Routine, name: Str, value: Str) {
 fn parse_pattern(name: Str, clauses: Str) -> Pattern {
   if name.is_empty() { fail bad_line("a pattern needs a name before the colon") }
 
-  var arm_turns: Turns = 0, string_turns: Turns = 0, counts: Positive = 4, repeats: Positive = 1
+  var arm_turns: Turns = 0
+  var string_turns: Turns = 0
+  var counts: Positive = 4
+  var repeats: Positive = 1
   var timing = Timing.together, direction = Direction.same, given = Set<Text>()
   for text in clauses.split(',') {
     topic: Str = match parse_clause(text.trim()) {
@@ -152,5 +154,6 @@ fn parse_turns(words: [Str]) -> Turns {
 
 fn parse_number(text: Str) -> Positive {
   if text.to_int() is some(number) and Positive.of(number) is some(positive) { return positive }
-  fail bad_line("'{text}' isn't a whole number from 1 to {pattern.max_number}")
+
+  fail bad_line("'{text}' isn't a whole number from 1 to {max_number}")
 }

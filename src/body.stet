@@ -1,0 +1,61 @@
+// The performer's poses, and where they put her hands and lights.
+//
+// A pose holds only angles, so nothing that changes one can stretch an arm or a string. Angles run
+// clockwise from straight down, and y points down, as in an SVG.
+import math { tau }
+import vectors { Vec2, vec2 }
+import ./ranges { Positive }
+
+pub type Point = Vec2<F64>
+
+pub type Side = left | right
+
+// An exact angle, in ten-thousandths of a degree.
+pub const full_turn = 3_600_000
+pub type Angle = Int where 0 <= it < full_turn
+
+pub fn to_turns(angle: Int) -> F64 { F64(angle) / F64(full_turn) }
+
+// The rate is in turns a count.
+pub data Joint { angle: Angle = 0, rate: F64 = 0.0 }
+pub data Limb { arm: Joint = Joint {}, string: Joint = Joint {} }
+
+// The default is at rest, with everything hanging straight down.
+pub data Pose { left: Limb = Limb {}, right: Limb = Limb {} }
+
+pub fn Pose.limb(self, side: Side) -> Limb {
+  match side {
+    :left => @left
+    :right => @right
+  }
+}
+
+// A joint and a limb at any instant, which may lie between exact poses. Units are turns and counts.
+pub data Spin { angle: F64, rate: F64, acceleration: F64 = 0.0 }
+pub data Swing { arm: Spin, string: Spin }
+
+fn Joint.spin(self) -> Spin { Spin { angle: to_turns(@angle), rate: @rate } }
+
+pub fn Limb.swing(self) -> Swing { Swing { arm: @arm.spin(), string: @string.spin() } }
+
+fn Spin.heading(self) -> Point { vec2(-(@angle * tau).sin(), (@angle * tau).cos()) }
+
+// Lengths are in centimeters, and the tempo is in counts a minute.
+pub data Performer { arm: Positive = 60, string: Positive = 60, tempo: Positive = 90 }
+
+pub fn Performer.seconds(self, counts: F64) -> F64 { counts * 60.0 / F64(@tempo) }
+
+fn Performer.radians_per_second(self, spin: Spin) -> F64 { spin.rate * tau / @seconds(1.0) }
+
+// Places are in centimeters from the shoulder.
+pub fn Performer.hand(self, swing: Swing) -> Point { swing.arm.heading() * F64(@arm) }
+
+pub fn Performer.light(self, swing: Swing) -> Point {
+  @hand(swing) + swing.string.heading() * F64(@string)
+}
+
+// In centimeters a second.
+pub fn Performer.light_velocity(self, swing: Swing) -> Point {
+  swing.arm.heading().perpendicular() * (F64(@arm) * @radians_per_second(swing.arm))
+    + swing.string.heading().perpendicular() * (F64(@string) * @radians_per_second(swing.string))
+}
