@@ -1,0 +1,100 @@
+// Finds the moments where one pattern can flow into the next.
+import ./body { Limb, Performer, Point }
+import ./pattern { Pattern, Phase, phases_per_repeat }
+import ./routine { Smoothness }
+
+// The search tries every two degrees of each pattern's faster joint.
+const samples_per_turn = 180
+
+// The largest difference between two poses, to the nearest millimeter and millimeter a second.
+// The position covers both hands and both lights, and the velocity covers both lights.
+pub data Gap { position_mm: u32, velocity_mm: u32 }
+
+// A moment to leave one pattern, and the moment at which to join the next.
+pub data Match { exit: Phase, entry: Phase, gap: Gap }
+
+pub type Transition = flow(Match) | stall(closest: Gap)
+
+pub fn Gap.is_within(self, limit: Smoothness) -> Bool {
+  claim result == (@position_mm <= 10 * limit.position and @velocity_mm <= 10 * limit.velocity)
+
+  @roughness(limit) <= 10 * limit.position * limit.velocity
+}
+
+// Ranks a gap by whichever half of the limit it uses more of.
+fn Gap.roughness(self, limit: Smoothness) -> Int {
+  max(Int(@position_mm) * limit.velocity, Int(@velocity_mm) * limit.position)
+}
+
+data Reading { hand: Point, light: Point, velocity: Point }
+data Sample { phase: Phase, left: Reading, right: Reading }
+
+fn read_limb(performer: Performer, limb: Limb) -> Reading {
+  swing = limb.swing()
+  Reading {
+    hand: performer.hand(swing),
+    light: performer.light(swing),
+    velocity: performer.light_velocity(swing),
+  }
+}
+
+fn sample(performer: Performer, pattern: Pattern, phase: Phase) -> Sample {
+  pose = pattern.pose(phase)
+  Sample { phase, left: read_limb(performer, pose.left), right: read_limb(performer, pose.right) }
+}
+
+fn samples(performer: Performer, pattern: Pattern) -> List<Sample> {
+  count = samples_per_turn * pattern.most_turns_per_repeat()
+  List.filled_by(count, index => sample(performer, pattern, index * phases_per_repeat / count))
+}
+
+// Hands are compared too, since a light can reach one place with the hand in either of two.
+fn gap_between(a: Sample, b: Sample) -> Gap {
+  hands = larger_square(a.left.hand - b.left.hand, a.right.hand - b.right.hand)
+  lights = larger_square(a.left.light - b.left.light, a.right.light - b.right.light)
+  velocities = larger_square(a.left.velocity - b.left.velocity, a.right.velocity - b.right.velocity)
+  Gap {
+    position_mm: millimeters(max(hands, lights).sqrt()),
+    velocity_mm: millimeters(velocities.sqrt()),
+  }
+}
+
+fn larger_square(a: Point, b: Point) -> F64 { max(a.length_squared(), b.length_squared()) }
+
+fn millimeters(centimeters: F64) -> u32 {
+  whole = (centimeters * 10.0 + 0.5).to_int() else panic("a gap is finite")
+  u32(whole)
+}
+
+fn closest_match(exit: Sample, entries: [Sample], limit: Smoothness) -> Match {
+  entry = entries.min_by(entry => gap_between(exit, entry).roughness(limit))
+    else panic("every pattern has samples")
+  Match { exit: exit.phase, entry: entry.phase, gap: gap_between(exit, entry) }
+}
+
+// For each moment of `from` that's tried, the moment of `to` that comes closest to it.
+pub fn closest_matches(
+  performer: Performer,
+  limit: Smoothness,
+  from: Pattern,
+  to: Pattern,
+) -> List<Match> {
+  entries = samples(performer, to)
+  samples(performer, from).map(exit => closest_match(exit, entries, limit))
+}
+
+// How many phases it takes to get from one phase to another, going forward.
+pub fn phases_until(from: Phase, to: Phase) -> Phase { (to - from).floor_mod(phases_per_repeat) }
+
+// Takes the smoothest match. Of equally smooth ones, it takes the first from the phase `ready` on.
+pub fn choose(matches: [Match], limit: Smoothness, ready: Phase) -> Transition {
+  require matches.size > 0
+
+  // It flows whenever one of the matches is smooth enough, and only by such a match.
+  claim (result is :flow(_)) == matches.any(each => each.gap.is_within(limit))
+  claim if result is :flow(chosen) { matches.has(chosen) and chosen.gap.is_within(limit) }
+
+  best = matches.min_by(each => (each.gap.roughness(limit), phases_until(ready, each.exit)))
+    else panic("there's a match")
+  if best.gap.is_within(limit) { :flow(best) } else { :stall(best.gap) }
+}
