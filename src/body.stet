@@ -30,6 +30,10 @@ pub fn Pose.limb(self, side: Side) -> Limb {
   }
 }
 
+pub fn Pose.fastest_rate(self) -> F64 { max(@left.fastest_rate(), @right.fastest_rate()) }
+
+fn Limb.fastest_rate(self) -> F64 { max(@arm.rate.abs(), @string.rate.abs()) }
+
 // A joint and a limb at any instant, which may lie between exact poses. Units are turns and counts.
 pub data Spin { angle: F64, rate: F64, acceleration: F64 = 0.0 }
 pub data Swing { arm: Spin, string: Spin }

@@ -1,0 +1,69 @@
+// Movement, as a chain of exact poses with a smooth curve from each to the next.
+import ./body { Joint, Pose, Side, Spin, Swing, full_turn, to_turns }
+
+// Each joint follows the cubic that has the right angle and rate at both ends. In the middle of a
+// pattern, that cubic is a straight line. `start` and `counts` are its time and its length.
+pub data Move { from: Pose, to: Pose, start: F64, counts: F64 }
+
+pub fn Move.time_at(self, progress: F64) -> F64 { @start + @counts * progress }
+
+// `progress` runs from 0 to 1.
+pub fn Move.swing(self, side: Side, progress: F64) -> Swing {
+  from = @from.limb(side)
+  to = @to.limb(side)
+  Swing {
+    arm: spin_between(from.arm, to.arm, @counts, progress),
+    string: spin_between(from.string, to.string, @counts, progress),
+  }
+}
+
+// How many equal steps to take, so that no joint has fewer than about `per_turn` to a turn. A move
+// that hardly turns can still swing out and back, so it counts as a whole turn.
+pub fn Move.steps(self, per_turn: Int) -> Int {
+  fastest = max(@from.fastest_rate(), @to.fastest_rate())
+  (max(fastest * @counts, 1.0) * F64(per_turn)).round().to_int() else panic("a move is finite")
+}
+
+// The angle that a joint turns through. Of all those that land it on `to`, this is the nearest to
+// what it would cover at the average of its two rates.
+pub fn sweep(from: Joint, to: Joint, counts: F64) -> Int {
+  claim (from.angle + result).floor_mod(full_turn) == to.angle
+
+  direct = to.angle - from.angle
+  coasting = (from.rate + to.rate) / 2.0 * counts
+  whole_turns = (coasting - to_turns(direct)).round().to_int() else panic("a move is finite")
+  direct + whole_turns * full_turn
+}
+
+fn spin_between(from: Joint, to: Joint, counts: F64, progress: F64) -> Spin {
+  turns = to_turns(sweep(from, to, counts))
+  linear = from.rate * counts
+  square = 3.0 * turns - (2.0 * from.rate + to.rate) * counts
+  cube = (from.rate + to.rate) * counts - 2.0 * turns
+  Spin {
+    angle: to_turns(from.angle) + progress * (linear + progress * (square + progress * cube)),
+    rate: (linear + progress * (2.0 * square + 3.0 * progress * cube)) / counts,
+    acceleration: (2.0 * square + 6.0 * progress * cube) / (counts * counts),
+  }
+}
+
+pub type Timeline { pub readonly moves: List<Move> = [] }
+  // Nothing jumps: each move begins with the very angles and rates that the last one ended with.
+  claim every i in 1..@moves.size { identical(@moves[i].from, @moves[i - 1].to) }
+
+pub fn Timeline.new() -> Timeline { Timeline {} }
+
+// The pose that it has reached. It begins at rest.
+pub fn Timeline.pose(self) -> Pose {
+  if @moves.last() is some(move) { move.to } else { Pose {} }
+}
+
+pub fn Timeline.counts(self) -> F64 {
+  if @moves.last() is some(move) { move.time_at(1.0) } else { 0.0 }
+}
+
+pub fn Timeline.move_to(edit self, pose: Pose, counts: F64) {
+  require counts > 0.0
+
+  @moves.push(Move { from: @pose(), to: pose, start: @counts(), counts })
+}
