@@ -66,10 +66,14 @@ fn millimeters(centimeters: F64) -> u32 {
   u32(whole)
 }
 
-fn closest_match(exit: Sample, entries: [Sample], limit: Smoothness) -> Match {
-  entry = entries.min_by(entry => gap_between(exit, entry).roughness(limit))
+pub fn gap_at(performer: Performer, from: Pattern, exit: Phase, to: Pattern, entry: Phase) -> Gap {
+  gap_between(sample(performer, from, exit), sample(performer, to, entry))
+}
+
+fn closest_entry(exit: Sample, entries: [Sample], limit: Smoothness) -> Phase {
+  closest = entries.min_by(entry => gap_between(exit, entry).roughness(limit))
     else panic("every pattern has samples")
-  Match { exit: exit.phase, entry: entry.phase, gap: gap_between(exit, entry) }
+  closest.phase
 }
 
 // For each moment of `from` that's tried, the moment of `to` that comes closest to it.
@@ -79,8 +83,16 @@ pub fn closest_matches(
   from: Pattern,
   to: Pattern,
 ) -> List<Match> {
+  claim result.size > 0
+  claim every each in result {
+    each.gap == gap_at(performer, from, each.exit, to, each.entry)
+  }
+
   entries = samples(performer, to)
-  samples(performer, from).map(exit => closest_match(exit, entries, limit))
+  samples(performer, from).map(exit => {
+    entry = closest_entry(exit, entries, limit)
+    Match { exit: exit.phase, entry, gap: gap_at(performer, from, exit.phase, to, entry) }
+  })
 }
 
 // How many phases it takes to get from one phase to another, going forward.
