@@ -1,8 +1,10 @@
-// The command: reads a routine, and prints each pattern's figure and repeat length.
+// The command: reads a routine, and prints its count sheet.
 import cli
 import io
 import system
+import ./performance
 import ./routine
+import ./sheet
 
 // Works out a routine of poi flowers.
 data Options { routine: cli.FileOrDash }
@@ -17,11 +19,8 @@ fn read_routine(file: cli.FileOrDash) -> routine.Routine {
 }
 
 fn run(options: Options) {
-  for pattern in read_routine(options.routine).patterns {
-    Console.print(
-      "{pattern.name}: {pattern.figure().text()}, {pattern.repeat_length().text()} counts"
-    )
-  }
+  played = performance.perform(read_routine(options.routine))
+  io.with_stdout(print => print(sheet.text(played)))
 }
 
 fn report_mistake(mistake: routine.Mistake) -> u8 {

@@ -1,5 +1,6 @@
 // These tests run the real main on a simulated machine.
 import server/scenarios { CommandResult, run_command }
+import ./samples
 
 const flower = "Flower: arm 1 cw, string 3 ccw\n"
 
@@ -9,7 +10,7 @@ fn with_tool(scene: fn()) {
 
 test "a routine comes from a file or from standard input" with scenarios {
   with_tool(() => {
-    expected = CommandResult { stdout: "Flower: 4-petal antispin, 4 counts\n" }
+    expected = CommandResult { stdout: sheet.text(samples.perform(flower)) }
     expect run_command("flower.txt") == expected
     expect run_command("-", input: flower) == expected
   })

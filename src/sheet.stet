@@ -1,0 +1,122 @@
+// The count sheet: what to do on which count.
+import printf
+import unicode
+import ./body { Angle, full_turn }
+import ./pattern { Pattern, phases_per_repeat }
+import ./performance { Part, Performance, Section }
+import ./routine { Routine }
+import ./transition { Gap }
+
+pub data Entry { count: Text, time: Text, label: Text, notes: List<Text> }
+
+pub fn entries(played: Performance) -> List<Entry> {
+  // Every section is listed, and every stall is listed as one.
+  claim result.size == played.sections.size
+  claim every i, section in played.sections {
+    if section.part is :stall(_) { result[i].label == "STALL" }
+  }
+
+  played.sections.map(section => Entry {
+    count: count_text(section.start),
+    time: time_text(played.routine.performer.seconds(section.start)),
+    label: label(section.part),
+    notes: notes(played, section),
+  })
+}
+
+pub fn text(played: Performance) -> Text {
+  var rows: List<List<Text>> = [["Count", "Time", "Move", "Notes"]]
+  for entry in entries(played) {
+    rows.push([entry.count, entry.time, entry.label, entry.notes[0]])
+    for note in entry.notes[1..] { rows.push(["", "", "", note]) }
+  }
+
+  title = printf.replace_control_chars(played.routine.title)
+  table = unicode.format_table(rows, [:right, :right])
+  "{title}\n{settings(played.routine)}\n\n{table}\n{summary(played)}\n"
+}
+
+pub fn settings(listed: Routine) -> Text {
+  performer = listed.performer
+  limit = listed.smoothness
+  "Tempo {performer.tempo}, arms {performer.arm} cm, strings {performer.string} cm. "
+    + "A flow has to be within {limit.position} cm and {limit.velocity} cm/s."
+}
+
+pub fn summary(played: Performance) -> Text {
+  counts = played.timeline.counts()
+  flows = played.sections.count(section => section.part is :flow(_))
+  stalls = played.sections.count(section => section.part is :stall(_))
+  "{count_text(counts)} counts in {time_text(played.routine.performer.seconds(counts))}, "
+    + "with {flows.with_noun("flow", "flows")} and {stalls.with_noun("stall", "stalls")}."
+}
+
+pub fn label(part: Part) -> Text {
+  match part {
+    :wind_up => "wind up"
+    :play(passage) => passage.pattern.name
+    :flow(_) => "flow"
+    :stall(_) => "STALL"
+    :wind_down => "wind down"
+  }
+}
+
+fn notes(played: Performance, section: Section) -> List<Text> {
+  match section.part {
+    :wind_up => ["from rest"]
+    :play(passage) => {
+      pattern = passage.pattern
+      times = F64(passage.phases()) / F64(phases_per_repeat)
+      [
+        "{pattern.figure().text()}: {turns_text(pattern)}, {hands_text(pattern)}",
+        "{repeat_text(pattern)}, played {times.round_to(2)}x",
+      ]
+    }
+    :flow(gap) => {
+      arm = played.timeline.moves[section.first_move].from.right.arm
+      ["with the right hand at {clock_hour(arm.angle)} o'clock, off by {gap_text(gap)}"]
+    }
+    :stall(closest) => {
+      [_, hold, launch] = played.moves_of(section) else panic("a stall has three moves")
+      [
+        "no smooth moment: the closest is off by {gap_text(closest)}",
+        "brake, hang still from count {count_text(hold.start)} to {count_text(launch.start)}, "
+          + "and launch",
+      ]
+    }
+    :wind_down => ["to rest"]
+  }
+}
+
+pub fn turns_text(pattern: Pattern) -> Text {
+  "arm {signed_turns(pattern.arm_turns)}, string {signed_turns(pattern.string_turns)} "
+    + "in {pattern.counts.with_noun("count", "counts")}"
+}
+
+fn signed_turns(turns: Int) -> Text {
+  if turns > 0 { "{turns} cw" } else if turns < 0 { "{-turns} ccw" } else { "0" }
+}
+
+pub fn hands_text(pattern: Pattern) -> Text { "{pattern.timing.name}-{pattern.direction.name}" }
+
+pub fn repeat_text(pattern: Pattern) -> Text {
+  length = pattern.repeat_length()
+  unit = if length.numerator > length.denominator { "counts" } else { "count" }
+  "repeats every {length.text()} {unit}"
+}
+
+fn gap_text(gap: Gap) -> Text {
+  "{tenths(Int(gap.position_mm))} cm and {tenths(Int(gap.velocity_mm))} cm/s"
+}
+
+fn tenths(number: Int) -> Text { "{number / 10}.{number % 10}" }
+
+fn count_text(count: F64) -> Text { count.to_fixed(2) }
+
+fn time_text(seconds: F64) -> Text {
+  total = (seconds * 10.0).round().to_int() else panic("a time is finite")
+  "{total / 600}:{tenths(total % 600).pad_start(4, '0')}"
+}
+
+// The nearest hour on a clock face, where straight down is 6.
+fn clock_hour(angle: Angle) -> Int { ((angle * 12 + full_turn / 2) / full_turn + 5) % 12 + 1 }
