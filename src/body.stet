@@ -63,3 +63,18 @@ pub fn Performer.light_velocity(self, swing: Swing) -> Point {
   swing.arm.heading().perpendicular() * (F64(@arm) * @radians_per_second(swing.arm))
     + swing.string.heading().perpendicular() * (F64(@string) * @radians_per_second(swing.string))
 }
+
+const gravity = 981.0  // cm/s²
+
+// The string's pull on the light for each unit of its mass, in cm/s². A string can't push, so it
+// goes slack wherever this is negative.
+pub fn Performer.tension(self, swing: Swing) -> F64 {
+  arm = swing.arm.heading()
+  arm_acceleration = swing.arm.acceleration * tau / @seconds(1.0).powi(2)
+  hand_acceleration = (
+    arm.perpendicular() * arm_acceleration - arm * @radians_per_second(swing.arm).powi(2)
+  ) * F64(@arm)
+
+  outward = F64(@string) * @radians_per_second(swing.string).powi(2)
+  outward + (vec2(0.0, gravity) - hand_acceleration).dot(swing.string.heading())
+}

@@ -1,9 +1,10 @@
 // Turns an arranged routine into movement, from rest to rest, so that it can loop.
 import ./arrangement { Passage }
-import ./body { Joint, Limb, Pose, full_turn }
+import ./body { Joint, Limb, Pose, Side, full_turn }
 import ./motion { Move, Timeline }
 import ./pattern { Pattern, phases_per_repeat }
 import ./routine { Routine }
+import ./slack { Span }
 import ./transition { Gap }
 
 const wind_counts = 2.0   // to get going from rest, or to come back to it
@@ -14,7 +15,24 @@ const stall_counts = 4.0  // give or take half a count, so that it ends on a who
 pub type Part = wind_up | play(Passage) | flow(Gap) | stall(closest: Gap) | wind_down
 
 // A line of the count sheet. Its moves are those from `first_move` up to `end_move`.
-pub data Section { part: Part, start: F64, end: F64, first_move: Size, end_move: Size }
+pub data Section {
+  part: Part,
+  start: F64,
+  end: F64,
+  first_move: Size,
+  end_move: Size,
+  left_slack: List<Span>,
+  right_slack: List<Span>,
+}
+
+pub fn Section.slack(self, side: Side) -> [Span] {
+  match side {
+    :left => @left_slack
+    :right => @right_slack
+  }
+}
+
+pub fn Section.has_slack(self) -> Bool { @left_slack.size > 0 or @right_slack.size > 0 }
 
 pub type Performance {
   pub readonly routine: Routine,
@@ -55,8 +73,16 @@ fn Performance.end_section(edit self, take part: Part) {
     (0.0, 0)
   }
 
-  end = @timeline.counts()
-  @sections.push(Section { part, start, end, first_move, end_move: @timeline.moves.size })
+  moves = @timeline.moves[first_move..]
+  @sections.push(Section {
+    part,
+    start,
+    end: @timeline.counts(),
+    first_move,
+    end_move: @timeline.moves.size,
+    left_slack: slack.spans(@routine.performer, moves, :left),
+    right_slack: slack.spans(@routine.performer, moves, :right),
+  })
 }
 
 fn Performance.wind(edit self, take part: Part, to: Pose) {

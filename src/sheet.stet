@@ -1,13 +1,17 @@
 // The count sheet: what to do on which count.
 import printf
 import unicode
+import unicode/wrapping
 import ./body { Angle, full_turn }
 import ./pattern { Pattern, phases_per_repeat }
 import ./performance { Part, Performance, Section }
 import ./routine { Routine }
+import ./slack { Span }
 import ./transition { Gap }
 
-pub data Entry { count: Text, time: Text, label: Text, notes: List<Text> }
+const warning_width = 76.0  // characters
+
+pub data Entry { count: Text, time: Text, label: Text, notes: List<Text>, warnings: List<Text> }
 
 pub fn entries(played: Performance) -> List<Entry> {
   // Every section is listed, and every stall is listed as one.
@@ -21,6 +25,7 @@ pub fn entries(played: Performance) -> List<Entry> {
     time: time_text(played.routine.performer.seconds(section.start)),
     label: label(section.part),
     notes: notes(played, section),
+    warnings: warnings(section),
   })
 }
 
@@ -28,7 +33,7 @@ pub fn text(played: Performance) -> Text {
   var rows: List<List<Text>> = [["Count", "Time", "Move", "Notes"]]
   for entry in entries(played) {
     rows.push([entry.count, entry.time, entry.label, entry.notes[0]])
-    for note in entry.notes[1..] { rows.push(["", "", "", note]) }
+    for note in entry.notes[1..] + entry.warnings { rows.push(["", "", "", note]) }
   }
 
   title = printf.replace_control_chars(played.routine.title)
@@ -47,8 +52,14 @@ pub fn summary(played: Performance) -> Text {
   counts = played.timeline.counts()
   flows = played.sections.count(section => section.part is :flow(_))
   stalls = played.sections.count(section => section.part is :stall(_))
+  verdict: Str = if played.sections.any(section => section.has_slack()) {
+    "A string would go slack where marked."
+  } else {
+    "The strings stay taut."
+  }
+
   "{count_text(counts)} counts in {time_text(played.routine.performer.seconds(counts))}, "
-    + "with {flows.with_noun("flow", "flows")} and {stalls.with_noun("stall", "stalls")}."
+    + "with {flows.with_noun("flow", "flows")} and {stalls.with_noun("stall", "stalls")}. {verdict}"
 }
 
 pub fn label(part: Part) -> Text {
@@ -86,6 +97,22 @@ fn notes(played: Performance, section: Section) -> List<Text> {
     }
     :wind_down => ["to rest"]
   }
+}
+
+fn warnings(section: Section) -> List<Text> {
+  left = spans_text(section.left_slack)
+  right = spans_text(section.right_slack)
+  if left == right { return warning_lines("both strings", left) }
+  warning_lines("left string", left) + warning_lines("right string", right)
+}
+
+fn spans_text(spans: [Span]) -> Text {
+  spans.map(span => "{count_text(span.from)}-{count_text(span.to)}").join(", ")
+}
+
+fn warning_lines(strings: Str, spans: Str) -> List<Text> {
+  if spans.is_empty() { return [] }
+  wrapping.at_spaces("SLACK: {strings} at counts {spans}", warning_width, word => F64(word.size))
 }
 
 pub fn turns_text(pattern: Pattern) -> Text {

@@ -18,7 +18,7 @@ test "the sheet lists each pattern, flow and stall on its count" {
                               repeats every 5/2 counts, played 1x
     20.50  0:10.3  wind down  to rest
 
-    22.50 counts in 0:11.3, with 1 flow and 1 stall.
+    22.50 counts in 0:11.3, with 1 flow and 1 stall. The strings stay taut.
 
     """
 }
@@ -32,4 +32,18 @@ test "times carry into minutes, and angles read as a clock" {
 test "a name can't send commands to a terminal" {
   expect not text(samples.perform("title = a\u{1b}[2J\nb\u{1b}[2J: arm 1 cw, string 3 cw"))
     .contains("\u{1b}")
+}
+
+// By hand, this wheel is slack within 0.294 counts of the top.
+test "slack is listed under its pattern, for one string or for both" {
+  together = samples.perform("tempo = 60\nWheel: arm 0, string 1 cw, 2 counts, 2 repeats")
+  expect entries(together)[1].warnings == ["SLACK: both strings at counts 2.71-3.29, 4.71-5.29"]
+  expect text(together).contains("  SLACK: both strings at counts 2.71-3.29, 4.71-5.29\n")
+  expect summary(together).ends_with("A string would go slack where marked.")
+
+  split = samples.perform("tempo = 60\nWheel: arm 0, string 1 cw, 2 counts, split")
+  expect entries(split)[1].warnings == [
+    "SLACK: left string at counts 2.00-2.29, 3.71-4.00",
+    "SLACK: right string at counts 2.71-3.29",
+  ]
 }

@@ -1,0 +1,67 @@
+import vectors { vec2 }
+import ./performance
+import ./samples { Small }
+
+fn wheel_slack(tempo: Int) -> List<Span> {
+  played = samples.perform("tempo = {tempo}\nWheel: arm 0, string 1 cw, 2 counts, 2 repeats")
+  played.sections[1].right_slack
+}
+
+// From a still hand, a 60 cm string is taut at the top if it makes over 38.6 turns a minute.
+test "a wheel goes slack at the top just below the textbook speed" {
+  expect wheel_slack(78).is_empty()
+
+  [first, second] = wheel_slack(77) else panic("there are two turns")
+  expect first.from < 3.0 < first.to and first.to - first.from < 0.1
+  expect second.from < 5.0 < second.to and second.to - second.from < 0.1
+}
+
+test "a very slow wheel is slack for its whole upper half" {
+  span = wheel_slack(1)[0]
+  expect (span.from - 2.5).abs() < 0.01 and (span.to - 3.5).abs() < 0.01
+}
+
+// Newton's second law, from the light's places alone.
+fn measured_tension(performer: Performer, move: Move, side: Side, progress: F64) -> F64 {
+  nudge = 0.01 / F64(move.steps(steps_per_turn))
+  swing = move.swing(side, progress)
+  light = performer.light(swing)
+  bend = performer.light(move.swing(side, progress - nudge))
+    + performer.light(move.swing(side, progress + nudge))
+    - light * 2.0
+  acceleration = bend / performer.seconds(move.counts * nudge).powi(2)
+  toward_hand = (performer.hand(swing) - light) / F64(performer.string)
+  (acceleration - vec2(0.0, 981.0)).dot(toward_hand)
+}
+
+type HumanTempo = Int where 40 <= it <= 200
+type HumanLength = Int where 20 <= it <= 100
+
+test "a span covers each moment when a string would have to push, and little more" (
+  small: Small,
+  tempo: HumanTempo,
+  lengths: (HumanLength, HumanLength),
+  side: Side,
+) {
+  performer = Performer { arm: lengths.0, string: lengths.1, tempo }
+  played = performance.perform(Small { ..small, performer }.routine())
+  for section in played.sections {
+    for move in played.moves_of(section) {
+      steps = F64(move.steps(steps_per_turn))
+      for sample in 0..97 {
+        progress = (F64(sample) + 0.4) / 97.0
+        time = move.time_at(progress)
+        is_warned = section.slack(side).any(span => span.from <= time <= span.to)
+
+        // A pull of 1 cm/s² is a thousandth of the light's weight.
+        if measured_tension(performer, move, side, progress) < -1.0 { expect is_warned }
+        if is_warned {
+          // A sample that falls just where two steps meet belongs to both.
+          at = progress * steps
+          step_ends = [(at - 1e-6).floor(), at.round(), (at + 1e-6).ceil()]
+          expect step_ends.any(end => measured_tension(performer, move, side, end / steps) < 1.0)
+        }
+      }
+    }
+  }
+}
