@@ -1,15 +1,19 @@
-// The command: reads a routine, and prints its count sheet.
+// The command: reads a routine, saves its picture and prints its count sheet.
 import cli
 import io
 import system
 import ./performance
+import ./picture
 import ./routine
 import ./sheet
 
-// Works out a routine of poi flowers.
-data Options { routine: cli.FileOrDash }
+// Prints the count sheet for a routine of poi flowers, and draws it as an animated SVG.
+data Options {
+  routine: cli.FileOrDash,  // the list of patterns, or - for standard input
+  out: cli.File?,           // where to save the SVG
+}
 
-Options is cli.Cli { routine as "ROUTINE" }
+Options is cli.Cli { routine as "ROUTINE", out as "-o --out" }
 
 fn read_routine(file: cli.FileOrDash) -> routine.Routine {
   bytes = io.reader_or_stdin(file.path()).read_all()
@@ -20,6 +24,14 @@ fn read_routine(file: cli.FileOrDash) -> routine.Routine {
 
 fn run(options: Options) {
   played = performance.perform(read_routine(options.routine))
+  if options.out is some(out) {
+    if options.routine.path() is some(path) and io.is_same_file(path, out.path()) {
+      fail cli.invalid("lights", "--out would overwrite the routine")
+    }
+
+    io.save_or_print(out.path(), add => add(picture.draw(played)))
+  }
+
   io.with_stdout(print => print(sheet.text(played)))
 }
 
@@ -33,6 +45,7 @@ fn main() -> u8 {
   run(options) catch e {
     return match e {
       routine.Mistake(mistake) => report_mistake(mistake)
+      cli.Error(problem) => cli.report(problem)
       io.Error(problem) => io.report(2, "lights: {problem}")
     }
   }

@@ -32,3 +32,21 @@ test "a mistake in the routine exits with 1, and a missing file with 2" with sce
       == CommandResult { exit_code: 2, stderr: "lights: \"x\": no such file or folder\n" }
   })
 }
+
+test "--out saves the picture, but never over the routine or for a bad one" with scenarios {
+  with_tool(() => {
+    expect run_command("flower.txt -o a.svg").stdout == sheet.text(samples.perform(flower))
+    expect run_command("- -o a.svg", input: "nonsense").exit_code == 1
+    expect scenarios.read_file("a.svg") == picture.draw(samples.perform(flower))
+
+    expect run_command("flower.txt -o ./flower.txt").exit_code == 2
+    expect scenarios.read_file("flower.txt") == flower
+  })
+}
+
+test "whatever fails, the picture is the old one or the new one" with scenarios {
+  with_tool(() => {
+    scenarios.write_file("a.svg", "old")
+    scenarios.check_all_or_nothing("flower.txt -o a.svg")
+  })
+}

@@ -1,0 +1,21 @@
+<style>
+  text { font: 14px system-ui, sans-serif; fill: #9aa3c4 }
+  .title { font-size: 28px; font-weight: 600; fill: #f2f4ff }
+  .name { font-size: 16px; font-weight: 600; fill: #f2f4ff }
+  .small { font-size: 11px }
+  .sheet text { font: 13px ui-monospace, "DejaVu Sans Mono", monospace }
+  .sheet .pattern { fill: #f2f4ff }
+  text.flow, .sheet .flow { fill: #5dffa8 }
+  text.stall, .sheet .stall { fill: #ffc24b }
+  text.slack, .sheet .slack { fill: #ff6a4d }
+  .panel { fill: #0c0e1d; stroke: #1e2340 }
+  .line { fill: none; stroke-linecap: round; stroke-linejoin: round }
+</style>
+<filter id="glow" filterUnits="userSpaceOnUse" x="0" y="0" width="960" height="640">
+  <feGaussianBlur in="SourceGraphic" stdDeviation="7" result="wide"/>
+  <feGaussianBlur in="SourceGraphic" stdDeviation="2" result="near"/>
+  <feMerge>
+    <feMergeNode in="wide"/><feMergeNode in="wide"/><feMergeNode in="near"/>
+    <feMergeNode in="SourceGraphic"/>
+  </feMerge>
+</filter>
