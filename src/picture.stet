@@ -5,6 +5,7 @@ import ./cards
 import ./drawing { Block, label }
 import ./performance { Part, Performance }
 import ./sheet
+import ./stage
 
 const style: Html = embed "style.svg"
 const margin = 20.0
@@ -14,7 +15,7 @@ const line_height = 19.0
 
 pub fn draw(played: Performance) -> Text {
   var blocks = List<Html>(), y = margin
-  for block in [heading(played), cards.draw(played), count_sheet(played)] {
+  for block in [heading(played), stage.draw(played), cards.draw(played), count_sheet(played)] {
     blocks.push(drawing.placed(margin, y, block.markup))
     y += block.height + margin
   }

@@ -10,6 +10,10 @@
   text.slack, .sheet .slack { fill: #ff6a4d }
   .panel { fill: #0c0e1d; stroke: #1e2340 }
   .line { fill: none; stroke-linecap: round; stroke-linejoin: round }
+  .body { fill: #252a4a }
+  .arm { stroke: #4a528a; stroke-opacity: 0.65; stroke-linecap: round }
+  .hand { fill: #7780b5 }
+  .string { stroke: #b9c0e4; stroke-width: 1.3 }
 </style>
 <filter id="glow" filterUnits="userSpaceOnUse" x="0" y="0" width="960" height="640">
   <feGaussianBlur in="SourceGraphic" stdDeviation="7" result="wide"/>

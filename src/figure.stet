@@ -1,0 +1,157 @@
+// The performer, her lights and their trails, in motion.
+//
+// An arm and a string are each drawn once, and only ever rotated. So they keep their lengths even
+// between frames.
+import markup
+import math { tau }
+import ./animation { Key, Loop }
+import ./body { Performer, Point, Side }
+import ./drawing { View }
+import ./performance { Performance }
+
+// Angles are in turns, and add up without wrapping. The string's is measured from the arm.
+data Frame { count: F64, arm: F64, string: F64, light: Point }
+
+// A trail is these strokes on top of each other, so that it tapers and fades. Their lengths are
+// shares of the whole trail's.
+table Stroke | length: F64 | width: F64 | opacity: F64 {
+  faintest   | 1.0         | 1.4        | 0.22
+  faint      | 0.7         | 1.8        | 0.25
+  middle     | 0.45        | 2.4        | 0.3
+  bright     | 0.24        | 3.2        | 0.45
+  brighter   | 0.11        | 4.2        | 0.6
+  brightest  | 0.04        | 5.5        | 0.9
+}
+
+// A trail's length, in circles at full reach.
+const trail_circles = 1.6
+
+// How far below her shoulders her feet are, in arms.
+const feet_depth = 2.25
+
+// With short strings, her feet reach farther than the lights do.
+pub fn view_within(performer: Performer, center: Point, radius: F64) -> View {
+  view = View(performer, center, radius)
+  View {
+    ..view,
+    pixels_per_cm: min(view.pixels_per_cm, radius / (feet_depth * F64(performer.arm))),
+  }
+}
+
+pub fn draw(played: Performance, view: View, clock: Loop) -> Html {
+  var trails = List<Html>(), limbs = List<Html>()
+  for side in Side.all {
+    frames = frames_of(played, view, side)
+    trails.push(trail(view, clock, side, frames))
+    limbs.push(limb(view, clock, side, frames))
+  }
+
+  "{body_outline(view)}<g class='line' filter='url(#glow)'>\n{trails}</g>\n{limbs}"
+}
+
+fn frames_of(played: Performance, view: View, side: Side) -> List<Frame> {
+  at_rest = body.Limb {}.swing()
+  var frames: List<Frame> = [
+    Frame { count: 0.0, arm: 0.0, string: 0.0, light: view.light(side, at_rest) },
+  ]
+  for move in played.timeline.moves {
+    steps = move.steps(drawing.steps_per_turn)
+    for step in 1..=steps {
+      progress = F64(step) / F64(steps)
+      swing = move.swing(side, progress)
+      previous = frames[frames.size - 1]
+      frames.push(Frame {
+        count: move.time_at(progress),
+        arm: unwrapped(swing.arm.angle, previous.arm),
+        string: unwrapped(swing.string.angle - swing.arm.angle, previous.string),
+        light: view.light(side, swing),
+      })
+    }
+  }
+
+  frames
+}
+
+// The same direction as `angle`, but within half a turn of `near`.
+fn unwrapped(angle: F64, near: F64) -> F64 { angle + (near - angle).round() }
+
+// The whole route is one closed path, and the trail is a dash that slides along it. Every stroke's
+// dash ends where its dash pattern does, so they all share one offset.
+fn trail(view: View, clock: Loop, side: Side, frames: [Frame]) -> Html {
+  var distances: List<F64> = [0.0]
+  for index in 1..frames.size {
+    distances.push(distances[index - 1] + (frames[index].light - frames[index - 1].light).length())
+  }
+
+  route_length = distances[distances.size - 1]
+  offsets = List.filled_by(frames.size, index => Key {
+    count: frames[index].count,
+    value: route_length - distances[index],
+  })
+
+  trail_length =
+    min(trail_circles * tau * (view.arm_length() + view.string_length()), 0.9 * route_length)
+
+  var strokes = List<Html>()
+  for stroke in Stroke.all {
+    dash = (stroke.length * trail_length).round_to(2)
+    gap = (route_length - dash).round_to(2)
+    strokes.push("""
+      <use href='#route-{side}' stroke-dasharray='0 {gap} {dash} 0' stroke-width='{stroke.width}' stroke-opacity='{stroke.opacity}'/>
+
+      """)
+  }
+
+  route = drawing.line_through(frames.map(frame => frame.light))
+  """
+    <defs><path id='route-{side}' d='{route}'/></defs>
+    <g class='trail' stroke='{drawing.light_color(side)}'>
+    {clock.animate(:dash_offset, offsets)}{strokes}</g>
+
+    """
+}
+
+fn limb(view: View, clock: Loop, side: Side, frames: [Frame]) -> Html {
+  shoulder = view.shoulder(side)
+  arm = view.arm_length().round_to(2)
+  string = view.string_length().round_to(2)
+  arm_keys = frames.map(frame => Key { count: frame.count, value: frame.arm * 360.0 })
+  string_keys = frames.map(frame => Key { count: frame.count, value: frame.string * 360.0 })
+  """
+    <g transform='translate({shoulder.x.round_to(2)} {shoulder.y.round_to(2)})'><g>
+    {clock.animate(:rotation, arm_keys)}<line class='arm' y2='{arm}' stroke-width='{(arm * 0.11).round_to(2)}'/>
+    <g transform='translate(0 {arm})'><g>
+    {clock.animate(:rotation, string_keys)}<line class='string' y2='{string}'/>
+    <circle class='hand' r='{(arm * 0.06).round_to(2)}'/>
+    <circle cy='{string}' r='30' fill='url(#halo-{side})'/>
+    <circle cy='{string}' r='6' fill='#fff'/>
+    </g></g></g></g>
+    {halo(side)}
+    """
+}
+
+fn halo(side: Side) -> Html {
+  color = drawing.light_color(side)
+  """
+    <radialGradient id='halo-{side}'>
+    <stop offset='0.2' stop-color='{color}'/>
+    <stop offset='0.45' stop-color='{color}' stop-opacity='0.35'/>
+    <stop offset='1' stop-color='{color}' stop-opacity='0'/>
+    </radialGradient>
+
+    """
+}
+
+// The outline is drawn for an arm of 100, from the point between her shoulders.
+fn body_outline(view: View) -> Html {
+  scale = (view.arm_length() / 100.0).round_to(4)
+  """
+    <g class='body' transform='translate({view.center.x} {view.center.y}) scale({scale})'>
+    <ellipse cy='-36' rx='14' ry='17'/><circle cy='-56' r='8'/>
+    <path d='M-5-22V-13Q-8-8-28-6Q-35 0-26 10Q-23 36-15 56Q-27 78-26 104L-27 160L-30 212L-38 221H-19
+    L-13 160L0 106L13 160L19 221H38L30 212L27 160L26 104Q27 78 15 56Q23 36 26 10Q35 0 28-6Q8-8 5-13
+    V-22Z'/>
+    </g>
+
+    """
+}
