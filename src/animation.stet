@@ -12,7 +12,9 @@ pub data Key { count: F64, value: F64 }
 
 pub table Attribute | opening: Str {
   rotation          | "animateTransform attributeName='transform' type='rotate'"
+  shift             | "animateTransform attributeName='transform' type='translate'"
   dash_offset       | "animate attributeName='stroke-dashoffset'"
+  visibility        | "animate attributeName='opacity' calcMode='discrete'"
 }
 
 pub fn Loop.animate(self, attribute: Attribute, keys: [Key]) -> Html {
@@ -22,4 +24,19 @@ pub fn Loop.animate(self, attribute: Attribute, keys: [Key]) -> Html {
     "<{attribute.opening} dur='{@seconds.to_fixed(6)}s' repeatCount='indefinite' "
       + "keyTimes='{times}' values='{values}'/>\n"
   )
+}
+
+// Shows `content` only between the two counts of each pair. The pairs have to be in order. A viewer
+// that can't animate shows what's there at the start.
+pub fn Loop.during(self, spans: [(F64, F64)], content: Html) -> Html {
+  (first_count, _) = spans.first() else return ""
+
+  var keys: List<Key> = [Key { count: 0.0, value: 0.0 }]
+  for (from, to) in spans {
+    keys.push(Key { count: from, value: 1.0 })
+    keys.push(Key { count: to, value: 0.0 })
+  }
+
+  opacity = if first_count == 0.0 { 1 } else { 0 }
+  "<g opacity='{opacity}'>{@animate(:visibility, keys)}{content}</g>\n"
 }

@@ -43,7 +43,7 @@ pub fn draw(played: Performance, view: View, clock: Loop) -> Html {
   for side in Side.all {
     frames = frames_of(played, view, side)
     trails.push(trail(view, clock, side, frames))
-    limbs.push(limb(view, clock, side, frames))
+    limbs.push(limb(view, clock, side, frames, alerts(played, view, clock, side)))
   }
 
   "{body_outline(view)}<g class='line' filter='url(#glow)'>\n{trails}</g>\n{limbs}"
@@ -111,7 +111,8 @@ fn trail(view: View, clock: Loop, side: Side, frames: [Frame]) -> Html {
     """
 }
 
-fn limb(view: View, clock: Loop, side: Side, frames: [Frame]) -> Html {
+// `alerts` turn with the string, and are drawn from the hand.
+fn limb(view: View, clock: Loop, side: Side, frames: [Frame], alerts: Html) -> Html {
   shoulder = view.shoulder(side)
   arm = view.arm_length().round_to(2)
   string = view.string_length().round_to(2)
@@ -122,12 +123,26 @@ fn limb(view: View, clock: Loop, side: Side, frames: [Frame]) -> Html {
     {clock.animate(:rotation, arm_keys)}<line class='arm' y2='{arm}' stroke-width='{(arm * 0.11).round_to(2)}'/>
     <g transform='translate(0 {arm})'><g>
     {clock.animate(:rotation, string_keys)}<line class='string' y2='{string}'/>
-    <circle class='hand' r='{(arm * 0.06).round_to(2)}'/>
+    {alerts}<circle class='hand' r='{(arm * 0.06).round_to(2)}'/>
     <circle cy='{string}' r='30' fill='url(#halo-{side})'/>
     <circle cy='{string}' r='6' fill='#fff'/>
     </g></g></g></g>
     {halo(side)}
     """
+}
+
+// A light is ringed during a stall, and its string turns red while it would be slack.
+fn alerts(played: Performance, view: View, clock: Loop, side: Side) -> Html {
+  var stalls = List<(F64, F64)>(), slack = List<(F64, F64)>()
+  for section in played.sections {
+    if section.part is :stall(_) { stalls.push((section.start, section.end)) }
+    for span in section.slack(side) { slack.push((span.from, span.to)) }
+  }
+
+  string = view.string_length().round_to(2)
+  ring: Html = "<circle class='stall-ring' cy='{string}' r='18'/>"
+  red_string: Html = "<line class='slack-string' y2='{string}'/>"
+  "{clock.during(stalls, ring)}{clock.during(slack, red_string)}"
 }
 
 fn halo(side: Side) -> Html {

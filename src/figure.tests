@@ -23,7 +23,7 @@ test "a rigid arm and string carry the light along its trail, with no jump" (
   view = View(small.performer, Point { x: 480.0, y: 300.0 }, 290.0)
   clock = Loop { counts: played.timeline.counts(), seconds: 10.0 }
   frames = frames_of(played, view, side)
-  limb_markup = limb(view, clock, side, frames).xml()
+  limb_markup = limb(view, clock, side, frames, "").xml()
   trail_markup = trail(view, clock, side, frames).xml()
 
   // Nothing but the two rotations is animated, and the lengths are to scale.
@@ -55,4 +55,19 @@ test "a rigid arm and string carry the light along its trail, with no jump" (
     expect (string_angles[index] - string_angles[index - 1]).abs() < 30.0
     expect (offsets[index - 1] - offsets[index]).is_near((place - route[index - 1]).length(), 0.011)
   }
+}
+
+test "a light is ringed during its stalls, and a string is red while it's slack" {
+  played = samples.perform("""
+    tempo = 60
+    Slow: arm 0, string 1 cw, 2 counts
+    Back: arm 0, string 1 ccw, 1 count, 10 repeats
+    """)
+  view = View(played.routine.performer, Point { x: 0.0, y: 0.0 }, 100.0)
+  shown = alerts(played, view, Loop { counts: 20.0, seconds: 20.0 }, :right).xml()
+  expect attributes(shown, "class") == ["stall-ring", "slack-string"]
+
+  [stall, slack] = attributes(shown, "keyTimes").map(text => numbers(text)) else panic("two alerts")
+  expect stall == [0.0, 0.2, 0.4] and attributes(shown, "values")[0] == "0;1;0"
+  expect slack[1].is_near(2.706 / 20.0, 0.001) and slack[2].is_near(3.294 / 20.0, 0.001)
 }

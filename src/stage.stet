@@ -1,21 +1,93 @@
-// The animated part of the picture.
-import ./animation { Loop }
-import ./body { Point }
-import ./drawing { Block, View }
+// The animated part of the picture: the performer, captions and a progress bar.
+import markup
+import unicode
+import ./animation { Key, Loop }
+import ./body { Point, Side }
+import ./drawing { Block, View, label }
 import ./figure
-import ./performance { Performance }
+import ./performance { Performance, Section }
+import ./sheet
 
-const height = 620.0
-const center = Point { x: drawing.width / 2.0, y: 300.0 }
+const height = 640.0
+const center = Point { x: drawing.width / 2.0, y: 295.0 }
 const radius = 290.0
+const name_columns = 18
+
+// A flow is instant, so its caption stays up for this many counts.
+const flow_caption_counts = 1.5
+
+const bar_left = 24.0
+const bar_top = 608.0
+const bar_width = drawing.width - 2.0 * bar_left
 
 pub fn draw(played: Performance) -> Block {
   performer = played.routine.performer
   counts = played.timeline.counts()
   clock = Loop { counts, seconds: performer.seconds(counts) }
   view = figure.view_within(performer, center, radius)
-  Block {
-    markup: "{drawing.panel(drawing.width, height)}{figure.draw(played, view, clock)}",
-    height,
+
+  layers = [
+    drawing.panel(drawing.width, height),
+    Html.join(played.sections.map(section => cue(view, clock, section))),
+    figure.draw(played, view, clock),
+    progress_bar(played, clock),
+  ]
+  Block { markup: Html.join(layers), height }
+}
+
+// What's shown behind the performer during one section.
+fn cue(view: View, clock: Loop, section: Section) -> Html {
+  name = unicode.truncate(sheet.label(section.part), name_columns)
+  whole = [(section.start, section.end)]
+  match section.part {
+    :wind_up | :wind_down => clock.during(whole, label(24.0, 42.0, "caption quiet", name))
+    :stall(_) => clock.during(whole, label(24.0, 42.0, "caption stall", name))
+    :flow(_) => clock.during(
+      [(section.start, section.start + flow_caption_counts)],
+      label(24.0, 104.0, "flow", name),
+    )
+    :play(passage) => {
+      pattern = passage.pattern
+      var parts: List<Html> = [
+        label(24.0, 42.0, "caption", name),
+        label(24.0, 64.0, "note", pattern.figure().text()),
+        label(24.0, 82.0, "note", sheet.hands_text(pattern)),
+      ]
+      for side in Side.all {
+        petals = view.petals(pattern, side)
+        parts.push("<path class='line guide' d='{petals}' stroke='{drawing.light_color(side)}'/>\n")
+      }
+
+      clock.during(whole, Html.join(parts))
+    }
   }
+}
+
+fn progress_bar(played: Performance, clock: Loop) -> Html {
+  var marks = List<Html>()
+
+  // Flows come last, so that they're on top.
+  for section in played.sections.sorted_by(section => section.part is :flow(_)) {
+    marks.push(match section.part {
+      :flow(_) => bar_mark(clock, section.start, section.end, -4.0, 16.0, drawing.flow_color)
+      :stall(_) => bar_mark(clock, section.start, section.end, 0.0, 8.0, drawing.stall_color)
+      :play(_) => bar_mark(clock, section.start, section.end, 0.0, 8.0, "#4a528a")
+      :wind_up | :wind_down => bar_mark(clock, section.start, section.end, 0.0, 8.0, "#252a4a")
+    })
+
+    for span in section.left_slack + section.right_slack {
+      marks.push(bar_mark(clock, span.from, span.to, 11.0, 4.0, drawing.slack_color))
+    }
+  }
+
+  sweep = [Key { count: 0.0, value: 0.0 }, Key { count: clock.counts, value: bar_width }]
+  marks.push("<path d='M0 -2l-5 -9h10z' fill='#fff'>{clock.animate(:shift, sweep)}</path>\n")
+  drawing.placed(bar_left, bar_top, Html.join(marks))
+}
+
+// A mark is at least 3 pixels wide, so that an instant shows.
+fn bar_mark(clock: Loop, from: F64, to: F64, top: F64, thickness: F64, color: Str) -> Html {
+  length = max((to - from) / clock.counts * bar_width, 3.0)
+  left = (from + to) / 2.0 / clock.counts * bar_width - length / 2.0
+  "<rect x='{left.round_to(1)}' y='{top}' width='{length.round_to(1)}' height='{thickness}' fill='{color}'/>\n"
 }
