@@ -1,5 +1,6 @@
 import math { tau }
 import ./pattern { Direction, Timing }
+import ./ranges { Positive }
 
 const antispin = Pattern { name: "antispin", arm_turns: 1, string_turns: -3 }
 const extension = Pattern { name: "extension", arm_turns: -1, string_turns: -1 }
@@ -115,4 +116,19 @@ test "each gap is the one that a plain model measures" (first: Small, second: Sm
 
   expect (F64(found.gap.position_mm) - position * 10.0).abs() <= 0.501
   expect (F64(found.gap.velocity_mm) - velocity * 10.0).abs() <= 0.501
+}
+
+// The nearest samples are a degree away at most, which for these patterns makes up to 4.2 cm and
+// 30 cm/s of difference.
+test "any two moments that are clearly within the limit lead to a flow" (
+  first: Small,
+  second: Small,
+  exit: Phase,
+  entry: Phase,
+) {
+  gap = gap_at(Performer {}, first.pattern(), exit, second.pattern(), entry)
+  position = Positive(Int(gap.position_mm) / 10 + 6)
+  velocity = Positive.of(Int(gap.velocity_mm) / 10 + 32) else return  // No limit is that loose.
+  expect between(first.pattern(), second.pattern(), limit: Smoothness { position, velocity })
+    is :flow(_)
 }

@@ -18,9 +18,26 @@ expect_text() {
   grep -qF -- "$2" "$1" || { echo "expected '$2' in $1, but got: $(cat "$1")"; exit 1; }
 }
 
-echo 'Flower: arm 1 cw, string 3 ccw' > flower.txt
-expect_exit 0 "$PROGRAM" flower.txt
-expect_text out '4-petal antispin'
+example="$(dirname "$0")/../examples/evening.txt"
+expect_exit 0 "$PROGRAM" "$example" -o evening.svg
+expect_text out 'with 4 flows and 3 stalls'
+expect_text evening.svg '>STALL<'
+expect_text evening.svg '</svg>'
+
+# Far more than anyone could perform: 200 patterns, a hundred turns, and a thousand repeats.
+for _ in $(seq 25); do grep : "$example"; done > long.txt
+cat >> long.txt <<'END'
+Dense: arm 99 cw, string 100 ccw, 100 counts
+Denser: arm 100 cw, string 97 cw, 100 counts
+Endless: arm 1 cw, string 3 ccw, 1000 repeats
+END
+expect_exit 0 "$PROGRAM" long.txt -o long.svg
+expect_text out '199-petal antispin'
+expect_text long.svg '</svg>'
+
+echo 'Flower: arm 1 cw' > bad.txt
+expect_exit 1 "$PROGRAM" bad.txt
+expect_text err 'line 1'
 
 expect_exit 2 "$PROGRAM" missing
 expect_text err 'no such file or folder'
