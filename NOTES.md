@@ -16,3 +16,24 @@
 4. Every transition meets the smoothness limit, or it's shown and listed as a stall.
 5. I'm warned wherever a string would go slack.
 6. I get every pattern that I listed, in order, for at least the repeats that I asked for.
+
+## Other rules that a user would notice
+- Everything happens in one upright plane, drawn from behind. Nothing checks whether a light would hit
+  her body, the floor or the other light.
+- Counts start at 0. She winds up from rest in 2 counts and winds down in 2, so the animation loops.
+- The first pattern, and any after a stall, starts with the right arm and string hanging down.
+- An arm or a string with 0 turns hangs down, whatever the timing. They can't both have 0.
+- The search tries every 2 degrees of each pattern's faster joint, so it can miss a flow that only
+  just meets the limit. Gaps are measured to the nearest mm and mm/s, and one at the limit flows.
+- Both hands change pattern at the same moment: the smoothest one, and of equals the earliest.
+- A flow's small gap is closed in the next pattern's first third of a turn, measured by the fastest
+  joint of either pattern. That time counts toward the new pattern's repeats.
+- A stall brakes for 1.5 counts, holds with the strings hanging for 0.5 to 1.5 so that it ends on a
+  whole count, and launches for 1.5.
+- A string is slack where gravity and the hand's motion would need it to push. That's checked about
+  every degree, in transitions too. It's only a warning: the exit code is 0, and the animation keeps
+  the string straight and turns it red.
+- A setting applies to the whole routine, wherever it stands. Giving one twice is a mistake, and so is
+  repeating part of a pattern. Only a whole line can be a comment, and a name can't hold `:` or `=`.
+- The SVG shortens long names and titles to fit. The printed sheet doesn't.
+- `-o` replaces its file all at once, and refuses to overwrite the routine's file.
