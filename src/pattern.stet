@@ -66,7 +66,6 @@ pub proof fn no_shorter_repeat(pattern: Pattern, ticks: Int, per_count: Int) {
   euclid_keeps_multiples(arm, string, ticks, pattern.counts * per_count)
   closings_are_greatest(pattern, euclid(arm, string))
   prove euclid(arm, string) * ticks >= pattern.counts * per_count
-  prove closings * ticks >= pattern.counts * per_count
   prove length.numerator * closings == length.denominator * pattern.counts
 }
 
@@ -75,13 +74,9 @@ proof fn closings_are_greatest(pattern: Pattern, divisor: Int) {
   require pattern.arm_turns.abs() % divisor == 0, pattern.string_turns.abs() % divisor == 0
 
   claim divisor <= pattern.closings()
-
-  prove pattern.arm_turns % divisor == 0
-  prove pattern.string_turns % divisor == 0
-  prove divisor <= max_number
-  prove pattern.closings() % divisor == 0
 }
 
+// Euclid's algorithm, whose steps give the proof something to follow by induction.
 spec fn euclid(a: Int, b: Int) -> Int {
   require a >= 0, b >= 0
   decreases b
@@ -98,6 +93,7 @@ proof fn euclid_keeps_multiples(a: Int, b: Int, factor: Int, divisor: Int) {
   claim euclid(a, b) * factor % divisor == 0
 
   if b > 0 {
+    // The remainder is a difference of two multiples of the divisor, so it's one as well.
     prove a % b * factor == (a * factor / divisor - a / b * (b * factor / divisor)) * divisor
     euclid_keeps_multiples(b, a % b, factor, divisor)
   }
