@@ -1,7 +1,7 @@
 // Decides where each pattern of a routine is joined and left.
 import ./pattern { Pattern, Phase, phases_per_repeat }
 import ./routine { Routine }
-import ./transition { Transition, gap_at }
+import ./transition { Transition, can_flow, gap_at }
 
 // One pattern, as it's played.
 pub data Passage {
@@ -20,12 +20,13 @@ pub fn Passage.phases(self) -> Int {
 
 pub fn Passage.exit(self) -> Phase { (@entry + @phases()) % phases_per_repeat }
 
-// Whether a passage ends in a stall, or else flows into `next` within the limit, as measured at the
-// very phase where it ends.
+// Whether a passage flows into `next` within the limit, as measured at the very phase where it
+// ends. Or else it stalls straight after its repeats, and no moments that are tried would do.
 spec fn leads_into(routine: Routine, passage: Passage, next: Pattern) -> Bool {
   match passage.leaving {
     none => false
-    some(:stall(_)) => true
+    some(:stall(_)) => passage.run_on == 0
+      and not can_flow(routine.performer, routine.smoothness, passage.pattern, next)
     some(:flow(found)) => found.exit == passage.exit()
       and found.gap == gap_at(routine.performer, passage.pattern, found.exit, next, found.entry)
       and found.gap.is_within(routine.smoothness)
@@ -34,7 +35,7 @@ spec fn leads_into(routine: Routine, passage: Passage, next: Pattern) -> Bool {
 
 // After a stall, the next pattern begins from the bottom.
 fn Passage.next_entry(self) -> Phase {
-  claim if @leaving is some(:flow(found)) { result == found.entry }
+  claim result == if @leaving is some(:flow(found)) { found.entry } else { 0 }
 
   if @leaving is some(:flow(found)) { found.entry } else { 0 }
 }
@@ -44,11 +45,17 @@ pub fn arrange(routine: Routine) -> List<Passage> {
   claim every i, passage in result { passage.pattern == routine.patterns[i] }
   claim every i in 1..result.size { leads_into(routine, result[i - 1], routine.patterns[i]) }
   claim every i in 1..result.size { result[i].entry == result[i - 1].next_entry() }
+  claim if result.first() is some(first) { first.entry == 0 }
+  claim if result.last() is some(last) { last.leaving is none and last.run_on == 0 }
 
   var passages = List<Passage>()
   for index, pattern in routine.patterns {
     invariant every i in 0..passages.size {
-      if i + 1 < routine.patterns.size { leads_into(routine, passages[i], routine.patterns[i + 1]) }
+      if i + 1 < routine.patterns.size {
+        leads_into(routine, passages[i], routine.patterns[i + 1])
+      } else {
+        passages[i].leaving is none and passages[i].run_on == 0
+      }
     }
 
     entry = if passages.last() is some(previous) { previous.next_entry() } else { 0 }
@@ -64,6 +71,11 @@ pub fn arrange(routine: Routine) -> List<Passage> {
 fn lead_into(routine: Routine, pattern: Pattern, entry: Phase, next: Pattern) -> Passage {
   claim result.pattern == pattern and result.entry == entry
   claim leads_into(routine, result, next)
+  claim if result.leaving is some(:flow(found)) {
+    result.smooth_exits.has(found.exit)
+  } else {
+    result.smooth_exits.is_empty()
+  }
 
   limit = routine.smoothness
   matches = transition.closest_matches(routine.performer, limit, pattern, next)

@@ -43,9 +43,30 @@ fn sample(performer: Performer, pattern: Pattern, phase: Phase) -> Sample {
   Sample { phase, left: read_limb(performer, pose.left), right: read_limb(performer, pose.right) }
 }
 
+// How many moments of a pattern the search tries.
+fn tries(pattern: Pattern) -> Int {
+  claim result * 2 == 360 * pattern.most_turns_per_repeat()
+
+  samples_per_turn * pattern.most_turns_per_repeat()
+}
+
+fn tried_phase(pattern: Pattern, index: Int) -> Phase {
+  require 0 <= index < tries(pattern)
+
+  // It's the last phase at which the faster joint has turned no more than 2 degrees for each try.
+  claim result * pattern.most_turns_per_repeat() <= index * 20_000
+  claim index * 20_000 < (result + 1) * pattern.most_turns_per_repeat()
+
+  index * phases_per_repeat / tries(pattern)
+}
+
 fn samples(performer: Performer, pattern: Pattern) -> List<Sample> {
-  count = samples_per_turn * pattern.most_turns_per_repeat()
-  List.filled_by(count, index => sample(performer, pattern, index * phases_per_repeat / count))
+  claim result.size == tries(pattern)
+  claim every i, each in result {
+    identical(each, sample(performer, pattern, tried_phase(pattern, i)))
+  }
+
+  List.filled_by(tries(pattern), index => sample(performer, pattern, tried_phase(pattern, index)))
 }
 
 // Hands are compared too, since a light can reach one place with the hand in either of two.
@@ -76,6 +97,15 @@ fn closest_entry(exit: Sample, entries: [Sample], limit: Smoothness) -> Phase {
   closest.phase
 }
 
+// Whether any two moments that the search tries, one from each pattern, are within the limit.
+pub spec fn can_flow(performer: Performer, limit: Smoothness, from: Pattern, to: Pattern) -> Bool {
+  any i in 0..tries(from) {
+    any j in 0..tries(to) {
+      gap_at(performer, from, tried_phase(from, i), to, tried_phase(to, j)).is_within(limit)
+    }
+  }
+}
+
 // For each moment of `from` that's tried, the moment of `to` that comes closest to it.
 pub fn closest_matches(
   performer: Performer,
@@ -83,10 +113,23 @@ pub fn closest_matches(
   from: Pattern,
   to: Pattern,
 ) -> List<Match> {
-  claim result.size > 0
+  claim result.size == tries(from)
+  claim every i, each in result {
+    each.exit == tried_phase(from, i) and any j in 0..tries(to) { each.entry == tried_phase(to, j) }
+  }
+
   claim every each in result {
     each.gap == gap_at(performer, from, each.exit, to, each.entry)
   }
+
+  claim every each in result {
+    every j in 0..tries(to) {
+      each.gap.roughness(limit)
+        <= gap_at(performer, from, each.exit, to, tried_phase(to, j)).roughness(limit)
+    }
+  }
+
+  claim result.any(each => each.gap.is_within(limit)) == can_flow(performer, limit, from, to)
 
   entries = samples(performer, to)
   samples(performer, from).map(exit => {
@@ -105,6 +148,18 @@ pub fn choose(matches: [Match], limit: Smoothness, ready: Phase) -> Transition {
   // It flows whenever one of the matches is smooth enough, and only by such a match.
   claim (result is :flow(_)) == matches.any(each => each.gap.is_within(limit))
   claim if result is :flow(chosen) { matches.has(chosen) and chosen.gap.is_within(limit) }
+  claim if result is :flow(chosen) {
+    every other in matches {
+      (chosen.gap.roughness(limit), phases_until(ready, chosen.exit))
+        <= (other.gap.roughness(limit), phases_until(ready, other.exit))
+    }
+  }
+
+  // A stall reports the gap that came closest.
+  claim if result is :stall(closest) {
+    matches.any(each => each.gap == closest)
+      and every other in matches { closest.roughness(limit) <= other.gap.roughness(limit) }
+  }
 
   best = matches.min_by(each => (each.gap.roughness(limit), phases_until(ready, each.exit)))
     else panic("there's a match")
