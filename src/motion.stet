@@ -50,6 +50,17 @@ fn spin_between(from: Joint, to: Joint, counts: F64, progress: F64) -> Spin {
 pub type Timeline { pub readonly moves: List<Move> = [] }
   // Nothing jumps: each move begins with the very angles and rates that the last one ended with.
   claim every i in 1..@moves.size { identical(@moves[i].from, @moves[i - 1].to) }
+  claim if @moves.size > 0 { identical(@moves[0].from, Pose {}) }
+
+  // Nor does time: each move takes some, and begins when the last one ends.
+  claim every i in 0..@moves.size {
+    @moves[i].counts > 0.0 and identical(@moves[i].start, counts_after(@moves, i))
+  }
+
+// The count on which the first `done` moves are over.
+pub spec fn counts_after(moves: [Move], done: Int) -> F64 {
+  if 0 < done <= moves.size { moves[done - 1].time_at(1.0) } else { 0.0 }
+}
 
 pub fn Timeline.new() -> Timeline { Timeline {} }
 

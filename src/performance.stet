@@ -1,8 +1,8 @@
 // Turns an arranged routine into movement, from rest to rest, so that it can loop.
-import ./arrangement { Passage }
+import ./arrangement { Passage, arrange }
 import ./body { Joint, Limb, Pose, Side, full_turn }
-import ./motion { Move, Timeline }
-import ./pattern { Pattern, phases_per_repeat }
+import ./motion { Move, Timeline, counts_after }
+import ./pattern { Pattern, Phase, phases_per_repeat }
 import ./routine { Routine }
 import ./slack { Span }
 import ./transition { Gap }
@@ -39,6 +39,64 @@ pub type Performance {
   pub readonly timeline: Timeline = Timeline.new(),
   pub readonly sections: List<Section> = [],
 }
+  // The sections share out the moves in order, and each is timed by its own.
+  claim every i in 0..@sections.size {
+    @sections[i].first_move == (if i == 0 { 0 } else { @sections[i - 1].end_move })
+  }
+  claim every section in @sections {
+    section.first_move <= section.end_move <= @timeline.moves.size
+      and identical(section.start, counts_after(@timeline.moves, section.first_move))
+      and identical(section.end, counts_after(@timeline.moves, section.end_move))
+  }
+
+  // She does what each section says.
+  claim every section in @sections {
+    carries_out(section.part, @timeline.moves, section.first_move, section.end_move)
+  }
+
+// Whether the moves from `first` up to `end` are what `part` calls for.
+spec fn carries_out(part: Part, moves: [Move], first: Int, end: Int) -> Bool {
+  if not (0 <= first <= end <= moves.size) { return false }
+
+  match part {
+    :wind_up => end == first + 1
+    :play(passage) => (end == first + 1 and finishes(passage, moves[first], 0))
+      or (end == first + 2 and any blend in 1..phases_per_repeat {
+        identical(moves[first].counts, passage.pattern.counts_for(blend))
+          and finishes(passage, moves[first + 1], blend)
+      })
+    :flow(_) => end == first
+    :stall(_) => end == first + 3
+      and is_full_stop(moves[first + 1])
+      and identical(moves[first + 1].counts, hold_counts(moves[first].start))
+    :wind_down => end == first + 1 and identical(moves[first].to, Pose {})
+  }
+}
+
+// Whether a move plays all of a passage but its first `done` phases, in the time that they take.
+spec fn finishes(passage: Passage, move: Move, done: Phase) -> Bool {
+  pattern = passage.pattern
+  identical(move.from, pattern.pose((passage.entry + done) % phases_per_repeat))
+    and identical(move.to, pattern.pose(passage.exit()))
+    and identical(move.counts, pattern.counts_for(passage.phases() - done))
+}
+
+spec fn is_full_stop(hold: Move) -> Bool {
+  identical(hold.from, hold.to) and hangs_still(hold.to.left) and hangs_still(hold.to.right)
+}
+
+spec fn hangs_still(limb: Limb) -> Bool {
+  limb.arm.rate == 0.0 and limb.string.rate == 0.0 and limb.string.angle == 0
+}
+
+// Whether `part` is the flow or the stall that was arranged to follow a passage.
+spec fn follows(part: Part, passage: Passage) -> Bool {
+  match passage.leaving {
+    none => part is :wind_down
+    some(:flow(found)) => part is :flow(gap) and gap == found.gap
+    some(:stall(closest)) => part is :stall(gap) and gap == closest
+  }
+}
 
 pub fn Performance.moves_of(self, section: Section) -> [Move] {
   @timeline.moves[section.first_move..section.end_move]
@@ -47,9 +105,35 @@ pub fn Performance.moves_of(self, section: Section) -> [Move] {
 pub fn perform(routine: Routine) -> Performance {
   require routine.patterns.size > 0
 
+  // After winding up, she plays each pattern in order, and then flows, stalls or winds down, just
+  // as was arranged. No move is left out of the sections.
+  claim result.routine == routine
+  claim result.sections.size == 2 * routine.patterns.size + 1
+  claim result.sections[0].part is :wind_up
+  claim every i, passage in arrange(routine) {
+    result.sections[2 * i + 1].part is :play(played)
+      and played == passage
+      and follows(result.sections[2 * i + 2].part, passage)
+  }
+
+  claim result.sections[result.sections.size - 1].end_move == result.timeline.moves.size
+
+  // So the animation can loop without a jump.
+  claim identical(result.timeline.pose(), result.timeline.moves[0].from)
+
   var performance = Performance { routine }
-  passages = arrangement.arrange(routine)
+  passages = arrange(routine)
   for index, passage in passages {
+    invariant performance.routine == routine
+    invariant performance.sections.size == 2 * index
+    invariant performance.named_moves() == performance.timeline.moves.size
+    invariant if index > 0 { performance.sections[0].part is :wind_up }
+    invariant every i in 0..index {
+      performance.sections[2 * i + 1].part is :play(played) and played == passages[i]
+    }
+
+    invariant every i in 1..index { follows(performance.sections[2 * i].part, passages[i - 1]) }
+
     first_pose = passage.pattern.pose(passage.entry)
     arrival = if index == 0 { none } else { passages[index - 1].leaving }
     match arrival {
@@ -65,8 +149,26 @@ pub fn perform(routine: Routine) -> Performance {
   performance
 }
 
+// How many of the moves belong to a section.
+spec fn Performance.named_moves(self) -> Int {
+  if @sections.last() is some(last) { last.end_move } else { 0 }
+}
+
+// Whether `after` is `before` with one more section, for `part`, which takes in all its moves.
+spec fn adds_section(before: Performance, part: Part, after: Performance) -> Bool {
+  after.routine == before.routine
+    and after.sections.size == before.sections.size + 1
+    and (every i, section in before.sections { after.sections[i].part == section.part })
+    and after.sections[before.sections.size].part == part
+    and after.named_moves() == after.timeline.moves.size
+}
+
 // Gives a name to the moves that were made since the last section.
 fn Performance.end_section(edit self, take part: Part) {
+  proved require carries_out(part, @timeline.moves, @named_moves(), @timeline.moves.size)
+
+  claim adds_section(old self, old part, self) and identical(@timeline, old @timeline)
+
   (start, first_move) = if @sections.last() is some(last) {
     (last.end, last.end_move)
   } else {
@@ -86,6 +188,11 @@ fn Performance.end_section(edit self, take part: Part) {
 }
 
 fn Performance.wind(edit self, take part: Part, to: Pose) {
+  proved require @named_moves() == @timeline.moves.size
+  proved require part is :wind_up or (part is :wind_down and identical(to, Pose {}))
+
+  claim adds_section(old self, old part, self) and identical(@timeline.pose(), to)
+
   @timeline.move_to(to, wind_counts)
   @end_section(part)
 }
@@ -93,6 +200,11 @@ fn Performance.wind(edit self, take part: Part, to: Pose) {
 // A flow leaves a small gap. So the pattern's first move starts from where the last pattern really
 // ended, and closes the gap smoothly.
 fn Performance.play(edit self, passage: Passage, is_flowing_in: Bool) {
+  proved require @named_moves() == @timeline.moves.size
+  proved require is_flowing_in or identical(@timeline.pose(), passage.pattern.pose(passage.entry))
+
+  claim adds_section(old self, :play(passage), self)
+
   pattern = passage.pattern
   var phases_left = passage.phases()
   if is_flowing_in {
@@ -115,15 +227,26 @@ fn blend_phases(from: Pose, pattern: Pattern) -> Int {
 }
 
 fn Performance.stall(edit self, closest: Gap, to: Pose) {
+  proved require @named_moves() == @timeline.moves.size
+
+  claim adds_section(old self, :stall(closest), self) and identical(@timeline.pose(), to)
+
   from = @timeline.pose()
   still = Pose { left: still_limb(from.left, to.left), right: still_limb(from.right, to.right) }
-  start = @timeline.counts()
-  hold_counts = (start + stall_counts).round() - start - 2.0 * ramp_counts
+  hold = hold_counts(@timeline.counts())
 
   @timeline.move_to(still, ramp_counts)
-  @timeline.move_to(still, hold_counts)
+  @timeline.move_to(still, hold)
   @timeline.move_to(to, ramp_counts)
   @end_section(:stall(closest))
+}
+
+// How long to hold still, so that a stall that begins at `start` ends on a whole count.
+fn hold_counts(start: F64) -> F64 {
+  // The stop is long enough to see. Far past a billion counts, a float is too coarse to say so.
+  claim if 0.0 <= start <= 1e9 { 0.499 <= result <= 1.501 }
+
+  (start + stall_counts).round() - start - 2.0 * ramp_counts
 }
 
 // A light can only be held still if it hangs straight down. The arm stops halfway between where it
