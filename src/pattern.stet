@@ -45,9 +45,22 @@ pub fn Pattern.repeat_length(self) -> Fraction {
   claim @arm_turns * result.numerator == @arm_turns_per_repeat() * @counts * result.denominator
   claim @string_turns * result.numerator
     == @string_turns_per_repeat() * @counts * result.denominator
+  claim result.numerator.gcd(result.denominator) == 1
 
   common = @counts.gcd(@closings())
+  proof leaves_lowest_terms(@counts, @closings())
   Fraction { numerator: @counts / common, denominator: @closings() / common }
+}
+
+proof fn leaves_lowest_terms(a: Positive, b: Positive) {
+  claim (a / a.gcd(b)).gcd(b / a.gcd(b)) == 1
+
+  spec common = a.gcd(b)
+  spec rest = (a / common).gcd(b / common)
+  prove a == a / common / rest * (common * rest)
+  prove b == b / common / rest * (common * rest)
+  prove a % (common * rest) == 0 and b % (common * rest) == 0
+  prove common * rest <= common
 }
 
 // If the arm and the string have both made whole turns after `ticks / per_count` counts, then at
@@ -116,6 +129,10 @@ pub fn Pattern.most_turns_per_repeat(self) -> Positive {
 
 // At phase 0, the right arm and its string hang straight down.
 pub fn Pattern.pose(self, phase: Phase) -> Pose {
+  // Through one repeat, the right arm and string make exactly a repeat's turns, at a steady rate.
+  claim result.right.arm.angle == (@arm_turns_per_repeat() * phase).floor_mod(full_turn)
+  claim result.right.string.angle == (@string_turns_per_repeat() * phase).floor_mod(full_turn)
+
   leading_turns = if @arm_turns != 0 { @arm_turns } else { @string_turns }
   lag = leading_turns.sign() * @timing.lag_quarters * (full_turn / 4)
   mirror = match @direction {
@@ -124,6 +141,23 @@ pub fn Pattern.pose(self, phase: Phase) -> Pose {
   }
 
   Pose { left: @limb(phase, mirror, lag), right: @limb(phase, 1, 0) }
+}
+
+// The poses that are played and drawn don't come round any sooner than a repeat, either.
+pub proof fn no_pose_comes_twice(pattern: Pattern, first: Phase, second: Phase) {
+  require first < second
+
+  claim not identical(pattern.pose(first).right, pattern.pose(second).right)
+
+  spec arm = pattern.arm_turns_per_repeat().abs()
+  spec string = pattern.string_turns_per_repeat().abs()
+  if identical(pattern.pose(first).right, pattern.pose(second).right) {
+    prove arm * (second - first) % full_turn == 0
+    prove string * (second - first) % full_turn == 0
+    euclid_keeps_multiples(arm, string, second - first, full_turn)
+    closings_are_greatest(pattern, euclid(arm, string) * pattern.closings())
+    prove euclid(arm, string) == 1
+  }
 }
 
 fn Pattern.limb(self, phase: Phase, mirror: Int, lag: Int) -> Limb {

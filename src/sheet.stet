@@ -14,10 +14,15 @@ const warning_width = 76.0  // characters
 pub data Entry { count: Text, time: Text, label: Text, notes: List<Text>, warnings: List<Text> }
 
 pub fn entries(played: Performance) -> List<Entry> {
-  // Every section is listed, and every stall is listed as one.
+  // Every section is listed: a stall as a stall, a flow as a flow, and a pattern by its name.
   claim result.size == played.sections.size
   claim every i, section in played.sections {
-    if section.part is :stall(_) { result[i].label == "STALL" }
+    match section.part {
+      :stall(_) => result[i].label == "STALL"
+      :flow(_) => result[i].label == "flow"
+      :play(passage) => result[i].label == passage.pattern.name
+      :wind_up | :wind_down => true
+    }
   }
 
   played.sections.map(section => Entry {
