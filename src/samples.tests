@@ -13,7 +13,29 @@ pub const three_patterns = """
   Triquetra: arm 2 cw, string 4 ccw, 5 counts, split, opposite
   """
 
+// Here nothing hides behind a symmetry. The hands differ, the arms and strings differ, patterns are
+// left and joined at different phases, and each string goes slack at its own times.
+pub const varied = """
+  tempo = 120
+  arm = 60
+  string = 57
+  Six petals: arm 1 cw, string 5 ccw, split, 6 counts
+  Inspin bloom: arm 1 ccw, string 5 ccw, split
+  Pentagram: arm 2 cw, string 3 ccw, split, 5 counts
+  Butterfly: arm 0, string 1 ccw, quarter, opposite, 1 count, 2 repeats
+  Slow clover: arm 1 cw, string 4 cw, quarter, 12 counts
+  """
+
 pub fn perform(text: Str) -> Performance { performance.perform(routine.parse(text)) }
+
+pub fn seconds_at(played: Performance, count: F64) -> F64 {
+  count / F64(played.routine.performer.tempo) * 60.0
+}
+
+// Just after one count, just before another, and in between.
+pub fn moments_in(start: F64, end: F64) -> List<F64> {
+  [0.0013, 0.2917, 0.5431, 0.9987].map(share => start + share * (end - start))
+}
 
 type FewTurns = Int where -4 <= it <= 4
 type FewCounts = Int where 1 <= it <= 8

@@ -1,0 +1,88 @@
+import ./performance
+import ./samples { Small, moments_in, seconds_at }
+import ./viewer { Element, Scene }
+
+fn watch(played: Performance) -> Scene { viewer.open(draw(played).markup.xml()) }
+
+// The count sheet has the flow at 0:05.0, the stall from 0:07.0 to 0:09.0, and the end at 0:11.3.
+test "the captions keep time with the count sheet, and then loop" {
+  scene = watch(samples.perform(samples.three_patterns))
+  lap = each(0.0, 11.25)
+  expect scene.words_at(lap + 0.01) == ["wind up"]
+  expect scene.words_at(lap + 4.99) == ["Antispin", "4-petal antispin", "together-same"]
+  expect scene.words_at(lap + 5.01) == ["flow", "Extension", "circle", "together-same"]
+  expect scene.words_at(lap + 6.99) == ["Extension", "circle", "together-same"]
+  expect scene.words_at(lap + each(7.01, 8.0, 8.99)) == ["STALL"]
+  expect scene.words_at(lap + 9.01) == ["Triquetra", "3-petal antispin", "split-opposite"]
+  expect scene.words_at(lap + 11.24) == ["wind down"]
+}
+
+fn check_captions(played: Performance) {
+  scene = watch(played)
+  flows = played.sections.filter(section => section.part is :flow(_))
+  for section in played.sections {
+    expected: Str = match section.part {
+      :wind_up => "wind up"
+      :play(passage) => passage.pattern.name
+      :flow(_) => continue
+      :stall(_) => "STALL"
+      :wind_down => "wind down"
+    }
+
+    for count in moments_in(section.start, section.end) {
+      seconds = seconds_at(played, count)
+      expect scene.showing(seconds, each => each.has_class("caption")).map(each => each.words)
+        == [expected]
+      expect scene.words_at(seconds).count(words => words == "flow")
+        == flows.count(flow => flow.start < count < flow.start + 1.5)
+    }
+  }
+
+  for element in scene.elements {
+    for animation in element.animations {
+      expect animation.seconds.is_near(seconds_at(played, played.timeline.counts()), 1e-6)
+    }
+  }
+}
+
+// The pointer is over a mark of the stall's color during a stall and at no other time, and it meets
+// a mark for each flow and each slack string as that happens.
+fn check_progress_bar(played: Performance) {
+  scene = watch(played)
+  for section in played.sections {
+    middle = seconds_at(played, (section.start + section.end) / 2.0)
+    if section.part is :flow(_) {
+      expect colors_under_pointer(scene, middle).last() == drawing.flow_color
+    } else {
+      is_marked = colors_under_pointer(scene, middle).has(drawing.stall_color)
+      expect is_marked == (section.part is :stall(_))
+    }
+
+    for span in section.left_slack + section.right_slack {
+      seconds = seconds_at(played, (span.from + span.to) / 2.0)
+      expect colors_under_pointer(scene, seconds).has(drawing.slack_color)
+    }
+  }
+}
+
+fn colors_under_pointer(scene: Scene, seconds: F64) -> List<Text> {
+  [pointer] = scene.showing(seconds, each => each.name == "path" and each.get("fill") == "#fff")
+    else panic("the bar has one pointer")
+  x = scene.place(pointer, 0.0, 0.0, seconds).x
+  scene
+    .showing(seconds, each => each.name == "rect" and not each.has_class("panel"))
+    .filter(mark => 0.0 <= x - scene.place(mark, mark.number("x"), 0.0).x <= mark.number("width"))
+    .map(mark => Text(mark.text("fill")))
+}
+
+test "each part of a varied routine is captioned and marked on the bar while it happens" {
+  played = samples.perform(samples.varied)
+  check_captions(played)
+  check_progress_bar(played)
+}
+
+test "each part of any routine is captioned and marked on the bar while it happens" (small: Small) {
+  played = performance.perform(small.routine())
+  check_captions(played)
+  check_progress_bar(played)
+}
