@@ -1,3 +1,6 @@
+import ./body { Performer, Side }
+import ./model
+
 fn flower(arm_turns: Turns, string_turns: Turns, counts: Positive = 4) -> Pattern {
   Pattern { name: "flower", arm_turns, string_turns, counts }
 }
@@ -59,7 +62,7 @@ test "a flower has as many petals as the times that its light is farthest out" {
   arm = each(1, 2, 3, 4)
   string = each(-6, -3, -1, 5, 6)
   pattern = flower(arm, string)
-  performer = body.Performer {}
+  performer = Performer {}
   reach = List.filled_by(3600, i => performer.light(pattern.pose(i * 1000).right.swing()).length())
 
   var tips = 0
@@ -68,4 +71,19 @@ test "a flower has as many petals as the times that its light is farthest out" {
   }
 
   expect pattern.figure() == if string < 0 { Figure.antispin(tips) } else { Figure.inspin(tips) }
+}
+
+test "any pattern puts both hands and lights where a plain model does" (
+  performer: Performer,
+  pattern: Pattern,
+  phase: Phase,
+) {
+  counts = model.counts_at(pattern, phase)
+  expect pattern.counts_for(phase).is_near(counts, 1e-9)
+  for side in Side.all {
+    swing = pattern.pose(phase).limb(side).swing()
+    expected = model.places(performer, pattern, side, counts)
+    expect (performer.hand(swing) - expected.hand).length() < 1e-6
+    expect (performer.light(swing) - expected.light).length() < 1e-6
+  }
 }

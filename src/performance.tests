@@ -1,5 +1,6 @@
 import ./body { Side }
-import ./samples { Small }
+import ./model
+import ./samples { Small, moments_in }
 
 test "sections follow one another, and a stall ends on a whole count" {
   played = samples.perform(samples.three_patterns + "\nLast: arm 1 cw, string 1 cw")
@@ -59,6 +60,53 @@ test "each pattern is played in order, for its repeats and less than one more" (
     middle = steady.swing(:right, 0.5)
     expect middle.arm.rate.is_near(F64(pattern.arm_turns) / F64(pattern.counts), 1e-9)
     expect middle.string.rate.is_near(F64(pattern.string_turns) / F64(pattern.counts), 1e-9)
+  }
+}
+
+test "past any blend, both lights are where a plain model has them on that count" (small: Small) {
+  played = perform(small.routine())
+  for section in played.sections {
+    :play(passage) = section.part else continue
+    steady = played.moves_of(section).last() else panic("a pattern has a move")
+    for progress in moments_in(0.0, 1.0) {
+      counts =
+        model.counts_at(passage.pattern, passage.entry) + steady.time_at(progress) - section.start
+      for side in Side.all {
+        expected = model.places(small.performer, passage.pattern, side, counts)
+        expect (small.performer.light(steady.swing(side, progress)) - expected.light).length()
+          < 1e-6
+      }
+    }
+  }
+}
+
+test "a blend lasts for a third of a turn of the fastest joint in either pattern" (small: Small) {
+  listed = small.routine()
+  played = perform(listed)
+  for index in [1, 2] {
+    moves = played.moves_of(played.sections[2 * index + 1])
+    if played.sections[2 * index].part is :stall(_) {
+      expect moves.size == 1
+      continue
+    }
+
+    var turns = 0.0
+    for pattern in listed.patterns[index - 1..index + 1] {
+      most = max(pattern.arm_turns.abs(), pattern.string_turns.abs())
+      turns = max(turns, F64(most) / F64(pattern.counts) * moves[0].counts)
+    }
+
+    expect moves.size == 2 and turns.is_near(1.0 / 3.0, 1e-4)
+  }
+}
+
+test "a stall brakes and launches in 1.5 counts each, and ends on a whole count" (small: Small) {
+  played = perform(small.routine())
+  for section in played.sections {
+    if section.part is not :stall(_) { continue }
+    [brake, _, launch] = played.moves_of(section) else panic("a stall has three moves")
+    expect brake.counts == 1.5 and launch.counts == 1.5
+    expect section.end.is_near(section.end.round(), 1e-9)
   }
 }
 

@@ -37,6 +37,9 @@ pub fn moments_in(start: F64, end: F64) -> List<F64> {
   [0.0013, 0.2917, 0.5431, 0.9987].map(share => start + share * (end - start))
 }
 
+pub type HumanTempo = Int where 40 <= it <= 200
+pub type HumanLength = Int where 20 <= it <= 100
+
 type FewTurns = Int where -4 <= it <= 4
 type FewCounts = Int where 1 <= it <= 8
 type FewRepeats = Int where 1 <= it <= 2

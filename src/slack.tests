@@ -1,6 +1,6 @@
 import vectors { vec2 }
 import ./performance
-import ./samples { Small }
+import ./samples { HumanLength, HumanTempo, Small }
 
 fn wheel_slack(tempo: Int) -> List<Span> {
   played = samples.perform("tempo = {tempo}\nWheel: arm 0, string 1 cw, 2 counts, 2 repeats")
@@ -33,9 +33,6 @@ fn measured_tension(performer: Performer, move: Move, side: Side, progress: F64)
   toward_hand = (performer.hand(swing) - light) / F64(performer.string)
   (acceleration - vec2(0.0, 981.0)).dot(toward_hand)
 }
-
-type HumanTempo = Int where 40 <= it <= 200
-type HumanLength = Int where 20 <= it <= 100
 
 test "a span covers each moment when a string would have to push, and little more" (
   small: Small,

@@ -1,6 +1,8 @@
-import math { tau }
+import ./body { Side }
+import ./model
 import ./pattern { Direction, Timing }
 import ./ranges { Positive }
+import ./samples { HumanLength, HumanTempo }
 
 const antispin = Pattern { name: "antispin", arm_turns: 1, string_turns: -3 }
 const extension = Pattern { name: "extension", arm_turns: -1, string_turns: -1 }
@@ -69,49 +71,29 @@ fn Small.pattern(self) -> Pattern {
   }
 }
 
-// A plain model of the default performer, which shares no geometry with the code. Returns the
-// places of the left hand, the left light, the right hand and the right light.
-fn model_places(pattern: Pattern, phase: Phase, later_seconds: F64) -> List<Point> {
-  cycles = F64(phase) / 3.6e6 / F64(pattern.arm_turns.gcd(pattern.string_turns))
-    + later_seconds * 1.5 / F64(pattern.counts)
-  lag = match pattern.timing {
-    :together => 0.0
-    :quarter => 0.25
-    :split => 0.5
-  }
-
-  mirror = if pattern.direction == :same { 1.0 } else { -1.0 }
-
-  var places = List<Point>()
-  for (sign, behind) in [(mirror, lag), (1.0, 0.0)] {
-    arm = sign * tau * (F64(pattern.arm_turns) * cycles - behind)
-    string = sign * tau * (F64(pattern.string_turns) * cycles - behind)
-    hand = Point { x: -60.0 * arm.sin(), y: 60.0 * arm.cos() }
-    places.push(hand)
-    places.push(hand + Point { x: -60.0 * string.sin(), y: 60.0 * string.cos() })
-  }
-
-  places
-}
-
-fn model_velocity(pattern: Pattern, phase: Phase, index: Int) -> Point {
-  (model_places(pattern, phase, 1e-6)[index] - model_places(pattern, phase, -1e-6)[index]) / 2e-6
-}
-
-test "each gap is the one that a plain model measures" (first: Small, second: Small, pick: u16) {
+test "each gap is the one that a plain model measures" (
+  first: Small,
+  second: Small,
+  pick: u16,
+  tempo: HumanTempo,
+  lengths: (HumanLength, HumanLength),
+) {
+  performer = each(Performer {}, Performer { arm: lengths.0, string: lengths.1, tempo })
   (from, to) = (first.pattern(), second.pattern())
-  matches = closest_matches(Performer {}, Smoothness {}, from, to)
+  matches = closest_matches(performer, Smoothness {}, from, to)
   found = matches[Int(pick) % matches.size]
+  (exit, entry) = (model.counts_at(from, found.exit), model.counts_at(to, found.entry))
 
   var position = 0.0, velocity = 0.0
-  for index in 0..4 {
-    apart = model_places(from, found.exit, 0.0)[index] - model_places(to, found.entry, 0.0)[index]
-    position = max(position, apart.length())
-  }
+  for side in Side.all {
+    left_at = model.places(performer, from, side, exit)
+    joined_at = model.places(performer, to, side, entry)
+    position = max(position, (left_at.hand - joined_at.hand).length())
+    position = max(position, (left_at.light - joined_at.light).length())
 
-  for index in [1, 3] {
-    apart = model_velocity(from, found.exit, index) - model_velocity(to, found.entry, index)
-    velocity = max(velocity, apart.length())
+    change =
+      model.velocity(performer, from, side, exit) - model.velocity(performer, to, side, entry)
+    velocity = max(velocity, change.length())
   }
 
   expect (F64(found.gap.position_mm) - position * 10.0).abs() <= 0.501
@@ -131,4 +113,13 @@ test "any two moments that are clearly within the limit lead to a flow" (
   velocity = Positive.of(Int(gap.velocity_mm) / 10 + 32) else return  // No limit is that loose.
   expect between(first.pattern(), second.pattern(), limit: Smoothness { position, velocity })
     is :flow(_)
+}
+
+// Each light goes at 2,000 cm x 1,000 turns x 2 pi x 1,000 counts a minute, in opposite directions.
+test "the largest gap that a routine can have is measured" {
+  performer = Performer { arm: 1000, string: 1000, tempo: 1000 }
+  fastest = Pattern { name: "fastest", arm_turns: 1000, string_turns: 1000, counts: 1 }
+  back = Pattern { ..fastest, arm_turns: -1000, string_turns: -1000 }
+  expect gap_at(performer, fastest, 0, back, 0)
+    == Gap { position_mm: 0, velocity_mm: 4_188_790_205 }
 }

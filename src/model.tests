@@ -1,0 +1,45 @@
+// A plain model of where a pattern puts each hand and light, written from README.md. It shares no
+// geometry with the code. Places are in centimeters from the shoulder, and y points down.
+import math { tau }
+import ./body { Performer, Point, Side }
+import ./pattern { Pattern, Phase }
+
+pub data Places { hand: Point, light: Point }
+
+// The counts from the start of a repeat to this phase of it.
+pub fn counts_at(pattern: Pattern, phase: Phase) -> F64 {
+  F64(phase) / 3.6e6 * F64(pattern.counts) / F64(pattern.arm_turns.gcd(pattern.string_turns))
+}
+
+pub fn places(performer: Performer, pattern: Pattern, side: Side, counts: F64) -> Places {
+  hand = pointing(pattern, side, pattern.arm_turns, counts) * F64(performer.arm)
+  string = pointing(pattern, side, pattern.string_turns, counts) * F64(performer.string)
+  Places { hand, light: hand + string }
+}
+
+// A light's velocity, in centimeters a second.
+pub fn velocity(performer: Performer, pattern: Pattern, side: Side, counts: F64) -> Point {
+  moved = places(performer, pattern, side, counts + 1e-6).light
+    - places(performer, pattern, side, counts - 1e-6).light
+  moved / (2e-6 * 60.0 / F64(performer.tempo))
+}
+
+fn pointing(pattern: Pattern, side: Side, turns: Int, counts: F64) -> Point {
+  if turns == 0 { return Point { x: 0.0, y: 1.0 } }
+
+  var clockwise = F64(turns) * counts / F64(pattern.counts)
+  if side == :left {
+    behind = match pattern.timing {
+      :together => 0.0
+      :quarter => 0.25
+      :split => 0.5
+    }
+
+    // Behind goes by the way that the arm turns, or by the string if the arm is still.
+    is_clockwise = pattern.arm_turns > 0 or (pattern.arm_turns == 0 and pattern.string_turns > 0)
+    clockwise += if is_clockwise { -behind } else { behind }
+    if pattern.direction == :opposite { clockwise = -clockwise }
+  }
+
+  Point { x: -(tau * clockwise).sin(), y: (tau * clockwise).cos() }
+}
