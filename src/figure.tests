@@ -1,6 +1,8 @@
 // These tests read the markup back and replay it, as a browser would.
 import ./performance
-import ./samples { Small }
+import ./samples { Small, moments_in, seconds_at }
+import ./stage
+import ./viewer { Element, Scene }
 
 // Each value of this attribute in the markup, in order.
 fn attributes(markup: Str, name: Str) -> List<Text> {
@@ -70,4 +72,137 @@ test "a light is ringed during its stalls, and a string is red while it's slack"
   [stall, slack] = attributes(shown, "keyTimes").map(text => numbers(text)) else panic("two alerts")
   expect stall == [0.0, 0.2, 0.4] and attributes(shown, "values")[0] == "0;1;0"
   expect slack[1].is_near(2.706 / 20.0, 0.001) and slack[2].is_near(3.294 / 20.0, 0.001)
+}
+
+fn watch(played: Performance) -> Scene { viewer.open(stage.draw(played).markup.xml()) }
+
+// One side's arm, string and light, as they're drawn.
+data Drawn { arm: Element, string: Element, light: Element }
+
+// She's seen from behind, so her left shoulder is on the left.
+fn drawn(scene: Scene, side: Side) -> Drawn {
+  arms =
+    scene.showing(0.0, each => each.has_class("arm")).sorted_by(arm => scene.ends(arm, 0.0).0.x)
+  strings = scene
+    .showing(0.0, each => each.has_class("string"))
+    .sorted_by(string => scene.ends(string, 0.0).0.x)
+  [light] = scene.showing(0.0, each => each.get("fill") == "url(#halo-{side})")
+    else panic("a side has one light")
+  expect arms.size == 2 and strings.size == 2
+  Drawn { arm: arms[Int(side)], string: strings[Int(side)], light }
+}
+
+test "at any second, each light is where she has it, on an arm and a string of fixed length" (
+  small: Small,
+  side: Side,
+) {
+  played = performance.perform(small.routine())
+  scene = watch(played)
+  parts = drawn(scene, side)
+  performer = small.performer
+  (shoulder, _) = scene.ends(parts.arm, 0.0)
+  pixels_per_cm =
+    (scene.center(parts.light) - shoulder).length() / F64(performer.arm + performer.string)
+  expect pixels_per_cm * F64(performer.arm + performer.string) > 100.0
+
+  for move in played.timeline.moves {
+    for progress in moments_in(0.0, 1.0) {
+      seconds = seconds_at(played, move.time_at(progress))
+      (arm_from, hand) = scene.ends(parts.arm, seconds)
+      (string_from, light) = scene.ends(parts.string, seconds)
+      expect arm_from == shoulder and string_from == hand
+      expect light == scene.center(parts.light, seconds)
+      expect (hand - shoulder).length().is_near(F64(performer.arm) * pixels_per_cm, 0.02)
+      expect (light - hand).length().is_near(F64(performer.string) * pixels_per_cm, 0.02)
+
+      // Between frames, a browser turns each joint steadily, which is a fraction of a pixel out.
+      swing = move.swing(side, progress)
+      expect (hand - shoulder - performer.hand(swing) * pixels_per_cm).length() < 0.75
+      expect (light - shoulder - performer.light(swing) * pixels_per_cm).length() < 0.75
+      expect 0.0 < light.x < 960.0 and 0.0 < light.y < 640.0
+    }
+  }
+}
+
+fn point_along(route: [Point], distance: F64) -> Point {
+  var left = distance
+  for index in 1..route.size {
+    piece = route[index] - route[index - 1]
+    if left < piece.length() { return route[index - 1] + piece * (left / piece.length()) }
+    left -= piece.length()
+  }
+
+  route[route.size - 1]
+}
+
+test "a glowing trail of its own color ends at each light" {
+  played = samples.perform(samples.varied)
+  scene = watch(played)
+  side = each(Side.all)
+  light = drawn(scene, side).light
+  strokes = scene.showing(
+    0.0,
+    each => each.name == "use" and scene.inherited(each, "stroke") == drawing.light_color(side),
+  )
+  expect strokes.size > 0
+
+  for stroke in strokes {
+    expect scene.inherited(stroke, "filter") == "url(#glow)"
+    path = scene.elements.first_where(each => each.get("id") == stroke.text("href")[1..])
+      else panic("a stroke has a route")
+    route = scene.points(path)
+    [before, gap, dash, after] =
+      stroke.text("stroke-dasharray").words().map(number) else panic("a stroke is one dash")
+    expect before == 0.0 and after == 0.0 and 10.0 < dash < gap
+
+    trail_group = scene.elements[stroke.parent else panic("a stroke is in a group")]
+    for count in moments_in(0.0, played.timeline.counts()) {
+      seconds = seconds_at(played, count)
+      offset = trail_group.animated("stroke-dashoffset", seconds) else panic("a trail slides")
+      expect (point_along(route, gap + dash - offset) - scene.center(light, seconds)).length() < 1.0
+    }
+  }
+}
+
+fn check_alerts(played: Performance, side: Side) {
+  scene = watch(played)
+  parts = drawn(scene, side)
+  for section in played.sections {
+    if section.part is :flow(_) { continue }
+
+    // Look while either string is slack, so that one can't pass for the other.
+    var counts = moments_in(section.start, section.end)
+    for span in section.left_slack + section.right_slack {
+      counts.append(moments_in(span.from, span.to))
+    }
+
+    spans = section.slack(side)
+    for count in counts {
+      // The SVG's times are rounded, so the very instant of a change could go either way.
+      edges = [section.start, section.end] + spans.flat_map(span => [span.from, span.to])
+      if edges.any(edge => edge.is_near(count, 1e-4)) { continue }
+
+      seconds = seconds_at(played, count)
+      is_red = scene
+        .showing(seconds, each => each.has_class("slack-string"))
+        .any(red => scene.ends(red, seconds) == scene.ends(parts.string, seconds))
+      expect is_red == spans.any(span => span.from < count < span.to)
+
+      is_ringed = scene
+        .showing(seconds, each => each.has_class("stall-ring"))
+        .any(ring => scene.center(ring, seconds) == scene.center(parts.light, seconds))
+      expect is_ringed == (section.part is :stall(_))
+    }
+  }
+}
+
+test "in a varied routine, only a slack string is red, and only a stalled light is ringed" {
+  check_alerts(samples.perform(samples.varied), each(Side.all))
+}
+
+test "in any routine, only a slack string is red, and only a stalled light is ringed" (
+  small: Small,
+  side: Side,
+) {
+  check_alerts(performance.perform(small.routine()), side)
 }

@@ -132,3 +132,28 @@ pub fn Scene.showing(self, seconds: F64, is_wanted: fn(Element) -> Bool) -> List
 pub fn Scene.words_at(self, seconds: F64) -> List<Text> {
   @showing(seconds, element => element.name == "text").map(element => element.words)
 }
+
+// An attribute such as `stroke`, which an element can take from the groups that it's in.
+pub fn Scene.inherited(self, element: Element, name: Str) -> Text? {
+  if element.get(name) is some(value) { return Text(value) }
+  @inherited(@elements[try element.parent], name)
+}
+
+pub fn Scene.center(self, circle: Element, seconds: F64 = 0.0) -> Point {
+  @place(circle, circle.number("cx"), circle.number("cy"), seconds)
+}
+
+pub fn Scene.ends(self, line: Element, seconds: F64) -> (Point, Point) {
+  (
+    @place(line, line.number("x1"), line.number("y1"), seconds),
+    @place(line, line.number("x2"), line.number("y2"), seconds),
+  )
+}
+
+// The corners of a path of straight lines, or the dots of a path of dots.
+pub fn Scene.points(self, path: Element) -> List<Point> {
+  path.text("d").replace("M", " ").replace("h0", "").words().map(pair => {
+    [x, y] = pair.split(',').map(number) else panic("not a point: {pair}")
+    @place(path, x, y)
+  })
+}
