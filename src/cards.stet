@@ -27,8 +27,12 @@ pub fn draw(played: Performance) -> Block {
   Block { markup: "{cards}{legend(height + 8.0)}", height: height + 14.0 }
 }
 
+fn card_view(performer: Performer) -> View {
+  View(performer, Point { x: card_width / 2.0, y: 112.0 }, 104.0)
+}
+
 fn card(performer: Performer, passage: Passage) -> Html {
-  view = View(performer, Point { x: card_width / 2.0, y: 112.0 }, 104.0)
+  view = card_view(performer)
   pattern = passage.pattern
   figure = "{pattern.figure().text()}, {sheet.hands_text(pattern)}"
   Html.join([

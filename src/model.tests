@@ -24,6 +24,16 @@ pub fn velocity(performer: Performer, pattern: Pattern, side: Side, counts: F64)
   moved / (2e-6 * 60.0 / F64(performer.tempo))
 }
 
+// Whether the string would have to push the light, to keep it on its path against gravity.
+pub fn is_slack(performer: Performer, pattern: Pattern, side: Side, counts: F64) -> Bool {
+  now = places(performer, pattern, side, counts)
+  bend = places(performer, pattern, side, counts - 1e-4).light
+    + places(performer, pattern, side, counts + 1e-4).light
+    - now.light * 2.0
+  acceleration = bend / (1e-4 * 60.0 / F64(performer.tempo)).powi(2)
+  (acceleration - Point { x: 0.0, y: 981.0 }).dot(now.hand - now.light) < 0.0
+}
+
 fn pointing(pattern: Pattern, side: Side, turns: Int, counts: F64) -> Point {
   if turns == 0 { return Point { x: 0.0, y: 1.0 } }
 

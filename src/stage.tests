@@ -75,6 +75,37 @@ fn colors_under_pointer(scene: Scene, seconds: F64) -> List<Text> {
     .map(mark => Text(mark.text("fill")))
 }
 
+fn distance_to(route: [Point], point: Point) -> F64 {
+  var nearest = F64.infinity()
+  for index in 1..route.size {
+    (piece, offset) = (route[index] - route[index - 1], point - route[index - 1])
+    share = (offset.dot(piece) / max(piece.length_squared(), 1e-9)).clamp(0.0, 1.0)
+    nearest = min(nearest, (offset - piece * share).length())
+  }
+
+  nearest
+}
+
+test "past any blend, each light runs along the one guide of its color that's showing" {
+  played = samples.perform(samples.varied)
+  scene = watch(played)
+  side = each(Side.all)
+  [light] = scene.showing(0.0, each => each.get("fill") == "url(#halo-{side})")
+    else panic("a side has one light")
+  for section in played.sections {
+    if section.part is not :play(_) { continue }
+    steady = played.moves_of(section).last() else panic("a pattern has a move")
+    for count in moments_in(steady.start, section.end) {
+      seconds = seconds_at(played, count)
+      [guide] = scene
+          .showing(seconds, each => each.has_class("guide"))
+          .filter(each => each.get("stroke") == drawing.light_color(side))
+        else panic("a side has one guide")
+      expect distance_to(scene.points(guide), scene.center(light, seconds)) < 0.5
+    }
+  }
+}
+
 test "each part of a varied routine is captioned and marked on the bar while it happens" {
   played = samples.perform(samples.varied)
   check_captions(played)

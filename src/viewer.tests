@@ -129,6 +129,14 @@ pub fn Scene.showing(self, seconds: F64, is_wanted: fn(Element) -> Bool) -> List
   @elements.filter(element => is_wanted(element) and @is_showing(element, seconds))
 }
 
+// An element, and all that comes after it in its group.
+pub fn Scene.rest_of_group(self, index: Size) -> [Element] {
+  group = @elements[index].parent else return @elements[index..]
+  size = @elements[index..].find_where(each => (each.parent else -1) < group)
+    else return @elements[index..]
+  @elements[index..index + size]
+}
+
 pub fn Scene.words_at(self, seconds: F64) -> List<Text> {
   @showing(seconds, element => element.name == "text").map(element => element.words)
 }
