@@ -1,5 +1,6 @@
 import ./performance
 import ./samples { Small }
+import ./viewer
 
 test "a stall is on the stage, on its pattern's card and on the count sheet" {
   svg = draw(samples.perform(samples.three_patterns))
@@ -40,4 +41,34 @@ test "every animation is valid, and every stall is shown" (small: Small) {
   stalls = played.sections.count(section => section.part is :stall(_))
   expect svg.count(">STALL<") == 2 * stalls
   expect not svg.contains("NaN") and not svg.contains("Infinity")
+}
+
+test "the picture has the same count sheet as is printed" {
+  played = samples.perform(samples.varied)
+  words = viewer.open(draw(played)).words_at(0.0)
+  start = words.find("Count sheet") else panic("the sheet has a heading")
+  printed = sheet.text(played).lines()
+  expect words[..2] == [Text(printed[0]), Text(printed[1])]
+  expect words[start + 4..].join(" ").words().list() == printed[4..].join(" ").words().list()
+}
+
+test "no panel or line of text covers another, or is off the page" (small: Small) {
+  scene = viewer.open(draw(performance.perform(small.routine())))
+  page = scene.elements[0]
+  expect page.text("viewbox") == "0 0 {page.text("width")} {page.text("height")}"
+
+  // The stage, a row of three cards, and the count sheet.
+  panels = scene.showing(0.0, each => each.has_class("panel"))
+  tops = panels.map(panel => scene.place(panel, 0.0, 0.0).y)
+  bottoms = panels.map(panel => scene.place(panel, 0.0, panel.number("height")).y)
+  expect panels.size == 5
+  expect bottoms[0] < tops[1] and bottoms[3] < tops[4] and bottoms[4] < page.number("height")
+
+  lines = scene
+    .showing(0.0, each => each.name == "text")
+    .map(line => scene.place(line, line.number("x"), line.number("y")))
+  for index, line in lines {
+    expect 0.0 < line.x < page.number("width") and 0.0 < line.y < bottoms[4]
+    expect lines[..index].all(other => (other - line).length() >= 14.0)
+  }
 }

@@ -1,4 +1,8 @@
-import ./samples
+import math { tau }
+import ./body { Side }
+import ./model
+import ./performance
+import ./samples { Small, seconds_at }
 
 test "the sheet lists each pattern, flow and stall on its count" {
   expect text(samples.perform(samples.three_patterns)) == """
@@ -46,4 +50,92 @@ test "slack is listed under its pattern, for one string or for both" {
     "SLACK: left string at counts 2.00-2.29, 3.71-4.00",
     "SLACK: right string at counts 2.71-3.29",
   ]
+}
+
+// In split time the left hand is across the clock from the right, at 1 and then at 7.
+test "a flow is cued by the right hand, and slack is listed in a stall too" {
+  listed = entries(samples.perform(samples.varied))
+  expect listed[2].notes == ["with the right hand at 7 o'clock, off by 5.0 cm and 33.0 cm/s"]
+  expect listed[4].notes == ["with the right hand at 1 o'clock, off by 3.4 cm and 19.9 cm/s"]
+  expect listed[8].label == "STALL"
+  expect listed[8].warnings == ["SLACK: left string at counts 29.64-29.85"]
+}
+
+// The numbers in a line, in order.
+fn numbers_in(line: Str) -> List<F64> {
+  line.split_in(ascii_set(" :-,x")).filter_map(word => word.to_float())
+}
+
+// Counts are printed to two decimal places.
+fn expect_counts(printed: [F64], exact: [F64]) {
+  expect printed.size == exact.size
+  for index, count in printed { expect count.is_near(exact[index], 0.00501) }
+}
+
+fn check_entry(played: Performance, index: Size, entry: Entry) {
+  section = played.sections[index]
+  expect_counts(numbers_in(entry.count), [section.start])
+  [minutes, seconds] = numbers_in(entry.time) else panic("a time has two parts")
+  expect seconds < 60.0
+  expect (minutes * 60.0 + seconds).is_near(seconds_at(played, section.start), 0.0501)
+
+  match section.part {
+    :play(passage) => {
+      repeat = model.counts_at(passage.pattern, 1) * 3.6e6
+      times = numbers_in(entry.notes[1]).last_items(1)
+      expect_counts(times, [(section.end - section.start) / repeat])
+    }
+    :flow(gap) => {
+      :play(before) = played.sections[index - 1].part else panic("a flow follows a pattern")
+      counts = model.counts_at(before.pattern, before.exit())
+      hand = model.places(played.routine.performer, before.pattern, :right, counts).hand
+      [hour, position, velocity] = numbers_in(entry.notes[0]) else panic("a flow has three numbers")
+      turns_off = hour / 12.0 - hand.x.atan2(-hand.y) / tau
+      expect 1.0 <= hour <= 12.0 and (turns_off - turns_off.round()).abs() * 12.0 <= 0.501
+      expect [position, velocity] == [F64(gap.position_mm) / 10.0, F64(gap.velocity_mm) / 10.0]
+    }
+    :stall(closest) => {
+      expect numbers_in(entry.notes[0])
+        == [F64(closest.position_mm) / 10.0, F64(closest.velocity_mm) / 10.0]
+      expect_counts(numbers_in(entry.notes[1]), [section.start + 1.5, section.end - 1.5])
+    }
+    :wind_up | :wind_down => {}
+  }
+
+  // A warning may be wrapped over several lines.
+  warnings = entry.warnings.join(" ").split_text("SLACK: ").list()
+  for side in Side.all {
+    own = warnings.filter(each => each.starts_with(side.name) or each.starts_with("both"))
+    expect_counts(
+      own.flat_map(each => numbers_in(each)),
+      section.slack(side).flat_map(span => [span.from, span.to]),
+    )
+  }
+}
+
+test "each entry of any sheet reads back as what she does" (small: Small) {
+  played = performance.perform(small.routine())
+  for index, entry in entries(played) { check_entry(played, index, entry) }
+}
+
+fn squeezed(line: Str) -> Text { line.words().list().join(" ") }
+
+test "any sheet prints all of its entries, and sums them up" (small: Small) {
+  played = performance.perform(small.routine())
+  listed = entries(played)
+  lines = text(played).lines()
+  expect squeezed(lines[4..lines.size - 1].join(" ")) == squeezed(
+    listed
+      .flat_map(each => [each.count, each.time, each.label] + each.notes + each.warnings)
+      .join(" ")
+  )
+
+  last = lines[lines.size - 1]
+  [counts, minutes, seconds, flows, stalls] =
+    numbers_in(last) else panic("a summary has five numbers")
+  expect_counts([counts], [played.timeline.counts()])
+  expect (minutes * 60.0 + seconds).is_near(seconds_at(played, played.timeline.counts()), 0.0501)
+  expect flows == F64(listed.count(each => each.label == "flow"))
+  expect stalls == F64(listed.count(each => each.label == "STALL"))
+  expect last.ends_with("stay taut.") == listed.all(each => each.warnings.is_empty())
 }
