@@ -15,17 +15,34 @@ data Options {
 
 Options is cli.Cli { routine as "ROUTINE", out as "-o --out" }
 
-fn read_routine(file: cli.FileOrDash) -> routine.Routine {
-  bytes = io.reader_or_stdin(file.path()).read_all()
-  text = bytes.utf8()
+// A routine's bytes, and the file that they came from. Standard input may be a file too, as it is
+// in `lights - < FILE`.
+data Source { bytes: List<u8>, file: io.Stat? }
+
+fn read_source(name: cli.FileOrDash) -> Source {
+  if name.path() is some(path) {
+    return Source { bytes: io.reader(path).read_all(), file: io.stat(path) }
+  }
+
+  input = io.open_stdin() else return Source { bytes: io.stdin().read_all(), file: none }
+  Source { bytes: input.reader().read_all(), file: input.stat() }
+}
+
+fn Source.is_at(self, path: Path) -> Bool {
+  @file is some(file) and io.stat(path) is some(other) and file.is_same_file(other)
+}
+
+fn Source.routine(self) -> routine.Routine {
+  text = @bytes.utf8()
     else fail routine.Mistake { line_number: none, message: "the routine isn't UTF-8 text" }
   routine.parse(text)
 }
 
 fn run(options: Options) {
-  played = performance.perform(read_routine(options.routine))
+  source = read_source(options.routine)
+  played = performance.perform(source.routine())
   if options.out is some(out) {
-    if options.routine.path() is some(path) and io.is_same_file(path, out.path()) {
+    if source.is_at(out.path()) {
       fail cli.invalid("lights", "--out would overwrite the routine")
     }
 

@@ -35,6 +35,24 @@ expect_exit 0 "$PROGRAM" long.txt -o long.svg
 expect_text out '199-petal antispin'
 expect_text long.svg '</svg>'
 
+# The routine is never overwritten, even through a link or when it comes on standard input.
+cp "$example" kept.txt
+ln -s kept.txt link.txt
+for name in kept.txt link.txt; do
+  expect_exit 2 "$PROGRAM" kept.txt -o "$name"
+  expect_text err 'would overwrite the routine'
+  expect_exit 2 "$PROGRAM" - -o "$name" < kept.txt
+  expect_text err 'would overwrite the routine'
+  cmp "$example" kept.txt
+done
+
+# Any other file may be, whether standard input is a file or a pipe.
+echo old > redirected.svg
+expect_exit 0 "$PROGRAM" - -o redirected.svg < kept.txt
+cmp evening.svg redirected.svg
+cat kept.txt | expect_exit 0 "$PROGRAM" - -o piped.svg
+cmp evening.svg piped.svg
+
 echo 'Flower: arm 1 cw' > bad.txt
 expect_exit 1 "$PROGRAM" bad.txt
 expect_text err 'line 1'
