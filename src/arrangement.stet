@@ -1,7 +1,7 @@
 // Decides where each pattern of a routine is joined and left.
 import ./pattern { Pattern, Phase, phases_per_repeat }
 import ./routine { Routine }
-import ./transition { Transition, can_flow, gap_at }
+import ./transition { Transition, can_flow, gap_at, is_best }
 
 // One pattern, as it's played.
 pub data Passage {
@@ -20,8 +20,9 @@ pub fn Passage.phases(self) -> Int {
 
 pub fn Passage.exit(self) -> Phase { (@entry + @phases()) % phases_per_repeat }
 
-// Whether a passage flows into `next` within the limit, as measured at the very phase where it
-// ends. Or else it stalls straight after its repeats, and no moments that are tried would do.
+// Whether a passage flows into `next` at the best moment, and within the limit, as measured at the
+// very phase where it ends. Or else it stalls straight after its repeats, and no moments that are
+// tried would do.
 spec fn leads_into(routine: Routine, passage: Passage, next: Pattern) -> Bool {
   match passage.leaving {
     none => false
@@ -30,6 +31,9 @@ spec fn leads_into(routine: Routine, passage: Passage, next: Pattern) -> Bool {
     some(:flow(found)) => found.exit == passage.exit()
       and found.gap == gap_at(routine.performer, passage.pattern, found.exit, next, found.entry)
       and found.gap.is_within(routine.smoothness)
+      and is_best(
+        routine.performer, routine.smoothness, passage.pattern, next, passage.entry, found,
+      )
   }
 }
 

@@ -32,3 +32,13 @@ test "a pattern is joined where the flow from the last one lands" {
   // These two only match between petals, at 450,000 and 3,150,000. Those are the nearest samples.
   expect passages.map(passage => (passage.entry, passage.run_on)) == [(0, 446_666), (3_148_000, 0)]
 }
+
+test "of equally smooth exits, a pattern that's joined partway takes the first after its repeats" {
+  passages = arranged("""
+    Antispin: arm 1 cw, string 3 ccw
+    Inspin: arm 1 ccw, string 5 ccw
+    Again: arm 1 ccw, string 5 ccw
+    """)
+  expect passages[1..].map(passage => (passage.entry, passage.run_on))
+    == [(3_148_000, 0), (3_148_000, 0)]
+}

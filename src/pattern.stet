@@ -124,6 +124,8 @@ pub fn Pattern.counts_for(self, phases: Int) -> F64 {
 
 // The turns that the faster joint makes in one repeat.
 pub fn Pattern.most_turns_per_repeat(self) -> Positive {
+  claim result >= @arm_turns_per_repeat().abs() and result >= @string_turns_per_repeat().abs()
+
   max(@arm_turns_per_repeat().abs(), @string_turns_per_repeat().abs())
 }
 

@@ -106,6 +106,25 @@ pub spec fn can_flow(performer: Performer, limit: Smoothness, from: Pattern, to:
   }
 }
 
+// Whether no two moments that the search tries are smoother than `found`, and none that are as
+// smooth come sooner after the phase `ready`.
+pub spec fn is_best(
+  performer: Performer,
+  limit: Smoothness,
+  from: Pattern,
+  to: Pattern,
+  ready: Phase,
+  found: Match,
+) -> Bool {
+  every i in 0..tries(from) {
+    every j in 0..tries(to) {
+      other = gap_at(performer, from, tried_phase(from, i), to, tried_phase(to, j))
+      (found.gap.roughness(limit), phases_until(ready, found.exit))
+        <= (other.roughness(limit), phases_until(ready, tried_phase(from, i)))
+    }
+  }
+}
+
 // For each moment of `from` that's tried, the moment of `to` that comes closest to it.
 pub fn closest_matches(
   performer: Performer,
@@ -139,7 +158,11 @@ pub fn closest_matches(
 }
 
 // How many phases it takes to get from one phase to another, going forward.
-pub fn phases_until(from: Phase, to: Phase) -> Phase { (to - from).floor_mod(phases_per_repeat) }
+pub fn phases_until(from: Phase, to: Phase) -> Phase {
+  claim (from + result) % phases_per_repeat == to
+
+  (to - from).floor_mod(phases_per_repeat)
+}
 
 // Takes the smoothest match. Of equally smooth ones, it takes the first from the phase `ready` on.
 pub fn choose(matches: [Match], limit: Smoothness, ready: Phase) -> Transition {
