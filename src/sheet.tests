@@ -139,3 +139,29 @@ test "any sheet prints all of its entries, and sums them up" (small: Small) {
   expect stalls == F64(listed.count(each => each.label == "STALL"))
   expect last.ends_with("stay taut.") == listed.all(each => each.warnings.is_empty())
 }
+
+test "the verdict warns even if only one of the strings goes slack" {
+  (line, warning) = each(
+    ("A: arm 0, string 2 ccw, 3 counts, split", "SLACK: left"),
+    ("A: arm 1 cw, string 2 ccw, 2 counts, split", "SLACK: right"),
+  )
+  printed = text(samples.perform("tempo = 60\n{line}"))
+  expect printed.count("SLACK") > 0 and printed.count(warning) == printed.count("SLACK")
+  expect printed.ends_with("A string would go slack where marked.\n")
+}
+
+test "a long warning is wrapped to fit the picture" {
+  played = samples.perform("tempo = 60\nWheel: arm 0, string 1 cw, 2 counts, 20 repeats")
+  lines = entries(played)[1].warnings
+  expect lines.size > 1 and lines.all(line => line.size <= 76)
+}
+
+test "the settings and a pattern's turns are listed as they were given" {
+  played = samples.perform("arm = 55\nstring = 45\nWheel: arm 0, string 1 ccw, 1 count")
+  expect text(played).lines()[..2] == [
+    "Spinning lights",
+    "Tempo 90, arms 55 cm, strings 45 cm. A flow has to be within 10 cm and 75 cm/s.",
+  ]
+  expect entries(played)[1].notes
+    == ["circle: arm 0, string 1 ccw in 1 count, together-same", "repeats every 1 count, played 1x"]
+}

@@ -1,4 +1,5 @@
 import vectors { vec2 }
+import ./body { Joint, Limb, Pose }
 import ./performance
 import ./samples { HumanLength, HumanTempo, Small }
 
@@ -61,4 +62,23 @@ test "a span covers each moment when a string would have to push, and little mor
       }
     }
   }
+}
+
+test "a section's spans are in order and apart, and lie within it" (small: Small, side: Side) {
+  for section in performance.perform(small.routine()).sections {
+    spans = section.slack(side)
+    for index, span in spans {
+      expect section.start <= span.from < span.to <= section.end
+      if index > 0 { expect spans[index - 1].to < span.from }
+    }
+  }
+}
+
+// Both ends are at rest, so the move's rates give no hint that anything happens between them.
+test "slack is found in the middle of a move that starts and ends still" {
+  var timeline = motion.Timeline.new()
+  timeline.move_to(Pose { right: Limb { arm: Joint { angle: 900_000 } } }, 0.1)
+  expect timeline.moves[0].steps(steps_per_turn) == 360
+  expect spans(Performer {}, timeline.moves, :right).size == 1
+  expect spans(Performer {}, timeline.moves, :left).is_empty()
 }
