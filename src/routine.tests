@@ -45,17 +45,52 @@ test "any pattern reads back as it was written" (listed: Pattern) {
   expect parse(line).patterns == [Pattern { ..listed, name: "P" }]
 }
 
+// Two lines can be just the same, and neither may be lost.
+test "any routine reads back whole and in order, wherever its settings stand" (
+  performer: Performer,
+  smoothness: Smoothness,
+  choices: [Pattern; 3],
+  picks: List<u8>,
+  place: u8,
+) {
+  patterns = ([u8(0)].list() + picks).map(pick => Pattern {
+    ..choices[Int(pick) % 3],
+    name: "Flower {pick % 3}, with a name that's a good deal longer than most",
+  })
+
+  var lines = patterns.map(
+    each => "{each.name}: {each.repeats} repeat, {each.direction.name}, "
+      + "{each.timing.name}, {each.counts} count, string {written(each.string_turns)}, "
+      + "arm {written(each.arm_turns)}"
+  )
+  lines.insert(Int(place) % (lines.size + 1), """
+    velocity limit = {smoothness.velocity}
+    position limit = {smoothness.position}
+    string = {performer.string}
+    arm = {performer.arm}
+    tempo = {performer.tempo}
+    """)
+  expect parse(lines.join("\n")) == Routine { performer, smoothness, patterns }
+}
+
 test "each mistake is named, with its line" {
   expect mistake_in("# nothing\n") == "0: the routine lists no patterns"
   expect mistake_in("\nhello").starts_with("2: expected 'setting = value'")
   expect mistake_in("speed = 3").starts_with("1: 'speed' isn't a setting")
   expect mistake_in("arm = 50\narm = 60") == "2: arm is given twice"
   expect mistake_in(": arm 1 cw, string 1 cw") == "1: a pattern needs a name before the colon"
+  expect mistake_in("A: string 1 cw").starts_with("1: a pattern needs both arm and string")
   expect mistake_in("A: arm 1 cw").starts_with("1: a pattern needs both arm and string")
   expect mistake_in("A: arm 0, string 0 cw") == "1: the arm or the string has to turn"
   expect mistake_in("A: arm 1, string 1 cw").starts_with("1: turns need a number and a direction")
   expect mistake_in("A: arm 1 cw, string 1 cw, fast").starts_with("1: can't read 'fast'")
   expect mistake_in("A: arm 1 cw, string 1 cw, split, quarter") == "1: the timing is given twice"
+}
+
+test "no part of a pattern can be given twice" {
+  part = each("arm 1 cw", "string 1 cw", "2 counts", "2 repeats", "split", "opposite")
+  whole = "A: arm 1 cw, string 1 cw, 2 counts, 2 repeats, split, opposite"
+  expect mistake_in("{whole}, {part}").ends_with(" is given twice")
 }
 
 test "a number out of range is refused" {
