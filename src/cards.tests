@@ -148,3 +148,15 @@ test "the cards are in reading order, and each says how its pattern ends" {
     }
   }
 }
+
+test "the legend has the colors that the cards use" {
+  scene = read_page(samples.perform(samples.varied)).scene
+  keys = scene.elements.filter(each => each.name == "tspan")
+  expect keys.map(key => "{key.text("fill")} {key.words}") == [
+    "{drawing.light_color(:left)} ● left light",
+    "{drawing.light_color(:right)} ● right light",
+    "{drawing.flow_color} ● could flow on here",
+    "{drawing.flow_color} ○ flows on here",
+    "{drawing.slack_color} ● slack string",
+  ]
+}

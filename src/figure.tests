@@ -206,3 +206,39 @@ test "in any routine, only a slack string is red, and only a stalled light is ri
 ) {
   check_alerts(performance.perform(small.routine()), side)
 }
+
+test "a light is a white core in a halo of its color, and the stall ring goes around the core" {
+  scene = watch(samples.perform(samples.varied))
+  side = each(Side.all)
+  light = drawn(scene, side).light
+
+  // This is in the first stall.
+  seconds = 11.0
+  [ring, _, core] = scene.showing(
+    seconds,
+    each => each.name == "circle"
+      and each.get("cy") == light.get("cy")
+      and scene.center(each, seconds) == scene.center(light, seconds),
+  ) else panic("a stalled light is three circles")
+  expect ring.has_class("stall-ring") and core.get("fill") == "#fff"
+  expect ring.number("r") > core.number("r") > 0.0 and light.number("r") > core.number("r")
+
+  halo = scene.elements.find_where(each => each.get("id") == "halo-{side}")
+    else panic("a light has a halo")
+  expect scene.rest_of_group(halo + 1)
+    .all(stop => stop.get("stop-color") == drawing.light_color(side))
+}
+
+// Two frames with the same time would be a jump.
+test "a quick pattern keeps every frame, even after a hundred thousand counts" {
+  scene = watch(samples.perform("""
+    Endless: arm 1 cw, string 1 cw, 1000 counts, 100 repeats
+    Quick: arm 1 cw, string 4 ccw, 1 count
+    """))
+  for element in scene.elements {
+    for animation in element.animations.filter(each => not each.is_discrete) {
+      times = animation.times
+      for index in 1..times.size { expect times[index - 1] < times[index] }
+    }
+  }
+}

@@ -72,3 +72,45 @@ test "no panel or line of text covers another, or is off the page" (small: Small
     expect lines[..index].all(other => (other - line).length() >= 14.0)
   }
 }
+
+// The viewer ignores case, as HTML does. A browser doesn't, in an SVG.
+test "names are in the case that SVG needs, and every reference leads somewhere" {
+  svg = draw(samples.perform(samples.varied))
+  names = "animateTransform attributeName calcMode keyTimes radialGradient repeatCount viewBox"
+  for name in names.words() {
+    expect svg.count(name) > 0 and svg.count(name) == svg.lower_ascii().count(name.lower_ascii())
+  }
+
+  scene = viewer.open(svg)
+  for element in scene.elements {
+    for (_, value) in element.attributes {
+      id = value.strip_prefix("url(#") else continue
+      expect scene.elements.count(each => each.get("id") == id.trim_suffix(")")) == 1
+    }
+  }
+}
+
+// A line has no color of its own, so it can't be seen without its rule.
+test "the style sheet colors the arms, the strings and the alerts" {
+  scene = viewer.open(draw(samples.perform(samples.varied)))
+  [rules] =
+    scene.elements.filter(each => each.name == "style") else panic("there's one style sheet")
+  (selector, color) = each(
+    (".arm", "stroke: #"),
+    (".string", "stroke: #"),
+    (".slack-string", "stroke: {drawing.slack_color}"),
+    (".stall-ring", "stroke: {drawing.stall_color}"),
+    ("text.stall,", "fill: {drawing.stall_color}"),
+  )
+  expect rules.words.lines().any(rule => rule.words().first() == selector and rule.contains(color))
+}
+
+test "a long name or title is shortened in the picture, and printed whole" {
+  name = "Flower".repeat(10)
+  played = samples.perform("title = {name}\n{name}: arm 1 cw, string 3 ccw")
+  shown = viewer.open(draw(played)).words_at(2.0).filter(words => words.starts_with("Flower"))
+
+  // They're the title, the caption, the card and the count sheet.
+  expect shown.map(words => words.char_count()) == [56, 18, 21, 20]
+  expect sheet.text(played).count(name) == 2
+}

@@ -117,3 +117,21 @@ test "each part of any routine is captioned and marked on the bar while it happe
   check_captions(played)
   check_progress_bar(played)
 }
+
+test "the captions are on the stage, and its backdrop hides nothing" {
+  scene = watch(samples.perform(samples.varied))
+  expect scene.elements.find_last_where(each => each.has_class("panel")) == 0
+  for caption in scene.elements.filter(each => each.name == "text") {
+    place = scene.place(caption, caption.number("x"), caption.number("y"))
+    expect 0.0 < place.x < drawing.width / 2.0 and 20.0 < place.y < height
+  }
+}
+
+test "a viewer that can't animate shows the start, with no alert" {
+  moving = watch(samples.perform(samples.varied))
+  still = Scene { elements: moving.elements.map(each => Element { ..each, animations: [] }) }
+  expect still.words_at(0.0) == ["wind up"]
+  expect still
+    .showing(0.0, each => each.has_class("stall-ring") or each.has_class("slack-string"))
+    .is_empty()
+}
