@@ -1,6 +1,8 @@
 import vectors { vec2 }
 import ./body { Joint, Limb, Pose }
+import ./pattern { Pattern }
 import ./performance
+import ./ranges { Positive }
 import ./samples { HumanLength, HumanTempo, Small }
 
 fn wheel_slack(tempo: Int) -> List<Span> {
@@ -56,8 +58,13 @@ test "a span covers each moment when a string would have to push, and little mor
         if is_warned {
           // A sample that falls just where two steps meet belongs to both.
           at = progress * steps
-          step_ends = [(at - 1e-6).floor(), at.round(), (at + 1e-6).ceil()]
-          expect step_ends.any(end => measured_tension(performer, move, side, end / steps) < 1.0)
+          (first, last) = ((at - 1e-6).floor(), (at + 1e-6).ceil())
+          expect [first, at.round(), last].any(
+            end => measured_tension(performer, move, side, end / steps) < 1.0
+          )
+            or List
+              .filled_by(100, part => first + (last - first) * F64(part) / 100.0)
+              .any(inside => measured_tension(performer, move, side, inside / steps) < 1.0)
         }
       }
     }
@@ -81,4 +88,32 @@ test "slack is found in the middle of a move that starts and ends still" {
   expect timeline.moves[0].steps(steps_per_turn) == 360
   expect spans(Performer {}, timeline.moves, :right).size == 1
   expect spans(Performer {}, timeline.moves, :left).is_empty()
+}
+
+// Its tension is below zero for less than a degree, and above it at the checks on either side.
+test "a string that's slack only between two checks is warned about" {
+  played = samples.perform("tempo = 82\narm = 96\nstring = 96\nA: arm 2 ccw, string 2 cw, 1 count")
+  [first, second] = played.sections[1].right_slack else panic("it dips twice")
+  expect first.from < 2.1257 < first.to and first.to - first.from < 0.0014
+  expect second.from < 2.3743 < second.to and second.to - second.from < 0.0014
+}
+
+// As the tempo rises, this flower's slack narrows toward nothing, and slides across the checks.
+test "however brief the slack is, it's found, and none is made up" {
+  flower = Pattern { name: "flower", arm_turns: -2, string_turns: 2, counts: 1 }
+  move = Move { from: flower.pose(0), to: flower.pose(0), start: 0.0, counts: 0.5 }
+  string: Positive = each(96, 97)
+  for tempo in 60..=200 {
+    performer = Performer { arm: 96, string, tempo }
+    found = spans(performer, [move], :right)
+    var is_ever_slack = false
+    for part in 0..3600 {
+      progress = F64(part) / 3600.0
+      if performer.tension(move.swing(:right, progress)) >= 0.0 { continue }
+      is_ever_slack = true
+      expect found.any(span => span.from <= move.time_at(progress) <= span.to)
+    }
+
+    expect is_ever_slack or found.is_empty()
+  }
 }
