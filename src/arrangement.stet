@@ -18,7 +18,11 @@ pub fn Passage.phases(self) -> Int {
   @pattern.repeats * phases_per_repeat + @run_on
 }
 
-pub fn Passage.exit(self) -> Phase { (@entry + @phases()) % phases_per_repeat }
+pub fn Passage.exit(self) -> Phase {
+  claim result == (@entry + @run_on) % phases_per_repeat
+
+  (@entry + @phases()) % phases_per_repeat
+}
 
 // Whether a passage flows into `next` at the best moment, and within the limit, as measured at the
 // very phase where it ends. Or else it stalls straight after its repeats, and no moments that are

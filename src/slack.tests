@@ -59,12 +59,9 @@ test "a span covers each moment when a string would have to push, and little mor
           // A sample that falls just where two steps meet belongs to both.
           at = progress * steps
           (first, last) = ((at - 1e-6).floor(), (at + 1e-6).ceil())
-          expect [first, at.round(), last].any(
-            end => measured_tension(performer, move, side, end / steps) < 1.0
-          )
-            or List
-              .filled_by(100, part => first + (last - first) * F64(part) / 100.0)
-              .any(inside => measured_tension(performer, move, side, inside / steps) < 1.0)
+          var places: List<F64> = [first, at.round(), last]
+          for part in 1..100 { places.push(first + (last - first) * F64(part) / 100.0) }
+          expect places.any(place => measured_tension(performer, move, side, place / steps) < 1.0)
         }
       }
     }
