@@ -1,7 +1,7 @@
 // Decides where each pattern of a routine is joined and left.
 import ./pattern { Pattern, Phase, phases_per_repeat }
-import ./routine { Routine }
-import ./transition { Transition, can_flow, gap_at, is_best }
+import ./routine { Routine, Smoothness }
+import ./transition { Match, Transition, can_flow, gap_at, is_best }
 
 // One pattern, as it's played.
 pub data Passage {
@@ -93,6 +93,19 @@ fn lead_into(routine: Routine, pattern: Pattern, entry: Phase, next: Pattern) ->
     :stall(_) => 0
   }
 
-  smooth_exits = matches.filter(each => each.gap.is_within(limit)).map(each => each.exit)
-  Passage { pattern, entry, run_on, leaving, smooth_exits }
+  Passage { pattern, entry, run_on, leaving, smooth_exits: exits_within(matches, limit) }
+}
+
+fn exits_within(matches: [Match], limit: Smoothness) -> List<Phase> {
+  claim every each in matches {
+    if each.gap.is_within(limit) { result.has(each.exit) }
+  }
+
+  claim every exit in result {
+    matches.any(each => each.exit == exit and each.gap.is_within(limit))
+  }
+
+  claim result.is_empty() == not matches.any(each => each.gap.is_within(limit))
+
+  matches.filter(each => each.gap.is_within(limit)).map(each => each.exit)
 }

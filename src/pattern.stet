@@ -57,10 +57,9 @@ proof fn leaves_lowest_terms(a: Positive, b: Positive) {
 
   spec common = a.gcd(b)
   spec rest = (a / common).gcd(b / common)
-  prove a == a / common / rest * (common * rest)
-  prove b == b / common / rest * (common * rest)
+
+  // A factor that was left over would make a common divisor that's greater than the greatest.
   prove a % (common * rest) == 0 and b % (common * rest) == 0
-  prove common * rest <= common
 }
 
 // If the arm and the string have both made whole turns after `ticks / per_count` counts, then at
@@ -154,11 +153,11 @@ pub proof fn no_pose_comes_twice(pattern: Pattern, first: Phase, second: Phase) 
   spec arm = pattern.arm_turns_per_repeat().abs()
   spec string = pattern.string_turns_per_repeat().abs()
   if identical(pattern.pose(first).right, pattern.pose(second).right) {
+    // Both joints would have made whole turns in between, though their turns share no factor.
     prove arm * (second - first) % full_turn == 0
     prove string * (second - first) % full_turn == 0
     euclid_keeps_multiples(arm, string, second - first, full_turn)
     closings_are_greatest(pattern, euclid(arm, string) * pattern.closings())
-    prove euclid(arm, string) == 1
   }
 }
 

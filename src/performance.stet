@@ -124,14 +124,13 @@ pub fn perform(routine: Routine) -> Performance {
   var performance = Performance { routine }
   passages = arrange(routine)
   for index, passage in passages {
-    invariant performance.routine == routine
     invariant performance.sections.size == 2 * index
-    invariant performance.named_moves() == performance.timeline.moves.size
     invariant if index > 0 { performance.sections[0].part is :wind_up }
     invariant every i in 0..index {
       performance.sections[2 * i + 1].part is :play(played) and played == passages[i]
     }
 
+    // The latest pattern's flow or stall is still to come, since it needs this pattern's pose.
     invariant every i in 1..index { follows(performance.sections[2 * i].part, passages[i - 1]) }
 
     first_pose = passage.pattern.pose(passage.entry)
