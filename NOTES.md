@@ -31,8 +31,8 @@
 - A stall brakes for 1.5 counts, holds with the strings hanging for 0.5 to 1.5 so that it ends on a
   whole count, and launches for 1.5.
 - A string is slack where gravity and the hand's motion would need it to push. That's checked in
-  transitions too, and its start and end are rounded outward to about a degree of a turn. It's only a
-  warning: the exit code is 0, and the animation keeps the string straight and turns it red.
+  transitions too, and its start and end are rounded outward to about a degree of a turn. It's only
+  a warning: the exit code is 0, and the animation keeps the string straight and turns it red.
 - A card dots its pattern's slack every 3 degrees, so a briefer one may be missing there. The count
   sheet and the animation have them all.
 - A setting applies to the whole routine, wherever it stands. Giving one twice is a mistake, and so is

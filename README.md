@@ -48,22 +48,47 @@ turns in one repeat, to about 3 seconds for two patterns of 100 turns, and 45 fo
 
 ## What's proved, and what's tested
 
-Proved:
-- In a pattern's repeat length, the arm and the string each make whole turns, and they both do so in
-  no shorter time.
-- The routine is arranged with every pattern in its order, for its repeats and less than one more.
-- In that arrangement, each transition is a stall, or else its gap is within the limit at the very
-  moments where one pattern is left and the next is joined. Measuring the gap is only tested, against
-  a separate model.
-- A stall is chosen only if none of the matches that were found is within the limit. Finding them is
-  only tested.
-- Each move begins with exactly the angles and rates that the last one ended with, and the turn that's
-  planned for each joint lands it on its next angle.
-- Every part of the performance has an entry for the count sheet, and a stall's is labeled STALL.
+Proved, for every routine that has been read:
+- **Repeats.** In a pattern's repeat length, the arm and the string each make whole turns, and they
+  both do so in no shorter time. The length is in lowest terms. The right arm and string make just
+  those turns from pose to pose, and as a pair they take no pose twice in a repeat. The left hand's
+  poses are only tested.
+- **Patterns.** She winds up, plays every pattern in its order, for its repeats and less than one
+  more, and winds down. Converting those repeats to counts, in floating point, is only tested.
+- **Flows.** Each transition is a stall, or else its gap is within the limit at the very moments
+  where one pattern is left and the next is joined. Of the moments that the search tries, a flow
+  takes the smoothest, and of equals the earliest. Measuring a gap is only tested.
+- **Stalls.** She stalls only if no two moments that the search tries are within the limit, and it
+  tries every 2 degrees of each pattern's faster joint. Nothing is proved about the moments in
+  between.
+- **The stop.** Wherever a stall is arranged, she holds a pose with both arms still and both strings
+  hanging. The hold is 0.5 to 1.5 counts, give or take a thousandth, in a routine's first billion
+  counts.
+- **No jumps.** Each move begins when the last one ends, with exactly the angles and rates that it
+  ended with, and the turn that's planned for each joint lands it on its next angle. She ends in the
+  pose that she began in. The curve between a move's two ends is only tested, and so is adding up
+  the counts.
+- **The sheet.** Every move belongs to one part of the performance, and every part has an entry for
+  the count sheet. A stall's is labeled STALL, a flow's is labeled flow, and a pattern's has its
+  name. The rest of each entry, and printing it, are only tested.
+
+The proofs are about runs that finish, and don't rule out a panic. That numbers stay finite and in
+range, and that each move takes some time, is checked as the program runs.
 
 Only tested, on generated routines and worked examples:
-- Turning the arrangement into moves, with a full stop in each stall, and the curves between their
-  ends. So is the result that lights never jump in place or velocity, even when the animation loops.
-- Arms and strings keep their lengths. A pose holds only angles, and the SVG only rotates them.
-- Slack warnings, against Newton's law applied to the lights' paths.
-- Reading the routine, counting petals, and what the sheet and the SVG show.
+- Where each hand and light is on any count, and each gap, against a separate model
+  (src/model.tests).
+- That lights never jump in place or velocity, even when the animation loops, and that no joint is
+  whipped around to close a gap.
+- That arms and strings keep their lengths. A pose holds only angles, and the SVG only rotates them.
+- Slack warnings, against Newton's law applied to the lights' paths, and for slack so brief that it
+  falls between two of the program's checks.
+- What the SVG shows. A small viewer (src/viewer.tests) plays it, and the tests look at the
+  captions, lights, trails, stall rings, red strings and progress bar at chosen seconds, and at each
+  card's flowers and marks. No test runs a browser, so the glow and the fonts are checked only by
+  eye.
+- The sheet's counts, times, cues, gaps and warnings, by reading them back.
+- Reading the routine, counting petals, the exit codes, and saving the picture.
+
+The SVG gives each time to a billionth of the whole routine. Frames that are closer than that share
+a time, which skips less than a millisecond even in a routine that lasts ten days.
