@@ -42,3 +42,26 @@ test "of equally smooth exits, a pattern that's joined partway takes the first a
   expect passages[1..].map(passage => (passage.entry, passage.run_on))
     == [(3_148_000, 0), (3_148_000, 0)]
 }
+
+// Midway between two petals, these share every place and velocity exactly.
+test "two patterns that match exactly flow, however tight the limit" {
+  passages = arranged("""
+    position limit = 1
+    velocity limit = 5
+    Antispin: arm 1 cw, string 3 ccw
+    Inspin: arm 1 ccw, string 5 ccw
+    """)
+  some(:flow(found)) = passages[0].leaving else panic("she stalls")
+  expect found.gap == transition.Gap { position_mm: 0, velocity_mm: 0 }
+  expect (found.exit - 450_000).abs() <= 1 and (found.entry - 3_150_000).abs() <= 1
+}
+
+// At their closest, these are about a tenth inside the limit.
+test "a flow that lasts for less than 2 degrees is found" {
+  passages = arranged("""
+    tempo = 120
+    One: arm 1 cw, string 5 ccw, 3 counts
+    Two: arm 2 cw, string 5 ccw, 3 counts
+    """)
+  expect passages[0].leaving is some(:flow(_))
+}
