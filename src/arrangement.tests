@@ -1,3 +1,8 @@
+import ./body { Performer }
+import ./ranges { Positive }
+import ./samples { HumanLength, HumanTempo, Small }
+import ./transition { Gap }
+
 fn arranged(text: Str) -> List<Passage> { arrange(routine.parse(text)) }
 
 test "a lone pattern plays just its repeats" {
@@ -52,7 +57,7 @@ test "two patterns that match exactly flow, however tight the limit" {
     Inspin: arm 1 ccw, string 5 ccw
     """)
   some(:flow(found)) = passages[0].leaving else panic("she stalls")
-  expect found.gap == transition.Gap { position_mm: 0, velocity_mm: 0 }
+  expect found.gap == Gap { position_mm: 0, velocity_mm: 0 }
   expect (found.exit - 450_000).abs() <= 1 and (found.entry - 3_150_000).abs() <= 1
 }
 
@@ -64,4 +69,63 @@ test "a flow that lasts for less than 2 degrees is found" {
     Two: arm 2 cw, string 5 ccw, 3 counts
     """)
   expect passages[0].leaving is some(:flow(_))
+}
+
+// The tightest limit, in cm or cm/s, that leaves a hundredth of itself and a millimeter to spare.
+fn limit_above(millimeters: u32) -> Positive? {
+  Positive.of(((Int(millimeters) + 1) * 10).ceil_div(99))
+}
+
+// A small gap, found by trying ten times as many moments around the search's closest pair.
+fn narrow_gap(performer: Performer, from: Pattern, to: Pattern) -> Gap {
+  closest = transition.closest_matches(performer, Smoothness {}, from, to)
+      .min_by(each => size_of(each.gap))
+    else panic("some moments are tried")
+
+  var gaps = List<Gap>()
+  for exit_step in -10..=10 {
+    for entry_step in -10..=10 {
+      exit = closest.exit + exit_step * 2000 / from.most_turns_per_repeat()
+      entry = closest.entry + entry_step * 2000 / to.most_turns_per_repeat()
+      gaps.push(
+        gap_at(
+          performer,
+          from,
+          exit.floor_mod(phases_per_repeat),
+          to,
+          entry.floor_mod(phases_per_repeat),
+        )
+      )
+    }
+  }
+
+  gaps.min_by(size_of) else panic("there are gaps")
+}
+
+fn size_of(gap: Gap) -> Int { max(Int(gap.position_mm) * 75, Int(gap.velocity_mm) * 10) }
+
+// Two patterns come close if both joints differ by the same turns, so those are tried as well.
+test "she never stalls if any two moments at all are within the limit, with a little to spare" (
+  small: Small,
+  tempo: HumanTempo,
+  length: HumanLength,
+) {
+  performer = each(small.performer, Performer { arm: length, string: length, tempo })
+  [from, other, _] = small.routine().patterns else panic("a small routine has three patterns")
+  var followers = [other].list()
+  for more in [-2, -1, 1, 2] {
+    (arm_turns, string_turns) = (from.arm_turns + more, from.string_turns + more)
+    if arm_turns != 0 or string_turns != 0 {
+      followers.push(Pattern { ..from, arm_turns, string_turns })
+    }
+  }
+
+  for to in followers {
+    gap = narrow_gap(performer, from, to)
+    position = limit_above(gap.position_mm) else continue  // No limit is that loose.
+    velocity = limit_above(gap.velocity_mm) else continue
+    smoothness = Smoothness { position, velocity }
+    expect arrange(Routine { performer, smoothness, patterns: [from, to] })[0].leaving
+      is some(:flow(_))
+  }
 }
