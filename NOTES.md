@@ -23,9 +23,11 @@
 - Counts start at 0. She winds up from rest in 2 counts and winds down in 2, so the animation loops.
 - The first pattern, and any after a stall, starts with the right arm and string hanging down.
 - An arm or a string with 0 turns hangs down, whatever the timing. They can't both have 0.
-- The search tries every 2 degrees of each pattern's faster joint, so it can miss a flow that only
-  just meets the limit. Gaps are measured to the nearest mm and mm/s, and one at the limit flows.
-- Both hands change pattern at the same moment: the smoothest one, and of equals the earliest.
+- The search tries every 2 degrees of each pattern's faster joint, and looks between those before it
+  stalls. It can miss only a flow that uses over 99% of the limit. Gaps are measured to the nearest
+  mm and mm/s, and one at the limit flows.
+- Both hands change pattern at the same moment: the smoothest that was tried, and of equals the
+  earliest. A stall's "closest" is also the closest that was tried.
 - A flow's small gap is closed in the next pattern's first third of a turn, measured by the fastest
   joint of either pattern. That time counts toward the new pattern's repeats.
 - A stall brakes for 1.5 counts, holds with the strings hanging for 0.5 to 1.5 so that it ends on a

@@ -56,11 +56,10 @@ Proved, for every routine that has been read:
 - **Patterns.** She winds up, plays every pattern in its order, for its repeats and less than one
   more, and winds down. Converting those repeats to counts, in floating point, is only tested.
 - **Flows.** Each transition is a stall, or else its gap is within the limit at the very moments
-  where one pattern is left and the next is joined. Of the moments that the search tries, a flow
-  takes the smoothest, and of equals the earliest. Measuring a gap is only tested.
-- **Stalls.** She stalls only if no two moments that the search tries are within the limit, and it
-  tries every 2 degrees of each pattern's faster joint. Nothing is proved about the moments in
-  between.
+  where one pattern is left and the next is joined. Measuring a gap is only tested.
+- **Stalls.** The search first tries every 2 degrees of each pattern's faster joint. She stalls only
+  if no two of those moments are within the limit. A flow is at least as smooth as any two of them,
+  and of equals it's the earliest. The search between those moments is only tested.
 - **The stop.** Wherever a stall is arranged, she holds a pose with both arms still and both strings
   hanging. The hold is 0.5 to 1.5 counts, give or take a thousandth, in a routine's first billion
   counts.
@@ -78,6 +77,7 @@ range, and that each move takes some time, is checked as the program runs.
 Only tested, on generated routines and worked examples:
 - Where each hand and light is on any count, and each gap, against a separate model
   (src/model.tests).
+- That she never stalls where any two moments at all are within 99% of the limit.
 - That lights never jump in place or velocity, even when the animation loops, and that no joint is
   whipped around to close a gap.
 - That arms and strings keep their lengths. A pose holds only angles, and the SVG only rotates them.

@@ -86,7 +86,7 @@ fn lead_into(routine: Routine, pattern: Pattern, entry: Phase, next: Pattern) ->
   }
 
   limit = routine.smoothness
-  matches = transition.closest_matches(routine.performer, limit, pattern, next)
+  matches = transition.find_matches(routine.performer, limit, pattern, next)
   leaving = transition.choose(matches, limit, entry)
   run_on = match leaving {
     :flow(found) => transition.phases_until(entry, found.exit)

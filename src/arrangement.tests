@@ -1,6 +1,5 @@
 import ./body { Performer }
-import ./ranges { Positive }
-import ./samples { HumanLength, HumanTempo, Small }
+import ./samples { HumanLength, HumanTempo, Small, limit_above }
 import ./transition { Gap }
 
 fn arranged(text: Str) -> List<Passage> { arrange(routine.parse(text)) }
@@ -69,11 +68,6 @@ test "a flow that lasts for less than 2 degrees is found" {
     Two: arm 2 cw, string 5 ccw, 3 counts
     """)
   expect passages[0].leaving is some(:flow(_))
-}
-
-// The tightest limit, in cm or cm/s, that leaves a hundredth of itself and a millimeter to spare.
-fn limit_above(millimeters: u32) -> Positive? {
-  Positive.of(((Int(millimeters) + 1) * 10).ceil_div(99))
 }
 
 // A small gap, found by trying ten times as many moments around the search's closest pair.

@@ -64,6 +64,19 @@ pub fn Performer.light_velocity(self, swing: Swing) -> Point {
     + swing.string.heading().perpendicular() * (F64(@string) * @radians_per_second(swing.string))
 }
 
+// The most that a hand's or a light's place can change in a second, while both joints turn
+// steadily.
+pub fn Performer.top_speed(self, swing: Swing) -> F64 {
+  F64(@arm) * @radians_per_second(swing.arm).abs()
+    + F64(@string) * @radians_per_second(swing.string).abs()
+}
+
+// The same, for a light's velocity.
+pub fn Performer.top_acceleration(self, swing: Swing) -> F64 {
+  F64(@arm) * @radians_per_second(swing.arm).powi(2)
+    + F64(@string) * @radians_per_second(swing.string).powi(2)
+}
+
 const gravity = 981.0  // cm/s²
 
 // The string's pull on the light for each unit of its mass, in cm/s². A string can't push, so it

@@ -2,6 +2,7 @@
 import ./body { Performer }
 import ./pattern { Direction, Pattern, Timing }
 import ./performance { Performance }
+import ./ranges { Positive }
 import ./routine { Routine, Smoothness }
 
 // One flow, and then one stall.
@@ -35,6 +36,11 @@ pub fn seconds_at(played: Performance, count: F64) -> F64 {
 // Just after one count, just before another, and in between.
 pub fn moments_in(start: F64, end: F64) -> List<F64> {
   [0.0013, 0.2917, 0.5431, 0.9987].map(share => start + share * (end - start))
+}
+
+// The tightest limit, in cm or cm/s, that leaves a hundredth of itself and a millimeter to spare.
+pub fn limit_above(millimeters: u32) -> Positive? {
+  Positive.of(((Int(millimeters) + 1) * 10).ceil_div(99))
 }
 
 pub type HumanTempo = Int where 40 <= it <= 200

@@ -3,8 +3,13 @@ import ./body { Limb, Performer, Point }
 import ./pattern { Pattern, Phase, phases_per_repeat }
 import ./routine { Smoothness }
 
-// The search tries every two degrees of each pattern's faster joint.
+// The search tries every two degrees of each pattern's faster joint. If none of those flows, it
+// looks between them.
 const samples_per_turn = 180
+
+// It looks until it has ruled out any gap within this share of the limit. Going on to the very
+// limit would take far longer, for two circles that just miss it all the way around.
+const sure_share = 0.99
 
 // The largest difference between two poses, to the nearest millimeter and millimeter a second.
 // The position covers both hands and both lights, and the velocity covers both lights.
@@ -155,6 +160,107 @@ pub fn closest_matches(
     entry = closest_entry(exit, entries, limit)
     Match { exit: exit.phase, entry, gap: gap_at(performer, from, exit.phase, to, entry) }
   })
+}
+
+// The matches to choose from. Those between the tries are only needed to avoid a stall.
+pub fn find_matches(
+  performer: Performer,
+  limit: Smoothness,
+  from: Pattern,
+  to: Pattern,
+) -> List<Match> {
+  claim result.size >= tries(from)
+  claim result[..tries(from)] == closest_matches(performer, limit, from, to)
+  claim if can_flow(performer, limit, from, to) { result.any(each => each.gap.is_within(limit)) }
+  claim every each in result {
+    each.gap == gap_at(performer, from, each.exit, to, each.entry)
+  }
+
+  tried = closest_matches(performer, limit, from, to)
+  if tried.any(each => each.gap.is_within(limit)) { return tried }
+
+  search = Search { performer, limit, from, to }
+  tried + search.near_misses(tried).map(miss => search.closest_in(miss.0, miss.1))
+}
+
+// A search between the tries.
+data Search { performer: Performer, limit: Smoothness, from: Pattern, to: Pattern }
+
+// The phases from `first` to `last`, including both.
+data Stretch { first: Phase, last: Phase }
+
+// From one try up to the next.
+fn tried_stretch(pattern: Pattern, index: Int) -> Stretch {
+  is_last = index == tries(pattern) - 1
+  end = if is_last { phases_per_repeat } else { tried_phase(pattern, index + 1) }
+  Stretch { first: tried_phase(pattern, index), last: end - 1 }
+}
+
+fn Stretch.halves(self) -> List<Stretch> {
+  if @first == @last { return [self] }
+  middle = (@first + @last + 1) / 2
+  [Stretch { first: @first, last: middle - 1 }, Stretch { first: middle, last: @last }]
+}
+
+// The most that any place and any velocity can change in this many phases, in cm and cm/s.
+fn drift(performer: Performer, pattern: Pattern, phases: Int) -> (F64, F64) {
+  swing = pattern.pose(0).right.swing()
+  seconds = performer.seconds(pattern.counts_for(phases))
+  (performer.top_speed(swing) * seconds, performer.top_acceleration(swing) * seconds)
+}
+
+// The widest gap that could still lead to a flow, if the exit and the entry may be this much later.
+fn Search.leeway(self, exit_phases: Int, entry_phases: Int) -> Gap {
+  (exit_place, exit_velocity) = drift(@performer, @from, exit_phases)
+  (entry_place, entry_velocity) = drift(@performer, @to, entry_phases)
+  Gap {
+    position_mm: millimeters(sure_share * F64(@limit.position) + exit_place + entry_place),
+    velocity_mm: millimeters(sure_share * F64(@limit.velocity) + exit_velocity + entry_velocity),
+  }
+}
+
+fn Gap.fits_in(self, other: Gap) -> Bool {
+  @position_mm <= other.position_mm and @velocity_mm <= other.velocity_mm
+}
+
+// The stretches of exits and of entries that could hold a flow. `tried` has each exit's closest
+// match, which rules out most exits at once.
+fn Search.near_misses(self, tried: [Match]) -> List<(Stretch, Stretch)> {
+  leeway = @leeway(phases_per_repeat / tries(@from), phases_per_repeat / tries(@to))
+  entries = samples(@performer, @to)
+  var misses = List<(Stretch, Stretch)>()
+  for i, closest in tried {
+    if closest.gap.roughness(@limit) > leeway.roughness(@limit) { continue }
+
+    exit = sample(@performer, @from, closest.exit)
+    for j, entry in entries {
+      if gap_between(exit, entry).fits_in(leeway) {
+        misses.push((tried_stretch(@from, i), tried_stretch(@to, j)))
+      }
+    }
+  }
+
+  misses
+}
+
+// Halves both stretches again and again, until each pair of parts flows or is ruled out. That
+// ends, since two single phases have no leeway beyond the limit.
+fn Search.closest_in(self, exits: Stretch, entries: Stretch) -> Match {
+  claim result.gap == gap_at(@performer, @from, result.exit, @to, result.entry)
+
+  gap = gap_at(@performer, @from, exits.first, @to, entries.first)
+  var closest = Match { exit: exits.first, entry: entries.first, gap }
+  leeway = @leeway(exits.last - exits.first, entries.last - entries.first)
+  if gap.is_within(@limit) or not gap.fits_in(leeway) { return closest }
+
+  for exit_half in exits.halves() {
+    for entry_half in entries.halves() {
+      found = @closest_in(exit_half, entry_half)
+      if found.gap.roughness(@limit) < closest.gap.roughness(@limit) { closest = found }
+    }
+  }
+
+  closest
 }
 
 // How many phases it takes to get from one phase to another, going forward.

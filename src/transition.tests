@@ -1,8 +1,7 @@
 import ./body { Side }
 import ./model
 import ./pattern { Direction, Timing }
-import ./ranges { Positive }
-import ./samples { HumanLength, HumanTempo }
+import ./samples { HumanLength, HumanTempo, limit_above }
 
 const antispin = Pattern { name: "antispin", arm_turns: 1, string_turns: -3 }
 const extension = Pattern { name: "extension", arm_turns: -1, string_turns: -1 }
@@ -13,7 +12,7 @@ fn between(
   ready: Phase = 0,
   limit: Smoothness = Smoothness {},
 ) -> Transition {
-  choose(closest_matches(Performer {}, limit, from, to), limit, ready)
+  choose(find_matches(Performer {}, limit, from, to), limit, ready)
 }
 
 fn exactly(exit: Phase, entry: Phase) -> Transition {
@@ -100,8 +99,6 @@ test "each gap is the one that a plain model measures" (
   expect (F64(found.gap.velocity_mm) - velocity * 10.0).abs() <= 0.501
 }
 
-// The nearest samples are a degree away at most, which for these patterns makes up to 4.2 cm and
-// 30 cm/s of difference.
 test "any two moments that are clearly within the limit lead to a flow" (
   first: Small,
   second: Small,
@@ -109,10 +106,23 @@ test "any two moments that are clearly within the limit lead to a flow" (
   entry: Phase,
 ) {
   gap = gap_at(Performer {}, first.pattern(), exit, second.pattern(), entry)
-  position = Positive(Int(gap.position_mm) / 10 + 6)
-  velocity = Positive.of(Int(gap.velocity_mm) / 10 + 32) else return  // No limit is that loose.
+  position = limit_above(gap.position_mm) else panic("a gap is at most 240 cm")
+  velocity = limit_above(gap.velocity_mm) else return  // No limit is that loose.
   expect between(first.pattern(), second.pattern(), limit: Smoothness { position, velocity })
     is :flow(_)
+}
+
+// The search rules out whole stretches by this, so a drift that's too small would lose flows.
+test "no place or velocity changes by more than a pattern's drift" (
+  performer: Performer,
+  pattern: Pattern,
+  phase: Phase,
+  later: u16,
+) {
+  gap = gap_at(performer, pattern, phase, pattern, (phase + Int(later)) % phases_per_repeat)
+  (place, velocity) = drift(performer, pattern, Int(later))
+  expect F64(gap.position_mm) <= place * 10.0 + 0.501
+  expect F64(gap.velocity_mm) <= velocity * 10.0 + 0.501
 }
 
 // Each light goes at 2,000 cm x 1,000 turns x 2 pi x 1,000 counts a minute, in opposite directions.
