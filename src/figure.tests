@@ -124,44 +124,59 @@ test "at any second, each light is where she has it, on an arm and a string of f
   }
 }
 
+// A browser adds up a path's length in single precision.
 fn point_along(route: [Point], distance: F64) -> Point {
-  var left = distance
+  var covered: F32 = 0.0
   for index in 1..route.size {
     piece = route[index] - route[index - 1]
-    if left < piece.length() { return route[index - 1] + piece * (left / piece.length()) }
-    left -= piece.length()
+    next = covered + F32(piece.length())
+    if distance < F64(next) {
+      return route[index - 1] + piece * ((distance - F64(covered)) / F64(next - covered))
+    }
+
+    covered = next
   }
 
   route[route.size - 1]
 }
 
-test "a glowing trail of its own color ends at each light" {
-  played = samples.perform(samples.varied)
+fn check_trails(played: Performance, side: Side) {
   scene = watch(played)
-  side = each(Side.all)
   light = drawn(scene, side).light
-  strokes = scene.showing(
-    0.0,
-    each => each.name == "use" and scene.inherited(each, "stroke") == drawing.light_color(side),
-  )
-  expect strokes.size > 0
+  for count in moments_in(0.0, played.timeline.counts()) {
+    seconds = seconds_at(played, count)
+    strokes = scene.showing(
+      seconds,
+      each => each.name == "use" and scene.inherited(each, "stroke") == drawing.light_color(side),
+    )
+    expect strokes.size == Stroke.all.size
 
-  for stroke in strokes {
-    expect scene.inherited(stroke, "filter") == "url(#glow)"
-    path = scene.elements.first_where(each => each.get("id") == stroke.text("href")[1..])
+    path = scene.elements.first_where(each => each.get("id") == strokes[0].text("href")[1..])
       else panic("a stroke has a route")
     route = scene.points(path)
-    [before, gap, dash, after] =
-      stroke.text("stroke-dasharray").words().map(number) else panic("a stroke is one dash")
-    expect before == 0.0 and after == 0.0 and 10.0 < dash < gap
+    for stroke in strokes {
+      expect stroke.text("href") == strokes[0].text("href")
+      expect scene.inherited(stroke, "filter") == "url(#glow)"
+      [before, gap, dash, after] =
+        stroke.text("stroke-dasharray").words().map(number) else panic("a stroke is one dash")
+      expect before == 0.0 and after == 0.0 and 10.0 < dash < gap
 
-    trail_group = scene.elements[stroke.parent else panic("a stroke is in a group")]
-    for count in moments_in(0.0, played.timeline.counts()) {
-      seconds = seconds_at(played, count)
+      trail_group = scene.elements[stroke.parent else panic("a stroke is in a group")]
       offset = trail_group.animated("stroke-dashoffset", seconds) else panic("a trail slides")
       expect (point_along(route, gap + dash - offset) - scene.center(light, seconds)).length() < 1.0
     }
   }
+}
+
+test "a glowing trail of its own color ends at each light" {
+  check_trails(samples.perform(samples.varied), each(Side.all))
+}
+
+test "a trail is still with its light after eight minutes" {
+  check_trails(
+    samples.perform("tempo = 120\nA: arm 1 cw, string 2 ccw, 2 counts, 500 repeats"),
+    :right,
+  )
 }
 
 fn check_alerts(played: Performance, side: Side) {
