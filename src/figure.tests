@@ -1,6 +1,6 @@
 // These tests read the markup back and replay it, as a browser would.
 import ./performance
-import ./samples { Small, moments_in, seconds_at }
+import ./samples { HumanLength, Small, moments_in, seconds_at }
 import ./stage
 import ./viewer { Element, Scene }
 
@@ -177,6 +177,24 @@ test "a trail is still with its light after eight minutes" {
     samples.perform("tempo = 120\nA: arm 1 cw, string 2 ccw, 2 counts, 500 repeats"),
     :right,
   )
+}
+
+type ManyTurns = Int where 1 <= it <= 200
+
+// Each pattern goes on for about `turns` turns of its faster joint.
+test "in any routine, however long, each trail ends at its light" (
+  small: Small,
+  lengths: (HumanLength, HumanLength),
+  turns: ManyTurns,
+  side: Side,
+) {
+  performer = Performer { ..small.performer, arm: lengths.0, string: lengths.1 }
+  var listed = Small { ..small, performer }.routine()
+  for edit pattern in listed.patterns {
+    pattern.repeats = turns.ceil_div(pattern.most_turns_per_repeat())
+  }
+
+  check_trails(performance.perform(listed), side)
 }
 
 fn check_alerts(played: Performance, side: Side) {
