@@ -26,6 +26,17 @@ pub fn Loop.animate(self, attribute: Attribute, keys: [Key]) -> Html {
   )
 }
 
+// Makes keys for part of the loop last for all of it, by holding their first and last values.
+pub fn Loop.held(self, keys: [Key]) -> List<Key> {
+  require keys.size > 0
+
+  var whole = copy keys
+  if keys[0].count > 0.0 { whole.insert(0, Key { ..keys[0], count: 0.0 }) }
+  last = keys[keys.size - 1]
+  if last.count < @counts { whole.push(Key { ..last, count: @counts }) }
+  whole
+}
+
 // Shows `content` only between the two counts of each pair. The pairs have to be in order. A viewer
 // that can't animate shows what's there at the start.
 pub fn Loop.during(self, spans: [(F64, F64)], content: Html) -> Html {

@@ -26,6 +26,9 @@ table Stroke | length: F64 | width: F64 | opacity: F64 {
 // A trail's length, in circles at full reach.
 const trail_circles = 1.6
 
+// How far a light goes on one leg of its route, in pixels.
+const leg_length = 10_000.0
+
 // How far below her shoulders her feet are, in arms.
 const feet_depth = 2.25
 
@@ -75,40 +78,86 @@ fn frames_of(played: Performance, view: View, side: Side) -> List<Frame> {
 // The same direction as `angle`, but within half a turn of `near`.
 fn unwrapped(angle: F64, near: F64) -> F64 { angle + (near - angle).round() }
 
-// The whole route is one closed path, and the trail is a dash that slides along it. Every stroke's
-// dash ends where its dash pattern does, so they all share one offset.
+// A trail is a dash that slides along the light's route. A browser measures a path in single
+// precision, so on a long one the dash would drift from its light. So the route is cut into legs,
+// which are shown in turn.
 fn trail(view: View, clock: Loop, side: Side, frames: [Frame]) -> Html {
-  var distances: List<F64> = [0.0]
-  for index in 1..frames.size {
-    distances.push(distances[index - 1] + (frames[index].light - frames[index - 1].light).length())
+  route = frames.map(frame => frame.light)
+  distances = distances_along(route)
+  circle = tau * (view.arm_length() + view.string_length())
+  trail_length = min(trail_circles * circle, 0.9 * distances[distances.size - 1])
+
+  var legs = List<Html>(), first = 0
+  for last in 1..frames.size {
+    if last < frames.size - 1 and distances[last] - distances[first] < leg_length { continue }
+
+    behind = route_behind(route, first, trail_length)
+    legs.push(leg(clock, side, legs.size, behind, frames[first..last + 1], trail_length))
+    first = last
   }
 
-  route_length = distances[distances.size - 1]
+  "<g class='trail' stroke='{drawing.light_color(side)}'>\n{legs}</g>\n"
+}
+
+fn distances_along(route: [Point]) -> List<F64> {
+  var distances: List<F64> = [0.0]
+  for index in 1..route.size {
+    distances.push(distances[index - 1] + (route[index] - route[index - 1]).length())
+  }
+
+  distances
+}
+
+// The points that lead up to `route[end]`, for at least `length`. The animation loops, so the
+// route's end leads up to its start.
+fn route_behind(route: [Point], end: Size, length: F64) -> List<Point> {
+  var points = List<Point>(), index = end, covered = 0.0
+  while covered < length {
+    before = (index - 1).floor_mod(route.size)
+    covered += (route[index] - route[before]).length()
+    points.push(route[before])
+    index = before
+  }
+
+  points.reversed()
+}
+
+// A leg's path begins `behind` its first frame, so that the trail is already whole there. Every
+// stroke's dash ends where its dash pattern does, so they all share one offset.
+fn leg(
+  clock: Loop,
+  side: Side,
+  number: Int,
+  behind: [Point],
+  frames: [Frame],
+  trail_length: F64,
+) -> Html {
+  path = behind + frames.map(frame => frame.light)
+  distances = distances_along(path)
+
+  // The pattern is longer than the path, so that no second dash is on it.
+  period = distances[distances.size - 1] + trail_length
   offsets = List.filled_by(frames.size, index => Key {
     count: frames[index].count,
-    value: route_length - distances[index],
+    value: period - distances[behind.size + index],
   })
-
-  trail_length =
-    min(trail_circles * tau * (view.arm_length() + view.string_length()), 0.9 * route_length)
 
   var strokes = List<Html>()
   for stroke in Stroke.all {
     dash = (stroke.length * trail_length).round_to(2)
-    gap = (route_length - dash).round_to(2)
+    gap = (period - dash).round_to(2)
     strokes.push("""
-      <use href='#route-{side}' stroke-dasharray='0 {gap} {dash} 0' stroke-width='{stroke.width}' stroke-opacity='{stroke.opacity}'/>
+      <use href='#route-{side}-{number}' stroke-dasharray='0 {gap} {dash} 0' stroke-width='{stroke.width}' stroke-opacity='{stroke.opacity}'/>
 
       """)
   }
 
-  route = drawing.line_through(frames.map(frame => frame.light))
-  """
-    <defs><path id='route-{side}' d='{route}'/></defs>
-    <g class='trail' stroke='{drawing.light_color(side)}'>
-    {clock.animate(:dash_offset, offsets)}{strokes}</g>
+  clock.during([(frames[0].count, frames[frames.size - 1].count)], """
+    <defs><path id='route-{side}-{number}' d='{drawing.line_through(path)}'/></defs>
+    <g stroke-dashoffset='{offsets[0].value.round_to(2)}'>
+    {clock.animate(:dash_offset, clock.held(offsets))}{strokes}</g>
 
-    """
+    """)
 }
 
 // `alerts` turn with the string, and are drawn from the hand.

@@ -37,26 +37,64 @@ test "a rigid arm and string carry the light along its trail, with no jump" (
   [arm_angles, string_angles] =
     attributes(limb_markup, "values").map(text => numbers(text)) else panic("two rotations")
   times = numbers(attributes(limb_markup, "keyTimes")[0])
-  offsets = numbers(attributes(trail_markup, "values")[0])
-  route = attributes(trail_markup, "d")[0][1..].split(' ').map(pair => {
-    (x, some(y)) = pair.cut(',') else panic("a point has a comma")
-    Point { x: number(x), y: number(y) }
-  })
-
   expect times[0] == 0.0 and times.last() == 1.0 and times.is_sorted()
-  expect route[0] == route[route.size - 1]
-  expect offsets.last() == 0.0
+  for index in 1..times.size {
+    expect (arm_angles[index] - arm_angles[index - 1]).abs() < 15.0
+    expect (string_angles[index] - string_angles[index - 1]).abs() < 30.0
+  }
+
+  route = followed_route(trail_markup)
+  expect route.size == times.size and route[0] == route[route.size - 1]
   for index, place in route {
     light = view.shoulder(side)
       + rotated_down(arm_angles[index], arm)
       + rotated_down(arm_angles[index] + string_angles[index], string)
     expect (light - place).length() < 0.15
-    if index == 0 { continue }
-
-    expect (arm_angles[index] - arm_angles[index - 1]).abs() < 15.0
-    expect (string_angles[index] - string_angles[index - 1]).abs() < 30.0
-    expect (offsets[index - 1] - offsets[index]).is_near((place - route[index - 1]).length(), 0.011)
   }
+}
+
+// Joins a trail's legs into the route of its head. On the way, it checks that each leg takes over
+// when the last one ends, that its dash keeps pace with its path, and that its tail lies along
+// where the head has been.
+fn followed_route(trail_markup: Str) -> List<Point> {
+  scene = viewer.open(trail_markup)
+  var route = List<Point>(), tails = List<(Int, List<Point>)>(), time = 0.0
+  for index, path in scene.elements {
+    if path.name != "path" { continue }
+    [shown] = scene.elements[index - 2].animations else panic("a leg is shown and hidden")
+    [slide] = scene.elements[index + 1].animations else panic("a leg's dash slides")
+    expect shown.values == [0.0, 1.0, 0.0] and shown.times[1] == time
+    offsets = List
+      .filled_by(slide.times.size, key => key)
+      .filter(key => time <= slide.times[key] <= shown.times[2])
+      .map(key => slide.values[key])
+    expect scene.elements[index + 1].number("stroke-dashoffset") == offsets[0]
+    time = shown.times[2]
+
+    points = scene.points(path)
+    start = points.size - offsets.size
+    if route.is_empty() { route.push(points[start]) }
+    tails.push((route.size - 1, copy points[..start + 1]))
+    for key in 1..offsets.size {
+      step = points[start + key] - points[start + key - 1]
+      expect (offsets[key - 1] - offsets[key]).is_near(step.length(), 0.011)
+      route.push(points[start + key])
+    }
+
+    // The longest dash is all on the path, and the pattern's next one never reaches it.
+    [_, gap, dash, _] = scene.elements[index + 2].text("stroke-dasharray").words().map(number)
+      else panic("a stroke is one dash")
+    expect gap - offsets[0] > -0.02 and offsets[offsets.size - 1] > dash - 0.02
+  }
+
+  expect time == 1.0
+  for (head, tail) in tails {
+    for back, point in tail.reversed() {
+      expect point == route[(head - back).floor_mod(route.size)]
+    }
+  }
+
+  route
 }
 
 test "a light is ringed during its stalls, and a string is red while it's slack" {
