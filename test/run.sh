@@ -46,6 +46,10 @@ for name in kept.txt link.txt; do
   cmp "$example" kept.txt
 done
 
+# Nor is it when a script has already read its first line.
+{ read -r _; expect_exit 2 "$PROGRAM" - -o kept.txt; } < kept.txt
+cmp "$example" kept.txt
+
 # Any other file may be, whether standard input is a file or a pipe.
 echo old > redirected.svg
 expect_exit 0 "$PROGRAM" - -o redirected.svg < kept.txt
