@@ -35,25 +35,30 @@ expect_exit 0 "$PROGRAM" long.txt -o long.svg
 expect_text out '199-petal antispin'
 expect_text long.svg '</svg>'
 
-# The routine is never overwritten, even through a link or when it comes on standard input.
+# The ways to give it the routine in kept.txt. Each passes its arguments on.
+by_name() { "$PROGRAM" kept.txt "$@"; }
+by_link() { "$PROGRAM" link.txt "$@"; }
+by_device() { "$PROGRAM" /dev/stdin "$@" < kept.txt; }
+redirected() { "$PROGRAM" - "$@" < kept.txt; }
+open_to_write() { "$PROGRAM" - "$@" <> kept.txt; }
+partly_read() { { read -r _; "$PROGRAM" - "$@"; } < kept.txt; }
+
+# However the routine comes, it's never overwritten, under any name. Any other file may be.
 cp "$example" kept.txt
 ln -s kept.txt link.txt
-for name in kept.txt link.txt; do
-  expect_exit 2 "$PROGRAM" kept.txt -o "$name"
-  expect_text err 'would overwrite the routine'
-  expect_exit 2 "$PROGRAM" - -o "$name" < kept.txt
-  expect_text err 'would overwrite the routine'
-  cmp "$example" kept.txt
+ln kept.txt hard.txt
+for way in by_name by_link by_device redirected open_to_write partly_read; do
+  for name in kept.txt ./kept.txt link.txt hard.txt; do
+    expect_exit 2 "$way" -o "$name"
+    expect_text err 'would overwrite the routine'
+    cmp "$example" "$name"
+  done
+
+  echo old > other.svg
+  expect_exit 0 "$way" -o other.svg
+  cmp evening.svg other.svg
 done
 
-# Nor is it when a script has already read its first line.
-{ read -r _; expect_exit 2 "$PROGRAM" - -o kept.txt; } < kept.txt
-cmp "$example" kept.txt
-
-# Any other file may be, whether standard input is a file or a pipe.
-echo old > redirected.svg
-expect_exit 0 "$PROGRAM" - -o redirected.svg < kept.txt
-cmp evening.svg redirected.svg
 cat kept.txt | expect_exit 0 "$PROGRAM" - -o piped.svg
 cmp evening.svg piped.svg
 
