@@ -24,12 +24,18 @@ fn read_source(name: cli.FileOrDash) -> Source {
     return Source { bytes: io.reader(path).read_all(), file: io.stat(path) }
   }
 
-  input = io.open_stdin() else return Source { bytes: io.stdin().read_all(), file: none }
-  Source { bytes: input.reader().read_all(), file: input.stat() }
+  if io.open_stdin() is some(input) {
+    return Source { bytes: input.reader().read_all(), file: input.stat() }
+  }
+
+  // A file can't be opened that way if it's been partly read, or is open for writing too.
+  Source { bytes: io.stdin().read_all(), file: io.stat("/dev/stdin") }
 }
 
+// A terminal can be both read and written, with nothing lost.
 fn Source.is_at(self, path: Path) -> Bool {
-  @file is some(file) and io.stat(path) is some(other) and file.is_same_file(other)
+  file = @file else return false
+  file.kind is :file and io.stat(path) is some(other) and file.is_same_file(other)
 }
 
 fn Source.routine(self) -> routine.Routine {
