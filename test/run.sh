@@ -62,6 +62,10 @@ done
 cat kept.txt | expect_exit 0 "$PROGRAM" - -o piped.svg
 cmp evening.svg piped.svg
 
+# A picture that's sent to standard output has nothing after it.
+expect_exit 0 "$PROGRAM" kept.txt -o /dev/stdout
+cmp evening.svg out
+
 echo 'Flower: arm 1 cw' > bad.txt
 expect_exit 1 "$PROGRAM" bad.txt
 expect_text err 'line 1'
