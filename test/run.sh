@@ -62,9 +62,26 @@ done
 cat kept.txt | expect_exit 0 "$PROGRAM" - -o piped.svg
 cmp evening.svg piped.svg
 
-# A picture that's sent to standard output has nothing after it.
-expect_exit 0 "$PROGRAM" kept.txt -o /dev/stdout
-cmp evening.svg out
+# Wherever the picture goes, it and the sheet both arrive whole. If it takes standard output, under
+# any name, the sheet goes to standard error.
+"$PROGRAM" kept.txt > sheet.txt
+ln -s /dev/stdout stdout.svg
+for name in /dev/stdout /dev/fd/1 stdout.svg out; do
+  expect_exit 0 "$PROGRAM" kept.txt -o "$name"
+  cmp evening.svg out
+  cmp sheet.txt err
+done
+
+for name in /dev/stdout /dev/fd/1 stdout.svg; do
+  "$PROGRAM" kept.txt -o "$name" 2> err | cmp evening.svg -
+  cmp sheet.txt err
+done
+
+expect_exit 0 "$PROGRAM" kept.txt -o /dev/stderr
+cmp evening.svg err
+cmp sheet.txt out
+"$PROGRAM" kept.txt -o /dev/null > /dev/null 2> err
+cmp /dev/null err
 
 echo 'Flower: arm 1 cw' > bad.txt
 expect_exit 1 "$PROGRAM" bad.txt
