@@ -42,3 +42,4 @@
 - The SVG shortens long names and titles to fit. The printed sheet doesn't.
 - `-o` replaces its file all at once, and refuses to overwrite the routine's file, even one that's
   redirected to standard input.
+- If `-o` leads to standard output, as `/dev/stdout` does, the sheet is printed to standard error.

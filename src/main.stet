@@ -44,6 +44,14 @@ fn Source.routine(self) -> routine.Routine {
   routine.parse(text)
 }
 
+// A terminal or /dev/null doesn't count, since neither keeps the picture as a file.
+fn is_standard_output(path: Path) -> Bool {
+  file = io.stat(path) else return false
+  file.kind is not :char_device
+    and io.stat("/dev/stdout") is some(output)
+    and file.is_same_file(output)
+}
+
 fn run(options: Options) {
   source = read_source(options.routine)
   played = performance.perform(source.routine())
@@ -52,7 +60,12 @@ fn run(options: Options) {
       fail cli.invalid("lights", "--out would overwrite the routine")
     }
 
+    takes_standard_output = is_standard_output(out.path())
     io.save_or_print(out.path(), add => add(picture.draw(played)))
+    if takes_standard_output {
+      io.print_error(sheet.text(played).trim_suffix("\n"))
+      return
+    }
   }
 
   io.with_stdout(print => print(sheet.text(played)))
