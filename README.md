@@ -44,7 +44,9 @@ A figure may close before its counts are up: `arm 2 cw, string 4 ccw, 5 counts` 
 counts. To reach its smoothest exit, a pattern may run on for part of one more repeat.
 
 An ordinary routine takes a few hundredths of a second. The search slows with the square of the
-turns in one repeat, to about 3 seconds for two patterns of 100 turns, and 45 for two of 400.
+turns in one repeat, to about 3 seconds for two patterns of 100 turns, and 45 for two of 400. It can
+also take most of a minute over two very fast circles whose speeds differ by a thousandth, if they
+only just miss the limit.
 
 ## What's proved, and what's tested
 
@@ -54,12 +56,13 @@ Proved, for every routine that has been read:
   those turns from pose to pose, and as a pair they take no pose twice in a repeat. The left hand's
   poses are only tested.
 - **Patterns.** She winds up, plays every pattern in its order, for its repeats and less than one
-  more, and winds down. Converting those repeats to counts, in floating point, is only tested.
+  more, and winds down. After a flow, that includes the time that she takes to close the gap. How
+  long that takes is only tested, and so is converting repeats to counts.
 - **Flows.** Each transition is a stall, or else its gap is within the limit at the very moments
   where one pattern is left and the next is joined. Measuring a gap is only tested.
-- **Stalls.** The search first tries every 2 degrees of each pattern's faster joint. She stalls only
-  if no two of those moments are within the limit. A flow is at least as smooth as any two of them,
-  and of equals it's the earliest. The search between those moments is only tested.
+- **The search.** It first tries every 2 degrees of each pattern's faster joint. She stalls only if
+  none of those tries is within the limit. None is smoother than the flow that she takes, and none
+  that's as smooth comes earlier. Looking between the tries is only tested.
 - **The stop.** Wherever a stall is arranged, she holds a pose with both arms still and both strings
   hanging. The hold is 0.5 to 1.5 counts, give or take a thousandth, in a routine's first billion
   counts.
@@ -90,5 +93,5 @@ Only tested, on generated routines and worked examples:
 - The sheet's counts, times, cues, gaps and warnings, by reading them back.
 - Reading the routine, counting petals, the exit codes, and saving the picture.
 
-The SVG gives each time to a billionth of the whole routine. Frames that are closer than that share
-a time, which skips less than a millisecond even in a routine that lasts ten days.
+A browser keeps time to about a ten-millionth of the whole routine. An hour's routine plays
+smoothly, but one that lasts most of a day begins to drop frames.
