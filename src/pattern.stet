@@ -1,6 +1,6 @@
 // A flower pattern, and what follows exactly from its whole-number turns.
 import ./body { Angle, Joint, Limb, Pose, full_turn }
-import ./ranges { Positive, Turns, max_number }
+import ./ranges { Allowance, Positive, Turns, max_number }
 
 // How far the left hand trails the right, in quarters of a turn.
 pub table Timing | lag_quarters: Int {
@@ -22,6 +22,7 @@ pub data Pattern {
   timing: Timing = :together,
   direction: Direction = :same,
   repeats: Positive = 1,
+  ease: Allowance? = none,  // replaces the routine's, for the change out of this pattern
 } where arm_turns != 0 or string_turns != 0
 
 pub data Fraction { numerator: Positive, denominator: Positive }

@@ -2,7 +2,7 @@
 import unicode
 import ./body { Performer }
 import ./pattern { Direction, Pattern, Timing }
-import ./ranges { Positive, Turns, max_number }
+import ./ranges { Allowance, Positive, Turns, max_ease, max_number }
 
 // How far apart two patterns may be where one flows into the next, in cm and in cm/s.
 pub data Smoothness { position: Positive = 10, velocity: Positive = 75 }
@@ -11,8 +11,12 @@ pub data Routine {
   title: Text = "Spinning lights",
   performer: Performer = Performer {},
   smoothness: Smoothness = Smoothness {},
+  ease: Allowance = 0,
   patterns: List<Pattern> = [],
 }
+
+// How far she may ease the change out of a pattern.
+pub fn Routine.allowance(self, from: Pattern) -> Allowance { from.ease else @ease }
 
 pub data Mistake { line_number: Int?, message: Text }
 
@@ -28,6 +32,7 @@ type Clause =
   | repeats(Positive)
   | timing(Timing)
   | direction(Direction)
+  | ease(Allowance)
 
 pub fn parse(text: Str) -> Routine {
   claim if succeeds { result.patterns.size > 0 }
@@ -73,8 +78,10 @@ fn apply_setting(edit routine: Routine, name: Str, value: Str) {
     "string" => routine.performer.string = parse_number(value)
     "position limit" => routine.smoothness.position = parse_number(value)
     "velocity limit" => routine.smoothness.velocity = parse_number(value)
+    "ease" => routine.ease = parse_allowance(value)
     else => fail bad_line(
-      "'{name}' isn't a setting: try title, tempo, arm, string, position limit or velocity limit"
+      "'{name}' isn't a setting: "
+        + "try title, tempo, arm, string, position limit, velocity limit or ease"
     )
   }
 }
@@ -86,6 +93,7 @@ fn parse_pattern(name: Str, clauses: Str) -> Pattern {
   var string_turns: Turns = 0
   var counts: Positive = 4
   var repeats: Positive = 1
+  var ease: Allowance? = none
   var timing = Timing.together, direction = Direction.same, given = Set<Text>()
   for text in clauses.split(',') {
     topic: Str = match parse_clause(text.trim()) {
@@ -113,6 +121,10 @@ fn parse_pattern(name: Str, clauses: Str) -> Pattern {
         direction = chosen
         "the left hand's direction"
       }
+      :ease(allowed) => {
+        ease = allowed
+        "ease"
+      }
     }
 
     note_once(edit given, topic)
@@ -123,7 +135,7 @@ fn parse_pattern(name: Str, clauses: Str) -> Pattern {
   }
 
   if arm_turns == 0 and string_turns == 0 { fail bad_line("the arm or the string has to turn") }
-  Pattern { name, arm_turns, string_turns, counts, timing, direction, repeats }
+  Pattern { name, arm_turns, string_turns, counts, timing, direction, repeats, ease }
 }
 
 fn parse_clause(text: Str) -> Clause {
@@ -134,10 +146,11 @@ fn parse_clause(text: Str) -> Clause {
   match words {
     ["arm", ..] => :arm(parse_turns(words[1..]))
     ["string", ..] => :string(parse_turns(words[1..]))
+    ["ease", number] => :ease(parse_allowance(number))
     [number, "count" | "counts"] => :counts(parse_number(number))
     [number, "repeat" | "repeats"] => :repeats(parse_number(number))
     else => fail bad_line(
-      "can't read '{text}': try arm, string, N counts, N repeats, "
+      "can't read '{text}': try arm, string, N counts, N repeats, ease N, "
         + "together, quarter, split, same or opposite"
     )
   }
@@ -156,4 +169,10 @@ fn parse_number(text: Str) -> Positive {
   if text.to_int() is some(number) and Positive.of(number) is some(positive) { return positive }
 
   fail bad_line("'{text}' isn't a whole number from 1 to {max_number}")
+}
+
+fn parse_allowance(text: Str) -> Allowance {
+  if text.to_int() is some(number) and Allowance.of(number) is some(allowed) { return allowed }
+
+  fail bad_line("'{text}' isn't a whole number from 0 to {max_ease}")
 }

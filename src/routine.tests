@@ -39,16 +39,21 @@ fn written(turns: Turns) -> Text {
   if turns < 0 { "{-turns} ccw" } else { "{turns} cw" }
 }
 
+fn ease_clause(listed: Pattern) -> Text {
+  if listed.ease is some(allowed) { ", ease {allowed}" } else { "" }
+}
+
 test "any pattern reads back as it was written" (listed: Pattern) {
   line = "P: arm {written(listed.arm_turns)}, string {written(listed.string_turns)}, "
     + "{listed.counts} counts, {listed.timing.name}, {listed.direction.name}, {listed.repeats} repeats"
-  expect parse(line).patterns == [Pattern { ..listed, name: "P" }]
+  expect parse(line + ease_clause(listed)).patterns == [Pattern { ..listed, name: "P" }]
 }
 
 // Two lines can be just the same, and neither may be lost.
 test "any routine reads back whole and in order, wherever its settings stand" (
   performer: Performer,
   smoothness: Smoothness,
+  ease: Allowance,
   choices: [Pattern; 3],
   picks: List<u8>,
   place: u8,
@@ -61,7 +66,7 @@ test "any routine reads back whole and in order, wherever its settings stand" (
   var lines = patterns.map(
     each => "{each.name}: {each.repeats} repeat, {each.direction.name}, "
       + "{each.timing.name}, {each.counts} count, string {written(each.string_turns)}, "
-      + "arm {written(each.arm_turns)}"
+      + "arm {written(each.arm_turns)}{ease_clause(each)}"
   )
   lines.insert(Int(place) % (lines.size + 1), """
     velocity limit = {smoothness.velocity}
@@ -69,8 +74,9 @@ test "any routine reads back whole and in order, wherever its settings stand" (
     string = {performer.string}
     arm = {performer.arm}
     tempo = {performer.tempo}
+    ease = {ease}
     """)
-  expect parse(lines.join("\n")) == Routine { performer, smoothness, patterns }
+  expect parse(lines.join("\n")) == Routine { performer, smoothness, ease, patterns }
 }
 
 test "each mistake is named, with its line" {
@@ -88,14 +94,32 @@ test "each mistake is named, with its line" {
 }
 
 test "no part of a pattern can be given twice" {
-  part = each("arm 1 cw", "string 1 cw", "2 counts", "2 repeats", "split", "opposite")
-  whole = "A: arm 1 cw, string 1 cw, 2 counts, 2 repeats, split, opposite"
+  part = each("arm 1 cw", "string 1 cw", "2 counts", "2 repeats", "split", "opposite", "ease 0")
+  whole = "A: arm 1 cw, string 1 cw, 2 counts, 2 repeats, split, opposite, ease 0"
   expect mistake_in("{whole}, {part}").ends_with(" is given twice")
 }
 
 test "a number out of range is refused" {
   number = each("0", "-1", "1001", "1.5", "", "99999999999999999999")
   expect mistake_in("tempo = {number}") == "1: '{number}' isn't a whole number from 1 to 1000"
+}
+
+test "a pattern's own ease replaces the setting, whether it's more or less" {
+  line = "A: arm 1 cw, string 1 cw"
+  listed = parse("{line}\n{line}, ease 0\n{line}, ease 75\nease = 29")
+  expect listed.patterns.map(each => Int(listed.allowance(each))) == [29, 0, 75]
+  expect parse(line).ease == 0
+}
+
+test "an ease is one whole number from 0 to 75, given once" {
+  number = each("-1", "76", "1.5", "20%", "lots", "99999999999999999999")
+  refusal = "1: '{number}' isn't a whole number from 0 to 75"
+  expect mistake_in("ease = {number}") == refusal
+  expect mistake_in("A: arm 1 cw, string 1 cw, ease {number}") == refusal
+  expect mistake_in("ease =") == "1: '' isn't a whole number from 0 to 75"
+  expect mistake_in("A: arm 1 cw, string 1 cw, ease").starts_with("1: can't read 'ease'")
+  expect mistake_in("A: arm 1 cw, string 1 cw, ease 5 5").starts_with("1: can't read 'ease 5 5'")
+  expect mistake_in("ease = 0\nease = 0") == "2: ease is given twice"
 }
 
 test "a damaged routine is read or refused, and never panics" (position: u8, byte: u8) {
