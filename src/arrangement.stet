@@ -1,21 +1,31 @@
 // Decides where each pattern of a routine is joined and left.
+import ./body { Pose }
+import ./ease { Ease, Speed }
 import ./pattern { Pattern, Phase, phases_per_repeat }
 import ./routine { Routine, Smoothness }
 import ./transition { Match, Transition, can_flow, gap_at, is_best }
 
-// One pattern, as it's played.
+// If she'd close a gap within this many counts of settling, she does both at once. A move between
+// the two would be too short to be smooth.
+const shortest_move = 0.01
+
+// One pattern, as it's played. She closes any gap and settles, goes on steadily, and then eases.
 pub data Passage {
   pattern: Pattern,
   entry: Phase,
+  joining_speed: Speed = 100,
+  closing: Phase = 0,              // how long she takes to close the gap, if she flows in
+  added_repeats: Size = 0,         // to make room for an ease
   run_on: Phase = 0,               // how long it goes on after its repeats, to reach its exit
   leaving: Transition? = none,     // none for the last pattern
   smooth_exits: List<Phase> = [],  // every moment that was found at which it could flow on
 }
 
 pub fn Passage.phases(self) -> Int {
-  claim @pattern.repeats * phases_per_repeat <= result < (@pattern.repeats + 1) * phases_per_repeat
+  spec repeats = @pattern.repeats + @added_repeats
+  claim repeats * phases_per_repeat <= result < (repeats + 1) * phases_per_repeat
 
-  @pattern.repeats * phases_per_repeat + @run_on
+  (@pattern.repeats + @added_repeats) * phases_per_repeat + @run_on
 }
 
 pub fn Passage.exit(self) -> Phase {
@@ -24,20 +34,78 @@ pub fn Passage.exit(self) -> Phase {
   (@entry + @phases()) % phases_per_repeat
 }
 
-// Whether a passage flows into `next` at the best moment, and within the limit, as measured at the
-// very phase where it ends. Or else it stalls straight after its repeats, and no moments that are
-// tried would do.
+// Her pose on the figure after this many phases, at the written speed.
+pub fn Passage.pose_after(self, phases: Int) -> Pose {
+  @pattern.pose((@entry + phases).floor_mod(phases_per_repeat))
+}
+
+pub fn Passage.leaving_speed(self) -> Speed {
+  if @leaving is some(:flow(found)) { found.ease.leaving() } else { 100 }
+}
+
+// The phases of the count in which she settles, and of the one in which she eases. One is rounded
+// up and the other down, so that an exact fit still fits.
+pub fn Passage.settling(self) -> Int {
+  ramp_phases(@pattern, @joining_speed).ceil_div(@pattern.repeat_length().numerator)
+}
+
+pub fn Passage.easing(self) -> Int {
+  ramp_phases(@pattern, @leaving_speed()) / @pattern.repeat_length().numerator
+}
+
+// The phases that a ramp covers, times the numerator of the repeat length.
+fn ramp_phases(pattern: Pattern, speed: Speed) -> Int {
+  if speed == 100 { return 0 }
+  (100 + speed) * (phases_per_repeat / 200) * pattern.repeat_length().denominator
+}
+
+// The phases until she has both closed the gap and settled.
+pub fn Passage.lead_in(self) -> Int { max(@closing, @settling()) }
+
+// The time that its first `phases` take, if they end after she has settled and before she eases.
+pub fn Passage.counts_until(self, phases: Int) -> F64 {
+  @pattern.counts_for(phases) - ease.gain(@joining_speed)
+}
+
+pub spec fn Passage.has_room(self) -> Bool { @lead_in() + @easing() <= @phases() }
+
+// Repeats are added only for an ease, and with one fewer there'd be no room.
+spec fn Passage.adds_no_spare_repeat(self) -> Bool {
+  @added_repeats == 0
+    or ((@joining_speed != 100 or @leaving_speed() != 100)
+      and @lead_in() + @easing() > @phases() - phases_per_repeat)
+}
+
+// Whether a passage flows into `next` at the first allowed speeds that will do, at the best moment,
+// and within the limit, as measured at the very phase where it ends. Or else it stalls straight
+// after its repeats, and no moments that are tried would do at any allowed speeds.
 spec fn leads_into(routine: Routine, passage: Passage, next: Pattern) -> Bool {
+  (performer, limit, from) = (routine.performer, routine.smoothness, passage.pattern)
+  allowed = from.ease else routine.ease
   match passage.leaving {
     none => false
-    some(:stall(_)) => passage.run_on == 0
-      and not can_flow(routine.performer, routine.smoothness, passage.pattern, next)
+    some(:stall(_)) => passage.run_on == 0 and every other: Ease {
+      not (other.is_allowed(allowed) and can_flow(performer, limit, from, next, other))
+    }
     some(:flow(found)) => found.exit == passage.exit()
-      and found.gap == gap_at(routine.performer, passage.pattern, found.exit, next, found.entry)
-      and found.gap.is_within(routine.smoothness)
-      and is_best(
-        routine.performer, routine.smoothness, passage.pattern, next, passage.entry, found,
-      )
+      and found.gap == gap_at(performer, from, found.exit, next, found.entry, found.ease)
+      and found.gap.is_within(limit)
+      and is_best(performer, limit, from, next, passage.entry, found)
+      and found.ease.is_allowed(allowed)
+      and every other: Ease {
+        not (other.is_allowed(allowed)
+          and other.comes_before(found.ease)
+          and can_flow(performer, limit, from, next, other))
+      }
+  }
+}
+
+// Whether `next` is joined at the speed that was found, with time to close the gap of any flow.
+spec fn Passage.is_joined_by(self, next: Passage) -> Bool {
+  if @leaving is some(:flow(found)) {
+    next.joining_speed == found.ease.joining() and next.closing > 0
+  } else {
+    next.joining_speed == 100 and next.closing == 0
   }
 }
 
@@ -53,8 +121,13 @@ pub fn arrange(routine: Routine) -> List<Passage> {
   claim every i, passage in result { passage.pattern == routine.patterns[i] }
   claim every i in 1..result.size { leads_into(routine, result[i - 1], routine.patterns[i]) }
   claim every i in 1..result.size { result[i].entry == result[i - 1].next_entry() }
-  claim if result.first() is some(first) { first.entry == 0 }
+  claim every i in 1..result.size { result[i - 1].is_joined_by(result[i]) }
+  claim if result.first() is some(first) {
+    first.entry == 0 and first.joining_speed == 100 and first.closing == 0
+  }
+
   claim if result.last() is some(last) { last.leaving is none and last.run_on == 0 }
+  claim every passage in result { passage.has_room() and passage.adds_no_spare_repeat() }
 
   var passages = List<Passage>()
   for index, pattern in routine.patterns {
@@ -67,17 +140,44 @@ pub fn arrange(routine: Routine) -> List<Passage> {
     }
 
     entry = if passages.last() is some(previous) { previous.next_entry() } else { 0 }
-    passages.push(match routine.patterns.get(index + 1) {
+    var passage = match routine.patterns.get(index + 1) {
       some(next) => lead_into(routine, pattern, entry, next)
       none => Passage { pattern, entry }
-    })
+    }
+
+    if passages.last() is some(previous) and previous.leaving is some(:flow(found)) {
+      passage.joining_speed = found.ease.joining()
+      passage.closing = passage.closing_after(previous)
+    }
+
+    missing = passage.lead_in() + passage.easing() - passage.phases()
+    if missing > 0 { passage.added_repeats = missing.ceil_div(phases_per_repeat) }
+    passages.push(passage)
   }
 
   passages
 }
 
+// A gap is closed in a third of a turn of the fastest joint in either pattern, at the fastest that
+// it goes meanwhile. At half a turn, a joint that reverses could take the wrong way around.
+fn Passage.closing_after(self, previous: Passage) -> Phase {
+  claim result > 0
+
+  old_rate = previous.pattern.pose(0).fastest_rate() * ease.share(previous.leaving_speed())
+  new_rate = @pattern.pose(0).fastest_rate() * max(ease.share(@joining_speed), 1.0)
+  counts = 1.0 / 3.0 / max(old_rate, new_rate)
+  if @joining_speed != 100 and (counts - 1.0).abs() < shortest_move { return @settling() }
+
+  // A float can be a hair over a whole number of phases, which mustn't spoil an exact fit.
+  hair = if @leaving_speed() == 100 { 0.0 } else { 1e-6 }
+  phases = ease.covered(@joining_speed, counts) / @pattern.counts_for(1) - hair
+  phases.ceil().to_int(1, phases_per_repeat - 1)
+    else panic("a third of a turn is less than a repeat")
+}
+
 fn lead_into(routine: Routine, pattern: Pattern, entry: Phase, next: Pattern) -> Passage {
   claim result.pattern == pattern and result.entry == entry
+  claim result.joining_speed == 100 and result.closing == 0 and result.added_repeats == 0
   claim leads_into(routine, result, next)
   claim if result.leaving is some(:flow(found)) {
     result.smooth_exits.has(found.exit)
@@ -86,7 +186,8 @@ fn lead_into(routine: Routine, pattern: Pattern, entry: Phase, next: Pattern) ->
   }
 
   limit = routine.smoothness
-  matches = transition.find_matches(routine.performer, limit, pattern, next)
+  matches =
+    transition.find_matches(routine.performer, limit, pattern, next, routine.allowance(pattern))
   leaving = transition.choose(matches, limit, entry)
   run_on = match leaving {
     :flow(found) => transition.phases_until(entry, found.exit)

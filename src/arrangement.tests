@@ -70,6 +70,48 @@ test "a flow that lasts for less than 2 degrees is found" {
   expect passages[0].leaving is some(:flow(_))
 }
 
+fn repeats_added(text: Str) -> List<Int> {
+  arranged("tempo = 120\nease = 75\nvelocity limit = 1\n{text}")
+    .map(each => Int(each.added_repeats))
+}
+
+fn spin(turns: Int, counts: Int, repeats: Int = 1) -> Text {
+  "Spin: arm 0, string {turns} cw, {counts} counts, {repeats} repeats\n"
+}
+
+// She leaves a repeat of 3/10 at 75%, in 0.875 counts, and joins one of 1/2 at 125%, in 1.125.
+test "a pattern that's too short for its ease gets the fewest repeats that make room" {
+  expect repeats_added(spin(10, 3) + spin(2, 1)) == [2, 2]
+  expect repeats_added(spin(10, 3, 2) + spin(2, 1, 2)) == [1, 1]
+  expect repeats_added(spin(10, 3, 3) + spin(2, 1, 3)) == [0, 0]
+}
+
+// She joins a repeat of 7/4 at 75%, and leaves it at 75%. Neither ramp is a whole number of phases
+// in the second case, where she joins at 70% and leaves at 80%.
+test "an exact fit of settling and easing is enough" {
+  expect repeats_added(spin(12, 35) + spin(4, 7) + spin(12, 35))[1] == 0
+  expect repeats_added(spin(4, 13) + spin(4, 7) + spin(8, 21))[1] == 0
+}
+
+// A third of a repeat of 9/5 is 0.6 counts, and a ramp to 140% covers the other 1.2. A ramp to 145%
+// is too long.
+test "after a plain flow, she needs room to close the gap before she eases" {
+  expect repeats_added(spin(5, 9) + spin(5, 9) + spin(35, 27))[1] == 0
+  expect repeats_added(spin(5, 9) + spin(5, 9) + spin(145, 99))[1] == 1
+  expect repeats_added(spin(5, 9) + spin(145, 99))[0] == 0
+}
+
+test "a pattern's ease is for the change out of it, and not the one into it" {
+  passages = arranged("""
+    A: arm 1 cw, string 1 cw, ease 20
+    B: arm 1 cw, string 1 cw, 8 counts
+    C: arm 1 cw, string 1 cw, ease 75
+    """)
+  expect passages.map(each => (Int(each.joining_speed), Int(each.leaving_speed())))
+    == [(100, 80), (120, 100), (100, 100)]
+  expect passages[1].leaving is some(:stall(_))
+}
+
 // A small gap, found by trying ten times as many moments around the search's closest pair.
 fn narrow_gap(performer: Performer, from: Pattern, to: Pattern) -> Gap {
   closest = transition.closest_matches(performer, Smoothness {}, from, to)

@@ -34,6 +34,13 @@ pub fn Pose.fastest_rate(self) -> F64 { max(@left.fastest_rate(), @right.fastest
 
 fn Limb.fastest_rate(self) -> F64 { max(@arm.rate.abs(), @string.rate.abs()) }
 
+// The same pose, with every joint going at this share of its rate.
+pub fn Pose.at(self, share: F64) -> Pose { Pose { left: @left.at(share), right: @right.at(share) } }
+
+fn Limb.at(self, share: F64) -> Limb { Limb { arm: @arm.at(share), string: @string.at(share) } }
+
+fn Joint.at(self, share: F64) -> Joint { Joint { angle: @angle, rate: @rate * share } }
+
 // A joint and a limb at any instant, which may lie between exact poses. Units are turns and counts.
 pub data Spin { angle: F64, rate: F64, acceleration: F64 = 0.0 }
 pub data Swing { arm: Spin, string: Spin }

@@ -53,3 +53,19 @@ fn pointing(pattern: Pattern, side: Side, turns: Int, counts: F64) -> Point {
 
   Point { x: -(tau * clockwise).sin(), y: (tau * clockwise).cos() }
 }
+
+// A pattern that lasts for `counts`, and is joined and left at these shares of its written speed.
+pub data Pace { counts: F64, joining: F64, leaving: F64 }
+
+pub fn Pace.speed(self, elapsed: F64) -> F64 {
+  1.0
+    + (@joining - 1.0) * max(1.0 - elapsed, 0.0)
+    + (@leaving - 1.0) * max(elapsed - (@counts - 1.0), 0.0)
+}
+
+// The area under that line.
+pub fn Pace.written(self, elapsed: F64) -> F64 {
+  elapsed
+    + (@joining - 1.0) * (1.0 - max(1.0 - elapsed, 0.0).powi(2)) / 2.0
+    + (@leaving - 1.0) * max(elapsed - (@counts - 1.0), 0.0).powi(2) / 2.0
+}

@@ -1,5 +1,5 @@
 // Movement, as a chain of exact poses with a smooth curve from each to the next.
-import ./body { Joint, Pose, Side, Spin, Swing, full_turn, to_turns }
+import ./body { Joint, Limb, Pose, Side, Spin, Swing, full_turn, to_turns }
 
 // Each joint follows the cubic that has the right angle and rate at both ends. In the middle of a
 // pattern, that cubic is a straight line. `start` and `counts` are its time and its length.
@@ -45,6 +45,34 @@ fn spin_between(from: Joint, to: Joint, counts: F64, progress: F64) -> Spin {
     rate: (linear + progress * (2.0 * square + 3.0 * progress * cube)) / counts,
     acceleration: (2.0 * square + 6.0 * progress * cube) / (counts * counts),
   }
+}
+
+// The gap between the pose that she's in and the one that she joins, which shrinks to nothing along
+// a cubic in `counts`.
+pub data Closing { from: Pose, joined: Pose, counts: F64 }
+
+// Where she is after `elapsed` counts, if she'd be at `due` with no gap.
+pub fn Closing.pose(self, due: Pose, elapsed: F64) -> Pose {
+  Pose { left: @limb(:left, due.left, elapsed), right: @limb(:right, due.right, elapsed) }
+}
+
+fn Closing.limb(self, side: Side, due: Limb, elapsed: F64) -> Limb {
+  (from, joined) = (@from.limb(side), @joined.limb(side))
+  Limb {
+    arm: @joint(from.arm, joined.arm, due.arm, elapsed),
+    string: @joint(from.string, joined.string, due.string, elapsed),
+  }
+}
+
+fn Closing.joint(self, from: Joint, joined: Joint, due: Joint, elapsed: F64) -> Joint {
+  gap = Joint {
+    angle: (from.angle - joined.angle).floor_mod(full_turn),
+    rate: from.rate - joined.rate,
+  }
+
+  rest = spin_between(gap, Joint {}, @counts, elapsed / @counts)
+  angle = (rest.angle * F64(full_turn)).round().to_int() else panic("a gap is finite")
+  Joint { angle: (due.angle + angle).floor_mod(full_turn), rate: due.rate + rest.rate }
 }
 
 pub type Timeline { pub readonly moves: List<Move> = [] }

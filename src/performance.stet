@@ -1,18 +1,18 @@
 // Turns an arranged routine into movement, from rest to rest, so that it can loop.
 import ./arrangement { Passage, arrange }
 import ./body { Joint, Limb, Pose, Side, full_turn }
-import ./motion { Move, Timeline, counts_after }
-import ./pattern { Pattern, Phase, phases_per_repeat }
+import ./ease
+import ./motion { Closing, Move, Timeline, counts_after }
 import ./routine { Routine }
 import ./slack { Span }
-import ./transition { Gap }
+import ./transition { Gap, Match }
 
 const wind_counts = 2.0   // to get going from rest, or to come back to it
 const ramp_counts = 1.5   // to brake into a stall, or to launch out of one
 const stall_counts = 4.0  // give or take half a count, so that it ends on a whole count
 
 // A flow takes no time of its own, since the next pattern begins at once.
-pub type Part = wind_up | play(Passage) | flow(Gap) | stall(closest: Gap) | wind_down
+pub type Part = wind_up | play(Passage) | flow(Match) | stall(closest: Gap) | wind_down
 
 // A line of the count sheet. Its moves are those from `first_move` up to `end_move`.
 pub data Section {
@@ -60,11 +60,7 @@ spec fn carries_out(part: Part, moves: [Move], first: Int, end: Int) -> Bool {
 
   match part {
     :wind_up => end == first + 1
-    :play(passage) => (end == first + 1 and finishes(passage, moves[first], 0))
-      or (end == first + 2 and any blend in 1..phases_per_repeat {
-        identical(moves[first].counts, passage.pattern.counts_for(blend))
-          and finishes(passage, moves[first + 1], blend)
-      })
+    :play(passage) => plays(passage, moves, first, end)
     :flow(_) => end == first
     :stall(_) => end == first + 3
       and is_full_stop(moves[first + 1])
@@ -73,12 +69,45 @@ spec fn carries_out(part: Part, moves: [Move], first: Int, end: Int) -> Bool {
   }
 }
 
-// Whether a move plays all of a passage but its first `done` phases, in the time that they take.
-spec fn finishes(passage: Passage, move: Move, done: Phase) -> Bool {
-  pattern = passage.pattern
-  identical(move.from, pattern.pose((passage.entry + done) % phases_per_repeat))
-    and identical(move.to, pattern.pose(passage.exit()))
-    and identical(move.counts, pattern.counts_for(passage.phases() - done))
+// Whether the moves are a passage's lead-in, its steady part and its ease, for those that it has.
+spec fn plays(passage: Passage, moves: [Move], first: Int, end: Int) -> Bool {
+  settled = first + lead_in_moves(passage)
+  steady_end = passage.phases() - passage.easing()
+  eased = if passage.lead_in() < steady_end { settled + 1 } else { settled }
+  0 <= first
+    and end == (if passage.leaving_speed() == 100 { eased } else { eased + 1 })
+    and end <= moves.size
+    and (settled == first
+      or identical(moves[settled - 1].to, passage.pose_after(passage.lead_in())))
+    and (settled != first + 1
+      or identical(moves[first].counts, passage.counts_until(passage.lead_in())))
+    and (settled != first + 2
+      or identical(
+        moves[first + 1].counts,
+        passage.counts_until(passage.lead_in()) - moves[first].counts,
+      ))
+    and (eased == settled or is_steady(passage, moves[settled], steady_end))
+    and (end == eased or eases_out(passage, moves[eased], steady_end))
+}
+
+spec fn lead_in_moves(passage: Passage) -> Int {
+  if passage.lead_in() == 0 { return 0 }
+  if passage.settling() == 0 or passage.settling() == passage.closing { 1 } else { 2 }
+}
+
+// Whether a move plays the phases from the lead-in to `last`, in the time that they take.
+spec fn is_steady(passage: Passage, move: Move, last: Int) -> Bool {
+  identical(move.from, passage.pose_after(passage.lead_in()))
+    and identical(move.to, passage.pose_after(last))
+    and identical(move.counts, passage.pattern.counts_for(last - passage.lead_in()))
+}
+
+// Whether a move goes from the written speed after `done` phases to the leaving speed at the exit.
+spec fn eases_out(passage: Passage, move: Move, done: Int) -> Bool {
+  (pattern, speed) = (passage.pattern, passage.leaving_speed())
+  identical(move.from, passage.pose_after(done))
+    and identical(move.to, pattern.pose(passage.exit()).at(ease.share(speed)))
+    and identical(move.counts, pattern.counts_for(passage.easing()) - ease.gain(speed))
 }
 
 spec fn is_full_stop(hold: Move) -> Bool {
@@ -93,7 +122,7 @@ spec fn hangs_still(limb: Limb) -> Bool {
 spec fn follows(part: Part, passage: Passage) -> Bool {
   match passage.leaving {
     none => part is :wind_down
-    some(:flow(found)) => part is :flow(gap) and gap == found.gap
+    some(:flow(found)) => part is :flow(taken) and taken == found
     some(:stall(closest)) => part is :stall(gap) and gap == closest
   }
 }
@@ -137,11 +166,11 @@ pub fn perform(routine: Routine) -> Performance {
     arrival = if index == 0 { none } else { passages[index - 1].leaving }
     match arrival {
       none => performance.wind(:wind_up, first_pose)
-      some(:flow(found)) => performance.end_section(:flow(found.gap))
+      some(:flow(found)) => performance.end_section(:flow(found))
       some(:stall(closest)) => performance.stall(closest, first_pose)
     }
 
-    performance.play(passage, arrival is some(:flow(_)))
+    performance.play(passage)
   }
 
   performance.wind(:wind_down, Pose {})
@@ -196,33 +225,48 @@ fn Performance.wind(edit self, take part: Part, to: Pose) {
   @end_section(part)
 }
 
-// A flow leaves a small gap. So the pattern's first move starts from where the last pattern really
-// ended, and closes the gap smoothly.
-fn Performance.play(edit self, passage: Passage, is_flowing_in: Bool) {
-  proved require @named_moves() == @timeline.moves.size
-  proved require is_flowing_in or identical(@timeline.pose(), passage.pattern.pose(passage.entry))
+fn Performance.play(edit self, passage: Passage) {
+  proved require @named_moves() == @timeline.moves.size and passage.has_room()
+  proved require passage.lead_in() > 0 or identical(@timeline.pose(), passage.pose_after(0))
 
   claim adds_section(old self, :play(passage), self)
 
-  pattern = passage.pattern
-  var phases_left = passage.phases()
-  if is_flowing_in {
-    blend = blend_phases(@timeline.pose(), pattern)
-    on_track = pattern.pose((passage.entry + blend) % phases_per_repeat)
-    @timeline.move_to(on_track, pattern.counts_for(blend))
-    phases_left -= blend
+  if passage.lead_in() > 0 { join(edit @timeline, passage) }
+
+  steady_end = passage.phases() - passage.easing()
+  if passage.lead_in() < steady_end {
+    counts = passage.pattern.counts_for(steady_end - passage.lead_in())
+    @timeline.move_to(passage.pose_after(steady_end), counts)
   }
 
-  @timeline.move_to(pattern.pose(passage.exit()), pattern.counts_for(phases_left))
+  // Between two poses of the figure whose rates differ, a move's cubic is an even ramp.
+  speed = passage.leaving_speed()
+  if speed != 100 {
+    exit = passage.pattern.pose(passage.exit()).at(ease.share(speed))
+    @timeline.move_to(exit, passage.pattern.counts_for(passage.easing()) - ease.gain(speed))
+  }
+
   @end_section(:play(passage))
 }
 
-// A blend lasts for a third of a turn of the fastest joint in either pattern. At half a turn, a
-// joint that reverses could take the wrong way around.
-fn blend_phases(from: Pose, pattern: Pattern) -> Int {
-  counts = 1.0 / 3.0 / max(from.fastest_rate(), pattern.pose(0).fastest_rate())
-  (counts / pattern.counts_for(1)).ceil().to_int(1, phases_per_repeat - 1)
-    else panic("a third of a turn is less than a repeat")
+// A flow leaves a small gap. So the pattern's first move starts from where the last pattern really
+// ended, and closes the gap smoothly. After an ease she settles too, and a move ends with each.
+fn join(edit timeline: Timeline, passage: Passage) {
+  (pattern, speed) = (passage.pattern, passage.joining_speed)
+  var counts_left = passage.counts_until(passage.lead_in())
+  if passage.closing < passage.settling() {
+    (reached, counts) = ease.partway(speed, pattern.counts_for(passage.closing))
+    timeline.move_to(passage.pose_after(passage.closing).at(reached), counts)
+    counts_left -= counts
+  } else if 0 < passage.settling() < passage.closing {
+    joined = passage.pose_after(0).at(ease.share(speed))
+    gap = Closing { from: timeline.pose(), joined, counts: counts_left }
+    counts = passage.counts_until(passage.settling())
+    timeline.move_to(gap.pose(passage.pose_after(passage.settling()), counts), counts)
+    counts_left -= counts
+  }
+
+  timeline.move_to(passage.pose_after(passage.lead_in()), counts_left)
 }
 
 fn Performance.stall(edit self, closest: Gap, to: Pose) {

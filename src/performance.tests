@@ -1,5 +1,6 @@
 import ./body { Side }
-import ./model
+import ./model { Pace }
+import ./pattern { Pattern }
 import ./samples { Small, moments_in }
 
 test "sections follow one another, and a stall ends on a whole count" {
@@ -17,7 +18,8 @@ test "sections follow one another, and a stall ends on a whole count" {
   ]
 }
 
-test "a light never jumps, even from the end back to the start" (small: Small) {
+test "a light never jumps, even from the end back to the start" (any_small: Small) {
+  small = any_small.or_easing()
   moves = perform(small.routine()).timeline.moves
   for index, move in moves {
     next = moves[(index + 1) % moves.size]
@@ -31,72 +33,206 @@ test "a light never jumps, even from the end back to the start" (small: Small) {
   }
 }
 
+// The speeds of a pattern's section, from the flows on either side of it.
+fn pace_of(played: Performance, index: Size) -> Pace {
+  section = played.sections[index]
+  Pace {
+    counts: section.end - section.start,
+    joining: 1.0 - change_in(played.sections[index - 1]),
+    leaving: 1.0 + change_in(played.sections[index + 1]),
+  }
+}
+
+fn change_in(section: Section) -> F64 {
+  if section.part is :flow(found) { F64(found.ease.change) / 100.0 } else { 0.0 }
+}
+
+fn written_rate(pattern: Pattern) -> F64 {
+  F64(max(pattern.arm_turns.abs(), pattern.string_turns.abs())) / F64(pattern.counts)
+}
+
 // A jump could hide in a very fast move. At worst, under a loose limit, a joint has half a turn to
 // make up, and a cubic's peak is 1.5 times its average.
 test "no joint is whipped around to close a gap" (small: Small, side: Side) {
-  for move in perform(small.routine()).timeline.moves {
-    top_rate = max(move.from.fastest_rate(), move.to.fastest_rate())
-    allowed = top_rate + max(2.25 * top_rate, 0.5) + 1e-9
-    for step in 0..=20 {
-      swing = move.swing(side, F64(step) / 20.0)
-      expect swing.arm.rate.abs() <= allowed and swing.string.rate.abs() <= allowed
+  played = perform(small.or_easing().routine())
+  for index, section in played.sections {
+    moves = played.moves_of(section)
+    for move in moves {
+      var top_rate = max(move.from.fastest_rate(), move.to.fastest_rate())
+
+      // After an ease, a gap is closed at the pace of the whole lead-in, and not of one move of it.
+      if section.part is :play(passage) and pace_of(played, index).joining != 1.0 {
+        top_rate = max(top_rate, max(moves[0].from.fastest_rate(), written_rate(passage.pattern)))
+      }
+
+      allowed = top_rate + max(2.25 * top_rate, 0.5) + 1e-9
+      for step in 0..=20 {
+        swing = move.swing(side, F64(step) / 20.0)
+        expect swing.arm.rate.abs() <= allowed and swing.string.rate.abs() <= allowed
+      }
     }
   }
 }
 
-test "each pattern is played in order, for its repeats and less than one more" (small: Small) {
-  listed = small.routine()
+test "each pattern is played in order, for its repeats and less than one more, or to make room" (
+  small: Small,
+) {
+  listed = small.or_easing().routine()
   played = perform(listed)
   expect played.sections.size == 2 * listed.patterns.size + 1
   for index, pattern in listed.patterns {
     section = played.sections[2 * index + 1]
     expect section.part is :play(passage) and passage.pattern == pattern
 
-    repeats = (section.end - section.start) / pattern.repeat_length().to_float()
-    expect F64(pattern.repeats) - 1e-9 <= repeats < F64(pattern.repeats + 1)
+    pace = pace_of(played, 2 * index + 1)
+    length = pattern.repeat_length().to_float()
+    repeats = pace.written(pace.counts) / length
+    expect F64(pattern.repeats) - 1e-9 <= repeats
+    if pace.joining == 1.0 and pace.leaving == 1.0 {
+      expect repeats < F64(pattern.repeats + 1)
+      continue
+    }
 
-    // Past any blend, every joint turns steadily at the pattern's own rate.
-    steady = played.moves_of(section).last() else panic("a pattern has a move")
-    middle = steady.swing(:right, 0.5)
-    expect middle.arm.rate.is_near(F64(pattern.arm_turns) / F64(pattern.counts), 1e-9)
-    expect middle.string.rate.is_near(F64(pattern.string_turns) / F64(pattern.counts), 1e-9)
+    // What's left between the lead-in and the ease is never negative, nor a whole added repeat.
+    closed = closing_counts(played, section)
+    spare = pace.counts
+      - (if pace.joining == 1.0 { closed } else { max(closed, 1.0) })
+      - (if pace.leaving == 1.0 { 0.0 } else { 1.0 })
+    expect spare > -1e-5
+    expect repeats < F64(pattern.repeats + 1) - 1e-9 or spare < length - 1e-9
   }
 }
 
-test "past any blend, both lights are where a plain model has them on that count" (small: Small) {
-  played = perform(small.routine())
-  for section in played.sections {
+fn closing_counts(played: Performance, section: Section) -> F64 {
+  moves = played.moves_of(section)
+  moves[..moves.size - samples.on_figure(played, section).size].sum(move => move.counts)
+}
+
+// A ramp's end is rounded to a phase, so it's true to within one. The rest is exact.
+fn check_figures(played: Performance) {
+  performer = played.routine.performer
+  for index, section in played.sections {
     :play(passage) = section.part else continue
-    steady = played.moves_of(section).last() else panic("a pattern has a move")
-    for progress in moments_in(0.0, 1.0) {
-      counts =
-        model.counts_at(passage.pattern, passage.entry) + steady.time_at(progress) - section.start
-      for side in Side.all {
-        expected = model.places(small.performer, passage.pattern, side, counts)
-        expect (small.performer.light(steady.swing(side, progress)) - expected.light).length()
-          < 1e-6
+    (pattern, pace) = (passage.pattern, pace_of(played, index))
+    for move in samples.on_figure(played, section) {
+      is_ramp = pace.speed(move.time_at(0.5) - section.start) != 1.0
+      rounding = if is_ramp { model.counts_at(pattern, 1) * written_rate(pattern) } else { 0.0 }
+      for progress in moments_in(0.0, 1.0) {
+        elapsed = move.time_at(progress) - section.start
+        counts = model.counts_at(pattern, passage.entry) + pace.written(elapsed)
+        for side in Side.all {
+          expected = model.places(performer, pattern, side, counts)
+          expect (performer.light(move.swing(side, progress)) - expected.light).length()
+            < 1e-6 + rounding * 6.3 * F64(performer.arm + performer.string)
+        }
+
+        swing = move.swing(:right, progress)
+        per_count = pace.speed(elapsed) / F64(pattern.counts)
+        expect swing.arm.rate.is_near(F64(pattern.arm_turns) * per_count, 1e-9 + rounding)
+        expect swing.string.rate.is_near(F64(pattern.string_turns) * per_count, 1e-9 + rounding)
       }
     }
   }
 }
 
+test "past any blend, each light is where a plain model has it, and at its speed" (small: Small) {
+  check_figures(perform(small.or_easing().routine()))
+}
+
+test "an eased routine follows the model, whichever of closing and settling ends first" {
+  played = samples.perform(samples.eased)
+  expect played.sections.filter(each => each.part is :flow(_)).map(change_in)
+    == [-0.25, 0.15, 0.0, 0.1, -0.3]
+  check_figures(played)
+}
+
+test "an ease never changes her speed by more than she allowed, or her petals' shape" (
+  small: Small,
+) {
+  listed = small.or_easing().routine()
+  played = perform(listed)
+  allowances = listed.patterns.map(each => F64(each.ease else listed.ease) / 100.0)
+  for index, pattern in listed.patterns {
+    section = played.sections[2 * index + 1]
+    for move in samples.on_figure(played, section) {
+      var allowed = 0.0
+      if index > 0 and move.start < section.start + 0.999 { allowed = allowances[index - 1] }
+      if index < 2 and move.start > section.end - 1.001 { allowed = allowances[index] }
+      for step in 0..=10 {
+        swing = move.swing(:right, F64(step) / 10.0)
+        speed = max(swing.arm.rate.abs(), swing.string.rate.abs()) / written_rate(pattern)
+        expect (speed - 1.0).abs() <= allowed + 1e-9
+        expect (swing.arm.rate * F64(pattern.string_turns)).is_near(
+          swing.string.rate * F64(pattern.arm_turns),
+          1e-9,
+        )
+      }
+    }
+  }
+}
+
+test "an ease costs no time: a pattern ends when the written lengths before it say" (small: Small) {
+  played = perform(small.or_easing().routine())
+  var due = 0.0
+  for index, section in played.sections {
+    if section.part is :play(passage) {
+      due += F64(passage.phases()) * model.counts_at(passage.pattern, 1)
+      if pace_of(played, index).leaving == 1.0 { expect section.end.is_near(due, 1e-9) }
+    } else if section.part is not :flow(_) {
+      due = section.end
+    }
+  }
+}
+
 test "a blend lasts for a third of a turn of the fastest joint in either pattern" (small: Small) {
-  listed = small.routine()
+  listed = small.or_easing().routine()
   played = perform(listed)
   for index in [1, 2] {
-    moves = played.moves_of(played.sections[2 * index + 1])
-    if played.sections[2 * index].part is :stall(_) {
-      expect moves.size == 1
-      continue
+    section = played.sections[2 * index + 1]
+    pace = pace_of(played, 2 * index + 1)
+    moves = played.moves_of(section)
+    is_stall = played.sections[2 * index].part is :stall(_)
+    if pace.joining == 1.0 and pace.leaving == 1.0 {
+      expect moves.size == if is_stall { 1 } else { 2 }
     }
 
-    var turns = 0.0
-    for pattern in listed.patterns[index - 1..index + 1] {
-      most = max(pattern.arm_turns.abs(), pattern.string_turns.abs())
-      turns = max(turns, F64(most) / F64(pattern.counts) * moves[0].counts)
-    }
+    if is_stall { continue }
 
-    expect moves.size == 2 and turns.is_near(1.0 / 3.0, 1e-4)
+    rate = max(
+      written_rate(listed.patterns[index - 1]) * (2.0 - pace.joining),
+      written_rate(listed.patterns[index]) * max(pace.joining, 1.0),
+    )
+
+    // If it would end just as she settles, it does.
+    is_with_settling = pace.joining != 1.0 and (1.0 / 3.0 / rate).is_near(1.0, 0.01)
+    turns = if is_with_settling { rate } else { 1.0 / 3.0 }
+    expect (rate * closing_counts(played, section)).is_near(turns, 1e-4)
+  }
+}
+
+// If it bent there, a string could seem to go slack.
+test "a gap that's still closing when she settles goes on along the same curve" (small: Small) {
+  // With four times the counts at four times the tempo, most gaps take over a count to close.
+  var listed = Routine { ..small.easing().routine(), performer: body.Performer { tempo: 480 } }
+  for edit pattern in listed.patterns { pattern.counts *= 4 }
+
+  played = each(perform(listed), samples.perform(samples.eased))
+  check_figures(played)
+  for index, section in played.sections {
+    :play(passage) = section.part else continue
+    if not 0 < passage.settling() < passage.closing { continue }
+
+    moves = played.moves_of(section)
+    (before, after) = (moves[0].swing(:right, 1.0), moves[1].swing(:right, 0.0))
+    ramp = (1.0 - pace_of(played, index).joining) / F64(passage.pattern.counts)
+    expect (before.arm.acceleration - ramp * F64(passage.pattern.arm_turns)).is_near(
+      after.arm.acceleration,
+      0.01,
+    )
+    expect (before.string.acceleration - ramp * F64(passage.pattern.string_turns)).is_near(
+      after.string.acceleration,
+      0.01,
+    )
   }
 }
 
@@ -110,7 +246,8 @@ test "a stall brakes and launches in 1.5 counts each, and ends on a whole count"
   }
 }
 
-test "between two patterns, the lights flow within the limit or come to a stop" (small: Small) {
+test "between two patterns, the lights flow within the limit or come to a stop" (any_small: Small) {
+  small = any_small.or_easing()
   played = perform(small.routine())
   performer = small.performer
   for index in [2, 4] {
@@ -130,7 +267,8 @@ test "between two patterns, the lights flow within the limit or come to a stop" 
     :play(next) = played.sections[index + 1].part else panic("a pattern follows a transition")
     for side in Side.all {
       left_at = played.timeline.moves[section.first_move - 1].swing(side, 1.0)
-      joined_at = next.pattern.pose(next.entry).limb(side).swing()
+      joined_at =
+        next.pattern.pose(next.entry).at(pace_of(played, index + 1).joining).limb(side).swing()
       expect (performer.light(left_at) - performer.light(joined_at)).length()
         <= F64(small.smoothness.position) + 0.051
       expect (performer.light_velocity(left_at) - performer.light_velocity(joined_at)).length()

@@ -1,8 +1,10 @@
 // Routines for other modules' tests.
+import arrays
 import ./body { Performer }
+import ./motion { Move }
 import ./pattern { Direction, Pattern, Timing }
-import ./performance { Performance }
-import ./ranges { Positive }
+import ./performance { Performance, Section }
+import ./ranges { Allowance, Positive }
 import ./routine { Routine, Smoothness }
 
 // One flow, and then one stall.
@@ -27,10 +29,32 @@ pub const varied = """
   Slow clover: arm 1 cw, string 4 cw, quarter, 12 counts
   """
 
+// Four eased flows, a plain one and a stall. Slow circle closes its gap after it has settled, Bloom
+// before, and Sevens settles between two phases.
+pub const eased = """
+  tempo = 120
+  string = 57
+  ease = 75
+  Circle: arm 1 cw, string 1 cw, 3 counts, split
+  Slow circle: arm 1 cw, string 1 cw, 6 counts, split
+  Sevens: arm 1 ccw, string 5 cw, 7 counts, split
+  Six petals: arm 1 ccw, string 5 cw, 8 counts, split
+  Bloom: arm 1 cw, string 5 cw, split
+  Spin: arm 0, string 1 cw, 1 count, split
+  Slow spin: arm 0, string 1 cw, 2 counts, split
+  """
+
 pub fn perform(text: Str) -> Performance { performance.perform(routine.parse(text)) }
 
 pub fn seconds_at(played: Performance, count: F64) -> F64 {
   count / F64(played.routine.performer.tempo) * 60.0
+}
+
+// A pattern's moves from when she has closed any gap.
+pub fn on_figure(played: Performance, section: Section) -> [Move] {
+  :play(passage) = section.part else panic("only a pattern has a figure")
+  closing_moves = if 0 < passage.settling() < passage.closing { 2 } else { min(passage.closing, 1) }
+  played.moves_of(section)[closing_moves..]
 }
 
 // Just after one count, just before another, and in between.
@@ -57,10 +81,11 @@ pub data Step {
   counts: FewCounts,
   repeats: FewRepeats,
   hands: (Timing, Direction)?,
+  ease: Allowance?,
 } where arm_turns != 0 or string_turns != 0
 
 // A routine that's small enough to generate and perform many times.
-pub data Small { performer: Performer, smoothness: Smoothness, steps: [Step; 3] }
+pub data Small { performer: Performer, smoothness: Smoothness, ease: Allowance, steps: [Step; 3] }
 
 pub fn Small.routine(self) -> Routine {
   var patterns = List<Pattern>(), hands = (Timing.together, Direction.same)
@@ -74,8 +99,22 @@ pub fn Small.routine(self) -> Routine {
       timing: hands.0,
       direction: hands.1,
       repeats: step.repeats,
+      ease: step.ease,
     })
   }
 
-  Routine { performer: @performer, smoothness: @smoothness, patterns }
+  Routine { performer: @performer, smoothness: @smoothness, ease: @ease, patterns }
 }
+
+// Few small routines need an ease. With one timing, a loose position limit and a tight velocity
+// limit, most changes do.
+pub fn Small.easing(self) -> Small {
+  Small {
+    performer: Performer { tempo: 120 },
+    smoothness: Smoothness { position: 10 + @smoothness.position % 200, velocity: 30 },
+    ease: 75,
+    steps: arrays.map(@steps, step => Step { ..step, hands: none, ease: none }),
+  }
+}
+
+pub fn Small.or_easing(self) -> Small { each(self, @easing()) }

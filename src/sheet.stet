@@ -88,9 +88,9 @@ fn notes(played: Performance, section: Section) -> List<Text> {
         "{repeat_text(pattern)}, played {times.round_to(2)}x",
       ]
     }
-    :flow(gap) => {
+    :flow(found) => {
       arm = played.timeline.moves[section.first_move].from.right.arm
-      ["with the right hand at {clock_hour(arm.angle)} o'clock, off by {gap_text(gap)}"]
+      ["with the right hand at {clock_hour(arm.angle)} o'clock, off by {gap_text(found.gap)}"]
     }
     :stall(closest) => {
       [_, hold, launch] = played.moves_of(section) else panic("a stall has three moves")

@@ -83,9 +83,19 @@ fn check_entry(played: Performance, index: Size, entry: Entry) {
     :play(passage) => {
       repeat = model.counts_at(passage.pattern, 1) * 3.6e6
       times = numbers_in(entry.notes[1]).last_items(1)
-      expect_counts(times, [(section.end - section.start) / repeat])
+      var counts = section.end - section.start
+      if played.sections[index - 1].part is :flow(found) {
+        counts -= F64(found.ease.change) / 200.0
+      }
+
+      if played.sections[index + 1].part is :flow(found) {
+        counts += F64(found.ease.change) / 200.0
+      }
+
+      expect_counts(times, [counts / repeat])
     }
-    :flow(gap) => {
+    :flow(found) => {
+      gap = found.gap
       :play(before) = played.sections[index - 1].part else panic("a flow follows a pattern")
       counts = model.counts_at(before.pattern, before.exit())
       hand = model.places(played.routine.performer, before.pattern, :right, counts).hand

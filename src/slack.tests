@@ -44,7 +44,7 @@ test "a span covers each moment when a string would have to push, and little mor
   side: Side,
 ) {
   performer = Performer { arm: lengths.0, string: lengths.1, tempo }
-  played = performance.perform(Small { ..small, performer }.routine())
+  played = performance.perform(Small { ..small.or_easing(), performer }.routine())
   for section in played.sections {
     for move in played.moves_of(section) {
       steps = F64(move.steps(steps_per_turn))

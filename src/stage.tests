@@ -87,15 +87,14 @@ fn distance_to(route: [Point], point: Point) -> F64 {
 }
 
 test "past any blend, each light runs along the one guide of its color that's showing" {
-  played = samples.perform(samples.varied)
+  played = samples.perform(each(samples.varied, samples.eased))
   scene = watch(played)
   side = each(Side.all)
   [light] = scene.showing(0.0, each => each.get("fill") == "url(#halo-{side})")
     else panic("a side has one light")
   for section in played.sections {
     if section.part is not :play(_) { continue }
-    steady = played.moves_of(section).last() else panic("a pattern has a move")
-    for count in moments_in(steady.start, section.end) {
+    for count in moments_in(samples.on_figure(played, section)[0].start, section.end) {
       seconds = seconds_at(played, count)
       [guide] = scene
           .showing(seconds, each => each.has_class("guide"))

@@ -1,6 +1,8 @@
 // Finds the moments where one pattern can flow into the next.
 import ./body { Limb, Performer, Point }
+import ./ease { Ease, Speed }
 import ./pattern { Pattern, Phase, phases_per_repeat }
+import ./ranges { Allowance }
 import ./routine { Smoothness }
 
 // The search tries every two degrees of each pattern's faster joint. If none of those flows, it
@@ -15,8 +17,9 @@ const sure_share = 0.99
 // The position covers both hands and both lights, and the velocity covers both lights.
 pub data Gap { position_mm: u32, velocity_mm: u32 }
 
-// A moment to leave one pattern, and the moment at which to join the next.
-pub data Match { exit: Phase, entry: Phase, gap: Gap }
+// A moment to leave one pattern, and the moment at which to join the next. The gap is at the ease's
+// speeds.
+pub data Match { exit: Phase, entry: Phase, gap: Gap, ease: Ease = Ease {} }
 
 pub type Transition = flow(Match) | stall(closest: Gap)
 
@@ -48,6 +51,15 @@ fn sample(performer: Performer, pattern: Pattern, phase: Phase) -> Sample {
   Sample { phase, left: read_limb(performer, pose.left), right: read_limb(performer, pose.right) }
 }
 
+// At another speed, everything passes through the same places.
+fn Sample.at(self, speed: Speed) -> Sample {
+  Sample { ..self, left: @left.at(speed), right: @right.at(speed) }
+}
+
+fn Reading.at(self, speed: Speed) -> Reading {
+  Reading { ..self, velocity: @velocity * ease.share(speed) }
+}
+
 // How many moments of a pattern the search tries.
 fn tries(pattern: Pattern) -> Int {
   claim result * 2 == 360 * pattern.most_turns_per_repeat()
@@ -65,13 +77,16 @@ fn tried_phase(pattern: Pattern, index: Int) -> Phase {
   index * phases_per_repeat / tries(pattern)
 }
 
-fn samples(performer: Performer, pattern: Pattern) -> List<Sample> {
+fn samples(performer: Performer, pattern: Pattern, speed: Speed) -> List<Sample> {
   claim result.size == tries(pattern)
   claim every i, each in result {
-    identical(each, sample(performer, pattern, tried_phase(pattern, i)))
+    identical(each, sample(performer, pattern, tried_phase(pattern, i)).at(speed))
   }
 
-  List.filled_by(tries(pattern), index => sample(performer, pattern, tried_phase(pattern, index)))
+  List.filled_by(
+    tries(pattern),
+    index => sample(performer, pattern, tried_phase(pattern, index)).at(speed),
+  )
 }
 
 // Hands are compared too, since a light can reach one place with the hand in either of two.
@@ -92,8 +107,18 @@ fn millimeters(centimeters: F64) -> u32 {
   u32(whole)
 }
 
-pub fn gap_at(performer: Performer, from: Pattern, exit: Phase, to: Pattern, entry: Phase) -> Gap {
-  gap_between(sample(performer, from, exit), sample(performer, to, entry))
+pub fn gap_at(
+  performer: Performer,
+  from: Pattern,
+  exit: Phase,
+  to: Pattern,
+  entry: Phase,
+  eased: Ease = Ease {},
+) -> Gap {
+  gap_between(
+    sample(performer, from, exit).at(eased.leaving()),
+    sample(performer, to, entry).at(eased.joining()),
+  )
 }
 
 fn closest_entry(exit: Sample, entries: [Sample], limit: Smoothness) -> Phase {
@@ -103,16 +128,22 @@ fn closest_entry(exit: Sample, entries: [Sample], limit: Smoothness) -> Phase {
 }
 
 // Whether any two moments that the search tries, one from each pattern, are within the limit.
-pub spec fn can_flow(performer: Performer, limit: Smoothness, from: Pattern, to: Pattern) -> Bool {
+pub spec fn can_flow(
+  performer: Performer,
+  limit: Smoothness,
+  from: Pattern,
+  to: Pattern,
+  eased: Ease,
+) -> Bool {
   any i in 0..tries(from) {
     any j in 0..tries(to) {
-      gap_at(performer, from, tried_phase(from, i), to, tried_phase(to, j)).is_within(limit)
+      gap_at(performer, from, tried_phase(from, i), to, tried_phase(to, j), eased).is_within(limit)
     }
   }
 }
 
-// Whether no two moments that the search tries are smoother than `found`, and none that are as
-// smooth come sooner after the phase `ready`.
+// Whether no two moments that the search tries are smoother than `found` at its speeds, and none
+// that are as smooth come sooner after the phase `ready`.
 pub spec fn is_best(
   performer: Performer,
   limit: Smoothness,
@@ -123,7 +154,7 @@ pub spec fn is_best(
 ) -> Bool {
   every i in 0..tries(from) {
     every j in 0..tries(to) {
-      other = gap_at(performer, from, tried_phase(from, i), to, tried_phase(to, j))
+      other = gap_at(performer, from, tried_phase(from, i), to, tried_phase(to, j), found.ease)
       (found.gap.roughness(limit), phases_until(ready, found.exit))
         <= (other.roughness(limit), phases_until(ready, tried_phase(from, i)))
     }
@@ -136,6 +167,7 @@ pub fn closest_matches(
   limit: Smoothness,
   from: Pattern,
   to: Pattern,
+  eased: Ease = Ease {},
 ) -> List<Match> {
   claim result.size == tries(from)
   claim every i, each in result {
@@ -143,48 +175,84 @@ pub fn closest_matches(
   }
 
   claim every each in result {
-    each.gap == gap_at(performer, from, each.exit, to, each.entry)
+    each.ease == eased and each.gap == gap_at(performer, from, each.exit, to, each.entry, eased)
   }
 
   claim every each in result {
     every j in 0..tries(to) {
       each.gap.roughness(limit)
-        <= gap_at(performer, from, each.exit, to, tried_phase(to, j)).roughness(limit)
+        <= gap_at(performer, from, each.exit, to, tried_phase(to, j), eased).roughness(limit)
     }
   }
 
-  claim result.any(each => each.gap.is_within(limit)) == can_flow(performer, limit, from, to)
+  claim result.any(each => each.gap.is_within(limit)) == can_flow(performer, limit, from, to, eased)
 
-  entries = samples(performer, to)
-  samples(performer, from).map(exit => {
+  entries = samples(performer, to, eased.joining())
+  samples(performer, from, eased.leaving()).map(exit => {
     entry = closest_entry(exit, entries, limit)
-    Match { exit: exit.phase, entry, gap: gap_at(performer, from, exit.phase, to, entry) }
+    gap = gap_at(performer, from, exit.phase, to, entry, eased)
+    Match { exit: exit.phase, entry, gap, ease: eased }
   })
 }
 
-// The matches to choose from. Those between the tries are only needed to avoid a stall.
+// The matches at one pair of speeds. Those between the tries are only needed if no try flows.
+fn matches_at(
+  performer: Performer,
+  limit: Smoothness,
+  from: Pattern,
+  to: Pattern,
+  eased: Ease,
+) -> List<Match> {
+  claim result.size >= tries(from)
+  claim result[..tries(from)] == closest_matches(performer, limit, from, to, eased)
+  claim if can_flow(performer, limit, from, to, eased) {
+    result.any(each => each.gap.is_within(limit))
+  }
+
+  claim every each in result {
+    each.ease == eased and each.gap == gap_at(performer, from, each.exit, to, each.entry, eased)
+  }
+
+  tried = closest_matches(performer, limit, from, to, eased)
+  if tried.any(each => each.gap.is_within(limit)) { return tried }
+
+  search = Search { performer, limit, from, to, ease: eased }
+  tried + search.near_misses(tried).map(miss => search.closest_in(miss.0, miss.1))
+}
+
+// The matches to choose from: those at the first speeds that flow, or else at the written ones.
 pub fn find_matches(
   performer: Performer,
   limit: Smoothness,
   from: Pattern,
   to: Pattern,
+  allowed: Allowance = 0,
 ) -> List<Match> {
-  claim result.size >= tries(from)
-  claim result[..tries(from)] == closest_matches(performer, limit, from, to)
-  claim if can_flow(performer, limit, from, to) { result.any(each => each.gap.is_within(limit)) }
-  claim every each in result {
-    each.gap == gap_at(performer, from, each.exit, to, each.entry)
+  claim result.size > 0
+  claim result == matches_at(performer, limit, from, to, result[0].ease)
+  claim result[0].ease.is_allowed(allowed)
+
+  spec flows = result.any(each => each.gap.is_within(limit))
+  claim flows or not result[0].ease.is_needed()
+  claim every other: Ease {
+    if other.is_allowed(allowed) and can_flow(performer, limit, from, to, other) {
+      flows and not other.comes_before(result[0].ease)
+    }
   }
 
-  tried = closest_matches(performer, limit, from, to)
-  if tried.any(each => each.gap.is_within(limit)) { return tried }
+  written = matches_at(performer, limit, from, to, Ease {})
+  if written.any(each => each.gap.is_within(limit)) { return written }
 
-  search = Search { performer, limit, from, to }
-  tried + search.near_misses(tried).map(miss => search.closest_in(miss.0, miss.1))
+  for eased in ease.choices(allowed) {
+    matches = matches_at(performer, limit, from, to, eased)
+    if matches.any(each => each.gap.is_within(limit)) { return matches }
+  }
+
+  written
 }
 
 // A search between the tries.
-data Search { performer: Performer, limit: Smoothness, from: Pattern, to: Pattern }
+data Search { performer: Performer, limit: Smoothness, from: Pattern, to: Pattern, ease: Ease }
 
 // The phases from `first` to `last`, including both.
 data Stretch { first: Phase, last: Phase }
@@ -203,16 +271,19 @@ fn Stretch.halves(self) -> List<Stretch> {
 }
 
 // The most that any place and any velocity can change in this many phases, in cm and cm/s.
-fn drift(performer: Performer, pattern: Pattern, phases: Int) -> (F64, F64) {
+fn drift(performer: Performer, pattern: Pattern, speed: Speed, phases: Int) -> (F64, F64) {
   swing = pattern.pose(0).right.swing()
   seconds = performer.seconds(pattern.counts_for(phases))
-  (performer.top_speed(swing) * seconds, performer.top_acceleration(swing) * seconds)
+  (
+    performer.top_speed(swing) * seconds,
+    performer.top_acceleration(swing) * seconds * ease.share(speed),
+  )
 }
 
 // The widest gap that could still lead to a flow, if the exit and the entry may be this much later.
 fn Search.leeway(self, exit_phases: Int, entry_phases: Int) -> Gap {
-  (exit_place, exit_velocity) = drift(@performer, @from, exit_phases)
-  (entry_place, entry_velocity) = drift(@performer, @to, entry_phases)
+  (exit_place, exit_velocity) = drift(@performer, @from, @ease.leaving(), exit_phases)
+  (entry_place, entry_velocity) = drift(@performer, @to, @ease.joining(), entry_phases)
   Gap {
     position_mm: millimeters(sure_share * F64(@limit.position) + exit_place + entry_place),
     velocity_mm: millimeters(sure_share * F64(@limit.velocity) + exit_velocity + entry_velocity),
@@ -227,12 +298,12 @@ fn Gap.fits_in(self, other: Gap) -> Bool {
 // match, which rules out most exits at once.
 fn Search.near_misses(self, tried: [Match]) -> List<(Stretch, Stretch)> {
   leeway = @leeway(phases_per_repeat / tries(@from), phases_per_repeat / tries(@to))
-  entries = samples(@performer, @to)
+  entries = samples(@performer, @to, @ease.joining())
   var misses = List<(Stretch, Stretch)>()
   for i, closest in tried {
     if closest.gap.roughness(@limit) > leeway.roughness(@limit) { continue }
 
-    exit = sample(@performer, @from, closest.exit)
+    exit = sample(@performer, @from, closest.exit).at(@ease.leaving())
     for j, entry in entries {
       if gap_between(exit, entry).fits_in(leeway) {
         misses.push((tried_stretch(@from, i), tried_stretch(@to, j)))
@@ -246,10 +317,11 @@ fn Search.near_misses(self, tried: [Match]) -> List<(Stretch, Stretch)> {
 // Halves both stretches again and again, until each pair of parts flows or is ruled out. That
 // ends, since two single phases have no leeway beyond the limit.
 fn Search.closest_in(self, exits: Stretch, entries: Stretch) -> Match {
-  claim result.gap == gap_at(@performer, @from, result.exit, @to, result.entry)
+  claim result.gap == gap_at(@performer, @from, result.exit, @to, result.entry, @ease)
+  claim result.ease == @ease
 
-  gap = gap_at(@performer, @from, exits.first, @to, entries.first)
-  var closest = Match { exit: exits.first, entry: entries.first, gap }
+  gap = gap_at(@performer, @from, exits.first, @to, entries.first, @ease)
+  var closest = Match { exit: exits.first, entry: entries.first, gap, ease: @ease }
   leeway = @leeway(exits.last - exits.first, entries.last - entries.first)
   if gap.is_within(@limit) or not gap.fits_in(leeway) { return closest }
 

@@ -11,8 +11,9 @@ fn between(
   to: Pattern,
   ready: Phase = 0,
   limit: Smoothness = Smoothness {},
+  allowed: Allowance = 0,
 ) -> Transition {
-  choose(find_matches(Performer {}, limit, from, to), limit, ready)
+  choose(find_matches(Performer {}, limit, from, to, allowed), limit, ready)
 }
 
 fn exactly(exit: Phase, entry: Phase) -> Transition {
@@ -48,6 +49,34 @@ test "a gap exactly at the limit flows, and one just over it stalls" {
     == :stall(Gap { position_mm: 0, velocity_mm: 565 })
 }
 
+// These go at 282.7 and 141.4 cm/s, so each step of 5% takes 21.2 cm/s off the gap.
+test "she eases as little as will flow, and stalls as before if that's more than allowed" {
+  slower = Pattern { ..extension, counts: 8 }
+  gap = Gap { position_mm: 0, velocity_mm: 565 }
+  allowed: Allowance = each(20, 75)
+  expect between(extension, slower, allowed: allowed)
+    == :flow(Match { exit: 0, entry: 0, gap, ease: Ease { change: -20 } })
+  expect between(slower, extension, allowed: allowed)
+    == :flow(Match { exit: 0, entry: 0, gap, ease: Ease { change: 20 } })
+  expect between(extension, slower, allowed: 19)
+    == :stall(Gap { position_mm: 0, velocity_mm: 1414 })
+}
+
+test "a flow at the written speeds isn't eased, though that would be smoother" {
+  slower = Pattern { ..extension, counts: 5 }
+  expect between(extension, slower, allowed: 75) == between(extension, slower)
+}
+
+// At 125% and 75% these are the same speed, and they match exactly midway between two petals.
+test "an eased flow between two of the tries is found" {
+  from = Pattern { ..antispin, counts: 5 }
+  to = Pattern { name: "inspin", arm_turns: -1, string_turns: -5, counts: 3 }
+  limit = Smoothness { position: 1, velocity: 3 }
+  tried = closest_matches(Performer {}, limit, from, to, Ease { change: 25 })
+  expect not tried.any(each => each.gap.is_within(limit))
+  expect between(from, to, limit: limit, allowed: 75) is :flow(found) and found.ease.change == 25
+}
+
 type Few = Int where 1 <= it <= 3
 
 data Small {
@@ -74,12 +103,14 @@ test "each gap is the one that a plain model measures" (
   first: Small,
   second: Small,
   pick: u16,
+  any_change: ease.Change,
   tempo: HumanTempo,
   lengths: (HumanLength, HumanLength),
 ) {
+  change: ease.Change = each(0, any_change)
   performer = each(Performer {}, Performer { arm: lengths.0, string: lengths.1, tempo })
   (from, to) = (first.pattern(), second.pattern())
-  matches = closest_matches(performer, Smoothness {}, from, to)
+  matches = closest_matches(performer, Smoothness {}, from, to, Ease { change })
   found = matches[Int(pick) % matches.size]
   (exit, entry) = (model.counts_at(from, found.exit), model.counts_at(to, found.entry))
 
@@ -90,9 +121,9 @@ test "each gap is the one that a plain model measures" (
     position = max(position, (left_at.hand - joined_at.hand).length())
     position = max(position, (left_at.light - joined_at.light).length())
 
-    change =
-      model.velocity(performer, from, side, exit) - model.velocity(performer, to, side, entry)
-    velocity = max(velocity, change.length())
+    jolt = model.velocity(performer, from, side, exit) * (1.0 + F64(change) / 100.0)
+      - model.velocity(performer, to, side, entry) * (1.0 - F64(change) / 100.0)
+    velocity = max(velocity, jolt.length())
   }
 
   expect (F64(found.gap.position_mm) - position * 10.0).abs() <= 0.501
@@ -112,15 +143,37 @@ test "any two moments that are clearly within the limit lead to a flow" (
     is :flow(_)
 }
 
+test "so do any two that are clearly within it at allowed speeds, with no more of an ease" (
+  first: Small,
+  second: Small,
+  exit: Phase,
+  entry: Phase,
+  change: ease.Change,
+) {
+  eased = Ease { change: change / 5 * 5 }
+  gap = gap_at(Performer {}, first.pattern(), exit, second.pattern(), entry, eased)
+  position = limit_above(gap.position_mm) else panic("a gap is at most 240 cm")
+  velocity = limit_above(gap.velocity_mm) else return  // No limit is that loose.
+  limit = Smoothness { position, velocity }
+  :flow(found) = between(first.pattern(), second.pattern(), limit: limit, allowed: change.abs())
+    else panic("she stalls")
+  expect (found.ease.change.abs(), -found.ease.change) <= (eased.change.abs(), -eased.change)
+}
+
 // The search rules out whole stretches by this, so a drift that's too small would lose flows.
 test "no place or velocity changes by more than a pattern's drift" (
   performer: Performer,
   pattern: Pattern,
   phase: Phase,
   later: u16,
+  eased: Speed,
 ) {
-  gap = gap_at(performer, pattern, phase, pattern, (phase + Int(later)) % phases_per_repeat)
-  (place, velocity) = drift(performer, pattern, Int(later))
+  speed: Speed = each(100, eased)
+  gap = gap_between(
+    sample(performer, pattern, phase).at(speed),
+    sample(performer, pattern, (phase + Int(later)) % phases_per_repeat).at(speed),
+  )
+  (place, velocity) = drift(performer, pattern, speed, Int(later))
   expect F64(gap.position_mm) <= place * 10.0 + 0.501
   expect F64(gap.velocity_mm) <= velocity * 10.0 + 0.501
 }
@@ -130,6 +183,6 @@ test "the largest gap that a routine can have is measured" {
   performer = Performer { arm: 1000, string: 1000, tempo: 1000 }
   fastest = Pattern { name: "fastest", arm_turns: 1000, string_turns: 1000, counts: 1 }
   back = Pattern { ..fastest, arm_turns: -1000, string_turns: -1000 }
-  expect gap_at(performer, fastest, 0, back, 0)
+  expect gap_at(performer, fastest, 0, back, 0, Ease { change: each(0, 75, -75) })
     == Gap { position_mm: 0, velocity_mm: 4_188_790_205 }
 }
