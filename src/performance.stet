@@ -14,6 +14,8 @@ const stall_counts = 4.0  // give or take half a count, so that it ends on a who
 // A flow takes no time of its own, since the next pattern begins at once.
 pub type Part = wind_up | play(Passage) | flow(Match) | stall(closest: Gap) | wind_down
 
+pub fn Part.is_eased(self) -> Bool { self is :flow(found) and found.ease.is_needed() }
+
 // A line of the count sheet. Its moves are those from `first_move` up to `end_move`.
 pub data Section {
   part: Part,
@@ -62,9 +64,9 @@ spec fn carries_out(part: Part, moves: [Move], first: Int, end: Int) -> Bool {
     :wind_up => end == first + 1
     :play(passage) => plays(passage, moves, first, end)
     :flow(_) => end == first
-    :stall(_) => end == first + 3
-      and is_full_stop(moves[first + 1])
-      and identical(moves[first + 1].counts, hold_counts(moves[first].start))
+    :stall(_) => end == first + 3 and is_full_stop(moves[first + 1]) and any has_eased: Bool {
+      identical(moves[first + 1].counts, hold_counts(moves[first].start, has_eased))
+    }
     :wind_down => end == first + 1 and identical(moves[first].to, Pose {})
   }
 }
@@ -276,7 +278,7 @@ fn Performance.stall(edit self, closest: Gap, to: Pose) {
 
   from = @timeline.pose()
   still = Pose { left: still_limb(from.left, to.left), right: still_limb(from.right, to.right) }
-  hold = hold_counts(@timeline.counts())
+  hold = hold_counts(@timeline.counts(), @sections.any(section => section.part.is_eased()))
 
   @timeline.move_to(still, ramp_counts)
   @timeline.move_to(still, hold)
@@ -285,11 +287,13 @@ fn Performance.stall(edit self, closest: Gap, to: Pose) {
 }
 
 // How long to hold still, so that a stall that begins at `start` ends on a whole count.
-fn hold_counts(start: F64) -> F64 {
+fn hold_counts(start: F64, has_eased: Bool) -> F64 {
   // The stop is long enough to see. Far past a billion counts, a float is too coarse to say so.
   claim if 0.0 <= start <= 1e9 { 0.499 <= result <= 1.501 }
 
-  (start + stall_counts).round() - start - 2.0 * ramp_counts
+  // An ease's ramps can add up to a hair under a half count, which mustn't move the stall's end.
+  hair = if has_eased { 1e-6 } else { 0.0 }
+  (start + stall_counts + hair).round() - start - 2.0 * ramp_counts
 }
 
 // A light can only be held still if it hangs straight down. The arm stops halfway between where it

@@ -284,3 +284,21 @@ test "the fastest pattern and the slowest can follow each other" {
     samples.perform("tempo = 1\narm = 1\nstring = 1\nvelocity limit = 1000\n" + fast + slow + fast)
   expect played.sections[2].part is :flow(_) and played.sections[4].part is :flow(_)
 }
+
+// A stall that begins on a half count lasts for 4.5. Here that's after 2 + 1 + 7 + 4.5 + 3 counts.
+test "a stall after an ease ends on the count that it would after a plain flow" {
+  limit = each("ease = 75", "velocity limit = 1000")
+  played = samples.perform("""
+    tempo = 120
+    {limit}
+    A: arm 0, string 2 cw, 2 counts
+    B: arm 0, string 2 cw, 7 counts, 2 repeats
+    C: arm 0, string 2 cw, 3 counts, 3 repeats
+    D: arm 0, string 1 cw, 1 count, 3 repeats
+    Back: arm 0, string 1 ccw, 1 count, split
+    """)
+  stall = played.sections[8]
+  expect stall.part is :stall(_)
+    and stall.start.is_near(17.5, 1e-9)
+    and stall.end.is_near(22.0, 1e-9)
+}
