@@ -33,6 +33,21 @@ test "a mistake in the routine exits with 1, and a missing file with 2" with sce
   })
 }
 
+test "an ease that's too large or given twice is a mistake on its line" with scenarios {
+  with_tool(() => {
+    expect run_command("-", input: "tempo = 120\nease = 76\nSpin: arm 0, string 1 cw\n")
+      == CommandResult {
+        exit_code: 1,
+        stderr: "lights: line 2: '76' isn't a whole number from 0 to 75\n",
+      }
+
+    twice =
+      "ease = 0\nSpin: arm 0, string 1 cw, ease 0\nBloom: arm 1 cw, string 5 cw, ease 20, ease 20\n"
+    expect run_command("-", input: twice)
+      == CommandResult { exit_code: 1, stderr: "lights: line 3: ease is given twice\n" }
+  })
+}
+
 test "--out saves the picture, but never over the routine or for a bad one" with scenarios {
   with_tool(() => {
     expect run_command("flower.txt -o a.svg").stdout == sheet.text(samples.perform(flower))

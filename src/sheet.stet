@@ -3,6 +3,7 @@ import printf
 import unicode
 import unicode/wrapping
 import ./body { Angle, full_turn }
+import ./ease { Ease }
 import ./pattern { Pattern, phases_per_repeat }
 import ./performance { Part, Performance, Section }
 import ./routine { Routine }
@@ -56,6 +57,8 @@ pub fn settings(listed: Routine) -> Text {
 pub fn summary(played: Performance) -> Text {
   counts = played.timeline.counts()
   flows = played.sections.count(section => section.part is :flow(_))
+  eased = played.sections.count(section => section.part.is_eased())
+  eased_text = if eased > 0 { " ({eased} eased)" } else { "" }
   stalls = played.sections.count(section => section.part is :stall(_))
   verdict: Str = if played.sections.any(section => section.has_slack()) {
     "A string would go slack where marked."
@@ -64,7 +67,8 @@ pub fn summary(played: Performance) -> Text {
   }
 
   "{count_text(counts)} counts in {time_text(played.routine.performer.seconds(counts))}, "
-    + "with {flows.with_noun("flow", "flows")} and {stalls.with_noun("stall", "stalls")}. {verdict}"
+    + "with {flows.with_noun("flow", "flows")}{eased_text} "
+    + "and {stalls.with_noun("stall", "stalls")}. {verdict}"
 }
 
 pub fn label(part: Part) -> Text {
@@ -90,7 +94,8 @@ fn notes(played: Performance, section: Section) -> List<Text> {
     }
     :flow(found) => {
       arm = played.timeline.moves[section.first_move].from.right.arm
-      ["with the right hand at {clock_hour(arm.angle)} o'clock, off by {gap_text(found.gap)}"]
+      cue = "with the right hand at {clock_hour(arm.angle)} o'clock, off by {gap_text(found.gap)}"
+      if found.ease.is_needed() { [cue, ease_text(found.ease, section.start)] } else { [cue] }
     }
     :stall(closest) => {
       [_, hold, launch] = played.moves_of(section) else panic("a stall has three moves")
@@ -102,6 +107,14 @@ fn notes(played: Performance, section: Section) -> List<Text> {
     }
     :wind_down => ["to rest"]
   }
+}
+
+// An eased flow often falls midway between two hundredths. Going by its count as that's printed
+// keeps the other two exactly a count away.
+fn ease_text(eased: Ease, count: F64) -> Text {
+  printed = count_text(count).to_float() else panic("a count is a number")
+  "ease from count {count_text(printed - 1.0)} to {eased.leaving()}%, join at {eased.joining()}%, "
+    + "and settle by count {count_text(printed + 1.0)}"
 }
 
 fn warnings(section: Section) -> List<Text> {

@@ -52,6 +52,16 @@ test "slack is listed under its pattern, for one string or for both" {
   ]
 }
 
+// The first wheel needs 90% of its speed to be taut at the top, and its left light gets there at
+// 80%, on count 4.10. By hand, it's slack from 30 degrees before that, at 84%.
+test "slack that only an ease brings is listed under the pattern where it happens" {
+  wheels = "A: arm 0, string 1 cw, 2 counts, split\nB: arm 0, string 1 cw, 3 counts, split"
+  listed = entries(samples.perform("tempo = 86\nvelocity limit = 20\n{wheels}"))
+  eased = entries(samples.perform("tempo = 86\nvelocity limit = 20\nease = 20\n{wheels}"))
+  expect listed[1].warnings.is_empty()
+  expect eased[1].warnings == ["SLACK: left string at counts 3.90-4.10"]
+}
+
 // In split time the left hand is across the clock from the right, at 1 and then at 7.
 test "a flow is cued by the right hand, and slack is listed in a stall too" {
   listed = entries(samples.perform(samples.varied))
@@ -63,7 +73,7 @@ test "a flow is cued by the right hand, and slack is listed in a stall too" {
 
 // The numbers in a line, in order.
 fn numbers_in(line: Str) -> List<F64> {
-  line.split_in(ascii_set(" :-,x")).filter_map(word => word.to_float())
+  line.split_in(ascii_set(" :-,x%")).filter_map(word => word.to_float())
 }
 
 // Counts are printed to two decimal places.
@@ -103,6 +113,18 @@ fn check_entry(played: Performance, index: Size, entry: Entry) {
       turns_off = hour / 12.0 - hand.x.atan2(-hand.y) / tau
       expect 1.0 <= hour <= 12.0 and (turns_off - turns_off.round()).abs() * 12.0 <= 0.501
       expect [position, velocity] == [F64(gap.position_mm) / 10.0, F64(gap.velocity_mm) / 10.0]
+
+      change = F64(found.ease.change)
+      expect entry.notes.size == if change == 0.0 { 1 } else { 2 }
+      if change != 0.0 {
+        count = numbers_in(entry.count)[0]
+        expect_counts(numbers_in(entry.notes[1]), [
+          count - 1.0,
+          100.0 + change,
+          100.0 - change,
+          count + 1.0,
+        ])
+      }
     }
     :stall(closest) => {
       expect numbers_in(entry.notes[0])
@@ -124,14 +146,14 @@ fn check_entry(played: Performance, index: Size, entry: Entry) {
 }
 
 test "each entry of any sheet reads back as what she does" (small: Small) {
-  played = performance.perform(small.routine())
+  played = performance.perform(small.or_easing().routine())
   for index, entry in entries(played) { check_entry(played, index, entry) }
 }
 
 fn squeezed(line: Str) -> Text { line.words().list().join(" ") }
 
 test "any sheet prints all of its entries, and sums them up" (small: Small) {
-  played = performance.perform(small.routine())
+  played = performance.perform(small.or_easing().routine())
   listed = entries(played)
   lines = text(played).lines()
   expect squeezed(lines[4..lines.size - 1].join(" ")) == squeezed(
@@ -141,8 +163,11 @@ test "any sheet prints all of its entries, and sums them up" (small: Small) {
   )
 
   last = lines[lines.size - 1]
-  [counts, minutes, seconds, flows, stalls] =
-    numbers_in(last) else panic("a summary has five numbers")
+  eased = listed.count(each => each.label == "flow" and each.notes.size == 2)
+  expect last.count("eased") == min(eased, 1)
+  [counts, minutes, seconds, flows, stalls] = numbers_in(
+    last.replace(" ({eased} eased) and", " and")
+  ) else panic("a summary has five numbers")
   expect_counts([counts], [played.timeline.counts()])
   expect (minutes * 60.0 + seconds).is_near(seconds_at(played, played.timeline.counts()), 0.0501)
   expect flows == F64(listed.count(each => each.label == "flow"))
