@@ -90,7 +90,10 @@ fn slack_marks(view: View, pattern: Pattern) -> Html {
 
 fn ending(passage: Passage) -> Html {
   match passage.leaving {
-    some(:flow(_)) => label(14.0, 305.0, "small flow", "flows into the next")
+    some(:flow(found)) => {
+      words = if found.ease.is_needed() { "eases into the next" } else { "flows into the next" }
+      label(14.0, 305.0, "small flow", words)
+    }
     some(:stall(_)) => label(14.0, 305.0, "small stall", "STALL before the next")
     none => label(14.0, 305.0, "small", "ends the routine")
   }

@@ -94,7 +94,7 @@ fn check_exits(played: Performance) {
 }
 
 test "in a varied routine, a card marks where she could flow on, and rings where she does" {
-  check_exits(samples.perform(samples.varied))
+  check_exits(samples.perform(each(samples.varied, samples.eased)))
 }
 
 test "in any routine, a card marks where she could flow on, and rings where she does" (
@@ -147,6 +147,28 @@ test "the cards are in reading order, and each says how its pattern ends" {
       expect step.y >= card_height or (step.y == 0.0 and step.x >= card_width)
     }
   }
+}
+
+test "a card says when its pattern eases out, and marks the exits at those speeds" {
+  page = read_page(samples.perform(samples.eased))
+  endings =
+    page.cards.map(card => card.elements.last_where(each => each.name == "text")?.words else "")
+  expect endings.map(words => Text(words.cut(' ').0))
+    == ["eases", "eases", "flows", "eases", "STALL", "eases", "ends"]
+  expect endings[0] == "eases into the next"
+
+  // At the written speeds these have no smooth exit, and at 130% there's one at each petal's tip.
+  petals = read_page(samples.perform("""
+    tempo = 120
+    ease = 50
+    Four petals: arm 1 ccw, string 3 cw
+    Big circles: arm 1 cw, string 1 cw, 2 counts
+    """))
+  card = petals.cards[0]
+  tips = around(card.passage.pattern, 4).map(counts => petals.model_spot(card, :right, counts))
+  halo = petals.paths(card, drawing.flow_color)[1]
+  expect tips.all(tip => halo.any(dot => (dot - tip).length() < 0.1))
+  expect halo.all(dot => tips.any(tip => (dot - tip).length() < 15.0))
 }
 
 test "the legend has the colors that the cards use" {

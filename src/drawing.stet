@@ -10,6 +10,7 @@ pub const width = 960.0
 pub const steps_per_turn = 60
 
 pub const flow_color = "#5dffa8"
+pub const ease_color = "#2c9c6b"
 pub const stall_color = "#ffc24b"
 pub const slack_color = "#ff6a4d"
 

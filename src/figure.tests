@@ -134,10 +134,10 @@ test "at any second, each light is where she has it, on an arm and a string of f
   small: Small,
   side: Side,
 ) {
-  played = performance.perform(small.routine())
+  played = performance.perform(small.or_easing().routine())
   scene = watch(played)
   parts = drawn(scene, side)
-  performer = small.performer
+  performer = played.routine.performer
   (shoulder, _) = scene.ends(parts.arm, 0.0)
   pixels_per_cm =
     (scene.center(parts.light) - shoulder).length() / F64(performer.arm + performer.string)
@@ -181,7 +181,12 @@ fn point_along(route: [Point], distance: F64) -> Point {
 fn check_trails(played: Performance, side: Side) {
   scene = watch(played)
   light = drawn(scene, side).light
-  for count in moments_in(0.0, played.timeline.counts()) {
+  var counts = moments_in(0.0, played.timeline.counts())
+  for flow in played.sections.filter(section => section.part.is_eased()) {
+    counts.append(moments_in(flow.start - 1.0, flow.start + 1.0))
+  }
+
+  for count in counts {
     seconds = seconds_at(played, count)
     strokes = scene.showing(
       seconds,
@@ -207,7 +212,7 @@ fn check_trails(played: Performance, side: Side) {
 }
 
 test "a glowing trail of its own color ends at each light" {
-  check_trails(samples.perform(samples.varied), each(Side.all))
+  check_trails(samples.perform(each(samples.varied, samples.eased)), each(Side.all))
 }
 
 test "a trail is still with its light after eight minutes" {
@@ -268,7 +273,7 @@ fn check_alerts(played: Performance, side: Side) {
 }
 
 test "in a varied routine, only a slack string is red, and only a stalled light is ringed" {
-  check_alerts(samples.perform(samples.varied), each(Side.all))
+  check_alerts(samples.perform(each(samples.varied, samples.eased)), each(Side.all))
 }
 
 test "in any routine, only a slack string is red, and only a stalled light is ringed" (

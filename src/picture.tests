@@ -29,7 +29,7 @@ test "a name can't add markup" {
 
 // A browser drops an animation whose times are out of order or out of range.
 test "every animation is valid, and every stall is shown" (small: Small) {
-  played = performance.perform(small.routine())
+  played = performance.perform(small.or_easing().routine())
   svg = draw(played)
   for rest in svg.split_text("keyTimes='").list()[1..] {
     parts = rest.split('\'').list()
@@ -44,7 +44,7 @@ test "every animation is valid, and every stall is shown" (small: Small) {
 }
 
 test "the picture has the same count sheet as is printed" {
-  played = samples.perform(samples.varied)
+  played = samples.perform(each(samples.varied, samples.eased))
   words = viewer.open(draw(played)).words_at(0.0)
   start = words.find("Count sheet") else panic("the sheet has a heading")
   printed = sheet.text(played).lines()

@@ -29,10 +29,18 @@ pub fn draw(played: Performance) -> Block {
   layers = [
     drawing.panel(drawing.width, height),
     Html.join(played.sections.map(section => cue(view, clock, section))),
+    Html.join(eases(played).map(span => clock.during([span], label(24.0, 124.0, "flow", "ease")))),
     figure.draw(played, view, clock),
     progress_bar(played, clock),
   ]
   Block { markup: Html.join(layers), height }
+}
+
+// From the count before each eased flow to the count after it.
+fn eases(played: Performance) -> List<(F64, F64)> {
+  played.sections
+    .filter(section => section.part.is_eased())
+    .map(flow => (flow.start - 1.0, flow.start + 1.0))
 }
 
 // What's shown behind the performer during one section.
@@ -65,11 +73,9 @@ fn cue(view: View, clock: Loop, section: Section) -> Html {
 
 fn progress_bar(played: Performance, clock: Loop) -> Html {
   var marks = List<Html>()
-
-  // Flows come last, so that they're on top.
-  for section in played.sections.sorted_by(section => section.part is :flow(_)) {
+  for section in played.sections {
     marks.push(match section.part {
-      :flow(_) => bar_mark(clock, section.start, section.end, -4.0, 16.0, drawing.flow_color)
+      :flow(_) => continue
       :stall(_) => bar_mark(clock, section.start, section.end, 0.0, 8.0, drawing.stall_color)
       :play(_) => bar_mark(clock, section.start, section.end, 0.0, 8.0, "#4a528a")
       :wind_up | :wind_down => bar_mark(clock, section.start, section.end, 0.0, 8.0, "#252a4a")
@@ -78,6 +84,15 @@ fn progress_bar(played: Performance, clock: Loop) -> Html {
     for span in section.left_slack + section.right_slack {
       marks.push(bar_mark(clock, span.from, span.to, 11.0, 4.0, drawing.slack_color))
     }
+  }
+
+  // Eases and then flows come last, so that they're on top.
+  for (from, to) in eases(played) {
+    marks.push(bar_mark(clock, from, to, 0.0, 8.0, drawing.ease_color))
+  }
+
+  for flow in played.sections.filter(section => section.part is :flow(_)) {
+    marks.push(bar_mark(clock, flow.start, flow.end, -4.0, 16.0, drawing.flow_color))
   }
 
   sweep = [Key { count: 0.0, value: 0.0 }, Key { count: clock.counts, value: bar_width }]

@@ -17,6 +17,21 @@ test "the captions keep time with the count sheet, and then loop" {
   expect scene.words_at(lap + 11.24) == ["wind down"]
 }
 
+// The sheet has this ease from count 5.15 to 7.15, at two counts a second.
+test "through both counts of an ease, the stage says so and the pointer is on its mark" {
+  scene = watch(samples.perform("""
+    tempo = 120
+    ease = 50
+    Big circles: arm 1 cw, string 1 cw, 2 counts, 2 repeats
+    Four petals: arm 1 ccw, string 3 cw, 2 repeats
+    """))
+  count = each(0.01, 5.14, 5.16, 6.14, 6.16, 7.14, 7.16, 15.9)
+  expect scene.words_at(count / 2.0).has("ease") == (5.15 < count < 7.15)
+  expect colors_under_pointer(scene, count / 2.0).has(drawing.ease_color) == (5.15 < count < 7.15)
+}
+
+fn is_eased(section: Section) -> Bool { section.part is :flow(found) and found.ease.change != 0 }
+
 fn check_captions(played: Performance) {
   scene = watch(played)
   flows = played.sections.filter(section => section.part is :flow(_))
@@ -35,6 +50,8 @@ fn check_captions(played: Performance) {
         == [expected]
       expect scene.words_at(seconds).count(words => words == "flow")
         == flows.count(flow => flow.start < count < flow.start + 1.5)
+      expect scene.words_at(seconds).count(words => words == "ease")
+        == flows.count(flow => is_eased(flow) and (count - flow.start).abs() < 1.0)
     }
   }
 
@@ -53,6 +70,11 @@ fn check_progress_bar(played: Performance) {
     middle = seconds_at(played, (section.start + section.end) / 2.0)
     if section.part is :flow(_) {
       expect colors_under_pointer(scene, middle).last() == drawing.flow_color
+      if is_eased(section) {
+        for count in [section.start - 0.9, section.start + 0.9] {
+          expect colors_under_pointer(scene, seconds_at(played, count)).has(drawing.ease_color)
+        }
+      }
     } else {
       is_marked = colors_under_pointer(scene, middle).has(drawing.stall_color)
       expect is_marked == (section.part is :stall(_))
@@ -106,19 +128,19 @@ test "past any blend, each light runs along the one guide of its color that's sh
 }
 
 test "each part of a varied routine is captioned and marked on the bar while it happens" {
-  played = samples.perform(samples.varied)
+  played = samples.perform(each(samples.varied, samples.eased))
   check_captions(played)
   check_progress_bar(played)
 }
 
 test "each part of any routine is captioned and marked on the bar while it happens" (small: Small) {
-  played = performance.perform(small.routine())
+  played = performance.perform(small.or_easing().routine())
   check_captions(played)
   check_progress_bar(played)
 }
 
 test "the captions are on the stage, and its backdrop hides nothing" {
-  scene = watch(samples.perform(samples.varied))
+  scene = watch(samples.perform(each(samples.varied, samples.eased)))
   expect scene.elements.find_last_where(each => each.has_class("panel")) == 0
   for caption in scene.elements.filter(each => each.name == "text") {
     place = scene.place(caption, caption.number("x"), caption.number("y"))
