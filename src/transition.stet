@@ -77,27 +77,29 @@ fn tried_phase(pattern: Pattern, index: Int) -> Phase {
   index * phases_per_repeat / tries(pattern)
 }
 
-fn samples(performer: Performer, pattern: Pattern, speed: Speed) -> List<Sample> {
+fn samples(performer: Performer, pattern: Pattern) -> List<Sample> {
   claim result.size == tries(pattern)
   claim every i, each in result {
-    identical(each, sample(performer, pattern, tried_phase(pattern, i)).at(speed))
+    identical(each, sample(performer, pattern, tried_phase(pattern, i)))
   }
 
-  List.filled_by(
-    tries(pattern),
-    index => sample(performer, pattern, tried_phase(pattern, index)).at(speed),
-  )
+  List.filled_by(tries(pattern), index => sample(performer, pattern, tried_phase(pattern, index)))
+}
+
+fn gap_between(a: Sample, b: Sample) -> Gap {
+  Gap { position_mm: position_gap(a, b), velocity_mm: velocity_gap(a, b) }
 }
 
 // Hands are compared too, since a light can reach one place with the hand in either of two.
-fn gap_between(a: Sample, b: Sample) -> Gap {
+fn position_gap(a: Sample, b: Sample) -> u32 {
   hands = larger_square(a.left.hand - b.left.hand, a.right.hand - b.right.hand)
   lights = larger_square(a.left.light - b.left.light, a.right.light - b.right.light)
+  millimeters(max(hands, lights).sqrt())
+}
+
+fn velocity_gap(a: Sample, b: Sample) -> u32 {
   velocities = larger_square(a.left.velocity - b.left.velocity, a.right.velocity - b.right.velocity)
-  Gap {
-    position_mm: millimeters(max(hands, lights).sqrt()),
-    velocity_mm: millimeters(velocities.sqrt()),
-  }
+  millimeters(velocities.sqrt())
 }
 
 fn larger_square(a: Point, b: Point) -> F64 { max(a.length_squared(), b.length_squared()) }
@@ -187,9 +189,9 @@ pub fn closest_matches(
 
   claim result.any(each => each.gap.is_within(limit)) == can_flow(performer, limit, from, to, eased)
 
-  entries = samples(performer, to, eased.joining())
-  samples(performer, from, eased.leaving()).map(exit => {
-    entry = closest_entry(exit, entries, limit)
+  entries = samples(performer, to).map(entry => entry.at(eased.joining()))
+  samples(performer, from).map(exit => {
+    entry = closest_entry(exit.at(eased.leaving()), entries, limit)
     gap = gap_at(performer, from, exit.phase, to, entry, eased)
     Match { exit: exit.phase, entry, gap, ease: eased }
   })
@@ -243,12 +245,56 @@ pub fn find_matches(
   written = matches_at(performer, limit, from, to, Ease {})
   if written.any(each => each.gap.is_within(limit)) { return written }
 
-  for eased in ease.choices(allowed) {
+  choices = ease.choices(allowed)
+  if choices.is_empty() { return written }
+
+  is_promising = promising(performer, limit, from, to, choices)
+  for index, eased in choices {
+    if not is_promising[index] { continue }
     matches = matches_at(performer, limit, from, to, eased)
     if matches.any(each => each.gap.is_within(limit)) { return matches }
   }
 
   written
+}
+
+// Whether each ease brings two tries near enough to be worth a search. Places don't depend on
+// speed, so one pass finds the few tries that meet, and only those are compared at each pair of
+// speeds.
+fn promising(
+  performer: Performer,
+  limit: Smoothness,
+  from: Pattern,
+  to: Pattern,
+  choices: [Ease],
+) -> List<Bool> {
+  claim result.size == choices.size
+  claim every k, eased in choices {
+    if can_flow(performer, limit, from, to, eased) { result[k] }
+  }
+
+  written = Search { performer, limit, from, to, ease: Ease {} }
+  position = max(written.leeway_of_tries().position_mm, u32(10 * limit.position))
+  velocities = choices.map(
+    eased => max(
+      Search { ..written, ease: eased }.leeway_of_tries().velocity_mm,
+      u32(10 * limit.velocity),
+    )
+  )
+
+  entries = samples(performer, to)
+  var found = List.filled(choices.size, false)
+  for exit in samples(performer, from) {
+    nearby = entries.filter(entry => position_gap(exit, entry) <= position)
+    for k, eased in choices {
+      if found[k] { continue }
+      leaving = exit.at(eased.leaving())
+      found[k] =
+        nearby.any(entry => velocity_gap(leaving, entry.at(eased.joining())) <= velocities[k])
+    }
+  }
+
+  found
 }
 
 // A search between the tries.
@@ -290,6 +336,11 @@ fn Search.leeway(self, exit_phases: Int, entry_phases: Int) -> Gap {
   }
 }
 
+// The same, from one try up to the next.
+fn Search.leeway_of_tries(self) -> Gap {
+  @leeway(phases_per_repeat / tries(@from), phases_per_repeat / tries(@to))
+}
+
 fn Gap.fits_in(self, other: Gap) -> Bool {
   @position_mm <= other.position_mm and @velocity_mm <= other.velocity_mm
 }
@@ -297,8 +348,8 @@ fn Gap.fits_in(self, other: Gap) -> Bool {
 // The stretches of exits and of entries that could hold a flow. `tried` has each exit's closest
 // match, which rules out most exits at once.
 fn Search.near_misses(self, tried: [Match]) -> List<(Stretch, Stretch)> {
-  leeway = @leeway(phases_per_repeat / tries(@from), phases_per_repeat / tries(@to))
-  entries = samples(@performer, @to, @ease.joining())
+  leeway = @leeway_of_tries()
+  entries = samples(@performer, @to).map(entry => entry.at(@ease.joining()))
   var misses = List<(Stretch, Stretch)>()
   for i, closest in tried {
     if closest.gap.roughness(@limit) > leeway.roughness(@limit) { continue }

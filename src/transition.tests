@@ -160,6 +160,37 @@ test "so do any two that are clearly within it at allowed speeds, with no more o
   expect (found.ease.change.abs(), -found.ease.change) <= (eased.change.abs(), -eased.change)
 }
 
+// The limit is set around the closest try at one pair of speeds, where a flow is easiest to lose.
+test "skipping the speeds that aren't promising changes nothing" (
+  first: Small,
+  second: Small,
+  change: ease.Change,
+  is_between_tries: Bool,
+) {
+  (from, to) = (
+    first.pattern(),
+    Small { ..second, timing: first.timing, direction: first.direction }.pattern(),
+  )
+  eased = Ease { change: change / 5 * 5 }
+  closest = closest_matches(Performer {}, Smoothness {}, from, to, eased)
+      .min_by(each => each.gap.roughness(Smoothness {}))
+    else panic("some moments are tried")
+  spare = if is_between_tries { 0 } else { 1 }
+  limit = Smoothness {
+    position: max(Int(closest.gap.position_mm) / 10 + spare, 1),
+    velocity: (Int(closest.gap.velocity_mm) / 10 + spare).clamp(1, 1000),
+  }
+
+  var expected = choose(matches_at(Performer {}, limit, from, to, Ease {}), limit, 0)
+  for other in ease.choices(change.abs()) {
+    if expected is :flow(_) { break }
+    found = choose(matches_at(Performer {}, limit, from, to, other), limit, 0)
+    if found is :flow(_) { expected = found }
+  }
+
+  expect between(from, to, limit: limit, allowed: change.abs()) == expected
+}
+
 // The search rules out whole stretches by this, so a drift that's too small would lose flows.
 test "no place or velocity changes by more than a pattern's drift" (
   performer: Performer,

@@ -35,6 +35,30 @@ expect_exit 0 "$PROGRAM" long.txt -o long.svg
 expect_text out '199-petal antispin'
 expect_text long.svg '</svg>'
 
+# 200 patterns with every ease allowed, and eases at the fastest and after a thousand repeats.
+cat > eased.txt <<'END'
+ease = 75
+Endless: arm 1 cw, string 3 ccw, 1000 repeats
+Quick: arm 1 cw, string 3 ccw, 2 counts
+Fastest: arm 1000 cw, string 1000 cw, 1 count
+Half as fast: arm 500 cw, string 500 cw, 1 count
+A third as fast: arm 1000 cw, string 1000 cw, 3 counts
+END
+for _ in $(seq 25); do grep : "$example"; done >> eased.txt
+expect_exit 0 "$PROGRAM" eased.txt -o eased.svg
+expect_text out 'ease from count 4000.88 to 125%, join at 75%'
+expect_text out 'to 80%, join at 120%'
+expect_text eased.svg '>ease<'
+
+# Twenty everyday patterns take under three seconds, even if every ease is tried in vain.
+echo 'ease = 75' > everyday.txt
+for _ in $(seq 10); do
+  echo 'Six petals: arm 1 cw, string 5 ccw'
+  echo 'Bloom: arm 1 cw, string 7 cw, split'
+done >> everyday.txt
+expect_exit 0 timeout 3 "$PROGRAM" everyday.txt -o everyday.svg
+expect_text out 'with 0 flows and 19 stalls'
+
 # The ways to give it the routine in kept.txt. Each passes its arguments on.
 by_name() { "$PROGRAM" kept.txt "$@"; }
 by_link() { "$PROGRAM" link.txt "$@"; }
