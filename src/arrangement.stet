@@ -129,6 +129,12 @@ pub fn arrange(routine: Routine) -> List<Passage> {
   claim if result.last() is some(last) { last.leaving is none and last.run_on == 0 }
   claim every passage in result { passage.has_room() and passage.adds_no_spare_repeat() }
 
+  // She never goes faster or slower than she allowed, and what one ramp gains, the other loses.
+  claim every i in 1..result.size {
+    (result[i].joining_speed - 100).abs() <= (routine.patterns[i - 1].ease else routine.ease)
+      and result[i - 1].leaving_speed() + result[i].joining_speed == 200
+  }
+
   var passages = List<Passage>()
   for index, pattern in routine.patterns {
     invariant every i in 0..passages.size {

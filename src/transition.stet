@@ -137,10 +137,22 @@ pub spec fn can_flow(
   to: Pattern,
   eased: Ease,
 ) -> Bool {
-  any i in 0..tries(from) {
-    any j in 0..tries(to) {
-      gap_at(performer, from, tried_phase(from, i), to, tried_phase(to, j), eased).is_within(limit)
-    }
+  any i in 0..tries(from) { can_leave(performer, limit, from, i, to, eased) }
+}
+
+// The same, for just one of the tries of `from`. A gap that's too large to measure isn't within it.
+spec fn can_leave(
+  performer: Performer,
+  limit: Smoothness,
+  from: Pattern,
+  i: Int,
+  to: Pattern,
+  eased: Ease,
+) -> Bool {
+  0 <= i < tries(from) and any j in 0..tries(to) {
+    (exit, entry) = (tried_phase(from, i), tried_phase(to, j))
+    gap_at(performer, from, exit, to, entry, eased) returns _
+      and gap_at(performer, from, exit, to, entry, eased).is_within(limit)
   }
 }
 
@@ -250,6 +262,8 @@ pub fn find_matches(
 
   is_promising = promising(performer, limit, from, to, choices)
   for index, eased in choices {
+    invariant every k in 0..index { not can_flow(performer, limit, from, to, choices[k]) }
+
     if not is_promising[index] { continue }
     matches = matches_at(performer, limit, from, to, eased)
     if matches.any(each => each.gap.is_within(limit)) { return matches }
@@ -284,13 +298,45 @@ fn promising(
 
   entries = samples(performer, to)
   var found = List.filled(choices.size, false)
-  for exit in samples(performer, from) {
+  for i, exit in samples(performer, from) {
+    invariant every k in 0..choices.size {
+      found[k] or every done in 0..i { not can_leave(performer, limit, from, done, to, choices[k]) }
+    }
+
     nearby = entries.filter(entry => position_gap(exit, entry) <= position)
     for k, eased in choices {
+      invariant every other in 0..choices.size {
+        found[other] or every done in 0..i {
+          not can_leave(performer, limit, from, done, to, choices[other])
+        }
+      }
+
+      invariant every other in 0..k {
+        found[other] or not can_leave(performer, limit, from, i, to, choices[other])
+      }
+
       if found[k] { continue }
       leaving = exit.at(eased.leaving())
       found[k] =
         nearby.any(entry => velocity_gap(leaving, entry.at(eased.joining())) <= velocities[k])
+      prove every j in 0..tries(to) {
+        if gap_at(
+          performer,
+          from,
+          tried_phase(from, i),
+          to,
+          tried_phase(to, j),
+          eased,
+        ) returns gap {
+          if gap.is_within(limit) {
+            position_gap(exit, entries[j]) <= position
+              and velocity_gap(leaving, entries[j].at(eased.joining())) <= velocities[k]
+          }
+        }
+      }
+
+      prove velocities[k] >= 10 * limit.velocity
+      prove found[k] or not can_leave(performer, limit, from, i, to, eased)
     }
   }
 
