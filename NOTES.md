@@ -41,7 +41,8 @@
 - A flow's small gap is closed in the next pattern's first third of a turn, measured by the fastest
   joint of either pattern. That time counts toward the new pattern's repeats. In an ease, the old
   pattern is measured at its leaving speed, and the new at its joining speed or 100%, whichever is
-  faster. She closes the gap while she settles, and either may end first.
+  faster. She closes the gap while she settles, and either may end first. If they'd end within a
+  hundredth of a count, they end together.
 - A pattern needs room to close any gap and settle, and after that for its own ease. If it's too
   short, she adds the fewest whole repeats that make room, and an exact fit is enough. "Played" is
   how much of the figure she draws, with those repeats.

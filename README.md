@@ -1,9 +1,10 @@
 # Spinning Lights on Strings
 
 `lights` works out a routine of poi flowers. You list the patterns. It finds where each one can flow
-into the next, inserts a stall where it can't, and warns where a string would go slack. It prints a
-count sheet, and saves an SVG with the animated performer, her glowing trails, each pattern's petals
-and the same sheet. Open the SVG in a browser to see it move.
+into the next, with a change of speed if you allow one, and inserts a stall where it can't. It warns
+where a string would go slack. It prints a count sheet, and saves an SVG with the animated performer,
+her glowing trails, each pattern's petals and the same sheet. Open the SVG in a browser to see it
+move.
 
     stet build -o out/lights
     out/lights examples/evening.txt -o out/evening.svg
@@ -21,6 +22,7 @@ a wrong option or a file that it can't read or write.
     string = 60
     position limit = 10
     velocity limit = 75
+    ease = 0
 
     Four petals: arm 1 cw, string 3 ccw, opposite, 2 repeats
     Big circles: arm 1 ccw, string 1 ccw, opposite
@@ -28,6 +30,10 @@ a wrong option or a file that it can't read or write.
 
 The tempo is in counts a minute, and lengths are in centimeters. The two limits say how far apart, in
 cm and cm/s, two patterns may be where one flows into the next. Numbers are whole, up to 1,000.
+
+`ease = 50` lets her change speed by up to 50% where a change would otherwise stall. It's from 0 to
+75. She speeds up or slows down through one pattern's last count, joins the next as much slower or
+faster, and settles through its first count. She eases as little as will flow, in steps of 5%.
 
 A pattern is a name, a colon, and these in any order. Only `arm` and `string` are needed.
 
@@ -39,14 +45,17 @@ A pattern is a name, a colon, and these in any order. Only `arm` and `string` ar
 | `together`, `quarter`, `split` | The left hand is level with the right (the default), or a quarter or half a turn behind. |
 | `same`, `opposite` | The left hand turns the same way (the default), or is mirrored. |
 | `2 repeats` | How many times to draw the whole figure. The default is 1. |
+| `ease 20` | Replaces the setting, for the change out of this pattern. It does nothing on the last. |
 
 A figure may close before its counts are up: `arm 2 cw, string 4 ccw, 5 counts` repeats every 5/2
-counts. To reach its smoothest exit, a pattern may run on for part of one more repeat.
+counts. To reach its smoothest exit, a pattern may run on for part of one more repeat. If it's too
+short for an ease, it gets as many more whole repeats as that needs.
 
 An ordinary routine takes a few hundredths of a second. The search slows with the square of the
 turns in one repeat, to about 3 seconds for two patterns of 100 turns, and 45 for two of 400. It can
 also take most of a minute over two very fast circles whose speeds differ by a thousandth, if they
-only just miss the limit.
+only just miss the limit. Twenty everyday patterns at `ease = 75` take about half a second, or up to
+5 if the position limit is so loose that it rules nothing out.
 
 ## What's proved, and what's tested
 
@@ -56,13 +65,20 @@ Proved, for every routine that has been read:
   those turns from pose to pose, and as a pair they take no pose twice in a repeat. The left hand's
   poses are only tested.
 - **Patterns.** She winds up, plays every pattern in its order, for its repeats and less than one
-  more, and winds down. After a flow, that includes the time that she takes to close the gap. How
-  long that takes is only tested, and so is converting repeats to counts.
+  more, and winds down. Repeats are added to that only for an ease, and only the fewest that leave
+  room to close the gap, settle and then ease. How much of the figure each of those three takes is
+  only tested, and so is converting repeats to counts.
 - **Flows.** Each transition is a stall, or else its gap is within the limit at the very moments
-  where one pattern is left and the next is joined. Measuring a gap is only tested.
+  where one pattern is left and the next is joined, at the speeds that were chosen. Measuring a gap,
+  at any speed, is only tested.
+- **Eases.** She leaves and joins at speeds that are within what was allowed, and add up to 200%. An
+  ease begins from the figure at the written speed, and she settles back onto it. Her speed and her
+  path in between are only tested, and so is that an ease costs no time.
 - **The search.** It first tries every 2 degrees of each pattern's faster joint. She stalls only if
-  none of those tries is within the limit. None is smoother than the flow that she takes, and none
-  that's as smooth comes earlier. Looking between the tries is only tested.
+  none of those tries is within the limit at any allowed speeds, and eases only if none is at the
+  written speeds or at any that come earlier in her order. At the chosen speeds, no try is smoother
+  than the flow that she takes, and none that's as smooth comes earlier. Looking between the tries
+  is only tested.
 - **The stop.** Wherever a stall is arranged, she holds a pose with both arms still and both strings
   hanging. The hold is 0.5 to 1.5 counts, give or take a thousandth, in a routine's first billion
   counts.
@@ -78,9 +94,10 @@ The proofs are about runs that finish, and don't rule out a panic. That numbers 
 range, and that each move takes some time, is checked as the program runs.
 
 Only tested, on generated routines and worked examples:
-- Where each hand and light is on any count, and each gap, against a separate model
-  (src/model.tests).
-- That she never stalls where any two moments at all are within 99% of the limit.
+- Where each hand and light is on any count, her speed through each ease, and each gap, against a
+  separate model (src/model.tests). An ease's count is rounded to a 3,600,000th of a repeat.
+- That she never stalls where any two moments at all are within 99% of the limit, at the written
+  speeds or at allowed ones.
 - That lights never jump in place or velocity, even when the animation loops, and that no joint is
   whipped around to close a gap.
 - That arms and strings keep their lengths. A pose holds only angles, and the SVG only rotates them.
@@ -90,7 +107,7 @@ Only tested, on generated routines and worked examples:
   captions, lights, trails, stall rings, red strings and progress bar at chosen seconds, and at each
   card's flowers and marks. No test runs a browser, so the glow and the fonts are checked only by
   eye.
-- The sheet's counts, times, cues, gaps and warnings, by reading them back.
+- The sheet's counts, times, cues, gaps, eases and warnings, by reading them back.
 - Reading the routine, counting petals, the exit codes, and saving the picture.
 
 A browser keeps time to about a ten-millionth of the whole routine. An hour's routine plays
