@@ -1,5 +1,4 @@
 // Routines for other modules' tests.
-import arrays
 import ./body { Performer }
 import ./motion { Move }
 import ./pattern { Direction, Pattern, Timing }
@@ -109,11 +108,14 @@ pub fn Small.routine(self) -> Routine {
 // Few small routines need an ease. With one timing, a loose position limit and a tight velocity
 // limit, most changes do.
 pub fn Small.easing(self) -> Small {
+  var steps = @steps
+  for edit step in steps { step = Step { ..step, hands: none, ease: none } }
+
   Small {
     performer: Performer { tempo: 120 },
     smoothness: Smoothness { position: 10 + @smoothness.position % 200, velocity: 30 },
     ease: 75,
-    steps: arrays.map(@steps, step => Step { ..step, hands: none, ease: none }),
+    steps,
   }
 }
 

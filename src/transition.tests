@@ -199,14 +199,18 @@ test "no place or velocity changes by more than a pattern's drift" (
   later: u16,
   eased: Speed,
 ) {
-  speed: Speed = each(100, eased)
-  gap = gap_between(
-    sample(performer, pattern, phase).at(speed),
-    sample(performer, pattern, (phase + Int(later)) % phases_per_repeat).at(speed),
-  )
-  (place, velocity) = drift(performer, pattern, speed, Int(later))
+  next: Phase = (phase + Int(later)) % phases_per_repeat
+  gap = gap_at(performer, pattern, phase, pattern, next)
+  (place, velocity) = drift(performer, pattern, 100, Int(later))
   expect F64(gap.position_mm) <= place * 10.0 + 0.501
   expect F64(gap.velocity_mm) <= velocity * 10.0 + 0.501
+
+  // Two moments that are both sped up may differ by more than a Gap holds, so this uses floats.
+  before = sample(performer, pattern, phase).at(eased).right
+  after = sample(performer, pattern, next).at(eased).right
+  (eased_place, eased_velocity) = drift(performer, pattern, eased, Int(later))
+  expect (after.light - before.light).length() <= eased_place + 0.001
+  expect (after.velocity - before.velocity).length() <= eased_velocity + 0.001
 }
 
 // Each light goes at 2,000 cm x 1,000 turns x 2 pi x 1,000 counts a minute, in opposite directions.
