@@ -319,15 +319,11 @@ fn promising(
       leaving = exit.at(eased.leaving())
       found[k] =
         nearby.any(entry => velocity_gap(leaving, entry.at(eased.joining())) <= velocities[k])
+
+      // Any try that's within the limit was among those that were compared.
       prove every j in 0..tries(to) {
-        if gap_at(
-          performer,
-          from,
-          tried_phase(from, i),
-          to,
-          tried_phase(to, j),
-          eased,
-        ) returns gap {
+        entry = tried_phase(to, j)
+        if gap_at(performer, from, tried_phase(from, i), to, entry, eased) returns gap {
           if gap.is_within(limit) {
             position_gap(exit, entries[j]) <= position
               and velocity_gap(leaving, entries[j].at(eased.joining())) <= velocities[k]
