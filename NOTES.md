@@ -1,9 +1,9 @@
 # Notes
 
 ## Open questions about the spec
-- **Does a flow that's off by 0.0 still need room to close its gap?** Here it does, since her hands
-  may have to change speed even where the lights don't. So a one-count circle that's reached by any
-  flow, and left at 80%, gets a second repeat: a third of a count and 0.9 don't fit in one.
+- **May a length cut my last pattern short of the repeats that I asked for?** Here it may not, since
+  rule 6 outranks "the last pattern takes up the difference". One 4-count flower with `2 repeats`
+  and `length = 11` is a mistake on the length's line, which says that she needs at least 12 counts.
 
 ## Rules that must always hold
 1. My arms and my strings never change length.
@@ -17,6 +17,9 @@
 7. An ease never changes my speed by more than I allowed, and my petals keep their shape.
 8. Apart from added repeats, an ease costs no time: once settled, I'm where a plain flow between the
    same two points would have put me.
+9. When I give a length, any sheet and animation that I get end on that count.
+10. A length changes nothing before my last pattern: not the tempo, and no earlier pattern, flow or
+    stall.
 
 ## Other rules that a user would notice
 - Everything happens in one upright plane, drawn from behind. Nothing checks whether a light would
@@ -45,7 +48,12 @@
   hundredth of a count, they end together.
 - A pattern needs room to close any gap and settle, and after that for its own ease. If it's too
   short, she adds the fewest whole repeats that make room, and an exact fit is enough. "Played" is
-  how much of the figure she draws, with those repeats.
+  how much of the figure she draws, with those repeats. A flow that's off by 0.0 needs that room
+  too, since her hands may still have to change speed.
+- A length has to leave time for the last pattern's own repeats, for closing any gap and settling,
+  and for the wind-down. An exact fit is enough, and repeats that would only be added to make room
+  needn't be finished. A shorter length is a mistake on its line, which names the shortest that
+  would do. That goes by the exact counts, so a routine whose sheet ends at 14.00 may need 15.
 - An eased flow is a `flow` row with its gap at the eased speeds, and a second line for the ease. The
   summary counts the eased flows, if there are any. Through both counts the stage says "ease", and
   the progress bar marks them. The card says "eases into the next", and marks where she could flow
