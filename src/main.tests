@@ -48,6 +48,19 @@ test "an ease that's too large or given twice is a mistake on its line" with sce
   })
 }
 
+test "a length that's too large or given twice is a mistake on its line" with scenarios {
+  with_tool(() => {
+    expect run_command("-", input: "tempo = 120\nlength = 1001\nSpin: arm 0, string 1 cw\n")
+      == CommandResult {
+        exit_code: 1,
+        stderr: "lights: line 2: '1001' isn't a whole number from 1 to 1000\n",
+      }
+
+    expect run_command("-", input: "length = 64\nSpin: arm 0, string 1 cw\nlength = 64\n")
+      == CommandResult { exit_code: 1, stderr: "lights: line 3: length is given twice\n" }
+  })
+}
+
 test "--out saves the picture, but never over the routine or for a bad one" with scenarios {
   with_tool(() => {
     expect run_command("flower.txt -o a.svg").stdout == sheet.text(samples.perform(flower))

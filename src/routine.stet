@@ -7,11 +7,15 @@ import ./ranges { Allowance, Positive, Turns, max_ease, max_number }
 // How far apart two patterns may be where one flows into the next, in cm and in cm/s.
 pub data Smoothness { position: Positive = 10, velocity: Positive = 75 }
 
+// How long the whole routine is to last. Its line is kept, since it may turn out to be too short.
+pub data Length { counts: Positive, line_number: Int }
+
 pub data Routine {
   title: Text = "Spinning lights",
   performer: Performer = Performer {},
   smoothness: Smoothness = Smoothness {},
   ease: Allowance = 0,
+  length: Length? = none,
   patterns: List<Pattern> = [],
 }
 
@@ -41,8 +45,9 @@ pub fn parse(text: Str) -> Routine {
   for index, raw_line in text.trim_prefix("\u{feff}").lines() {
     line = unicode.trim(raw_line)
     if line.is_empty() or line.starts_with("#") { continue }
-    read_line(edit routine, edit given, line) catch e {
-      fail Mistake { line_number: index + 1, message: e.message }
+    line_number = index + 1
+    read_line(edit routine, edit given, line, line_number) catch e {
+      fail Mistake { line_number, message: e.message }
     }
   }
 
@@ -54,10 +59,10 @@ pub fn parse(text: Str) -> Routine {
 }
 
 // Whichever of = and : comes first says what the line is, so a title can hold either.
-fn read_line(edit routine: Routine, edit given: Set<Text>, line: Str) {
+fn read_line(edit routine: Routine, edit given: Set<Text>, line: Str, line_number: Int) {
   if line.cut('=') is (name, some(value)) and not name.contains(":") {
     note_once(edit given, name.trim())
-    apply_setting(edit routine, name.trim(), value.trim())
+    apply_setting(edit routine, name.trim(), value.trim(), line_number)
   } else if line.cut(':') is (name, some(clauses)) {
     routine.patterns.push(parse_pattern(name.trim(), clauses))
   } else {
@@ -70,7 +75,7 @@ fn note_once(edit given: Set<Text>, name: Str) {
   given.add(name)
 }
 
-fn apply_setting(edit routine: Routine, name: Str, value: Str) {
+fn apply_setting(edit routine: Routine, name: Str, value: Str, line_number: Int) {
   match name {
     "title" => routine.title = value
     "tempo" => routine.performer.tempo = parse_number(value)
@@ -79,9 +84,10 @@ fn apply_setting(edit routine: Routine, name: Str, value: Str) {
     "position limit" => routine.smoothness.position = parse_number(value)
     "velocity limit" => routine.smoothness.velocity = parse_number(value)
     "ease" => routine.ease = parse_allowance(value)
+    "length" => routine.length = Length { counts: parse_number(value), line_number }
     else => fail bad_line(
       "'{name}' isn't a setting: "
-        + "try title, tempo, arm, string, position limit, velocity limit or ease"
+        + "try title, tempo, arm, string, position limit, velocity limit, ease or length"
     )
   }
 }

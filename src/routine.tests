@@ -122,6 +122,18 @@ test "an ease is one whole number from 0 to 75, given once" {
   expect mistake_in("ease = 0\nease = 0") == "2: ease is given twice"
 }
 
+test "a length is read with its line, wherever it stands" (counts: Positive) {
+  line = "A: arm 1 cw, string 1 cw"
+  expect parse("length = {counts}\n{line}").length == Length { counts, line_number: 1 }
+  expect parse("{line}\n\n# The track\nlength={counts}").length == Length { counts, line_number: 4 }
+  expect parse(line).length is none
+}
+
+test "a length is a whole number from 1 to 1,000" {
+  number = each("0", "-1", "1001", "42.74", "", "64 counts", "99999999999999999999")
+  expect mistake_in("\nlength = {number}") == "2: '{number}' isn't a whole number from 1 to 1000"
+}
+
 test "a damaged routine is read or refused, and never panics" (position: u8, byte: u8) {
   var text = copy "arm = 50\nA: arm 1 cw, string 3 ccw, split, opposite, 2 counts, 2 repeats".bytes
   text[Int(position) % text.size] = byte
