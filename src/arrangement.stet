@@ -2,6 +2,7 @@
 import ./body { Pose }
 import ./ease { Ease, Speed }
 import ./pattern { Pattern, Phase, phases_per_repeat }
+import ./ranges { Positive }
 import ./routine { Routine, Smoothness }
 import ./transition { Match, Transition, can_flow, gap_at, is_best }
 
@@ -14,11 +15,12 @@ pub data Passage {
   pattern: Pattern,
   entry: Phase,
   joining_speed: Speed = 100,
-  closing: Phase = 0,              // how long she takes to close the gap, if she flows in
-  added_repeats: Size = 0,         // to make room for an ease
-  run_on: Phase = 0,               // how long it goes on after its repeats, to reach its exit
-  leaving: Transition? = none,     // none for the last pattern
+  closing: Phase = 0,  // how long she takes to close the gap, if she flows in
+  added_repeats: Size = 0,  // to make room for an ease, or to fill a length
+  run_on: Phase = 0,  // how long it goes on after its repeats, to reach its exit or end
+  leaving: Transition? = none,  // none for the last pattern
   smooth_exits: List<Phase> = [],  // every moment that was found at which it could flow on
+  end_count: Positive? = none,  // for the last pattern, if the routine has a length
 }
 
 pub fn Passage.phases(self) -> Int {
@@ -68,6 +70,40 @@ pub fn Passage.counts_until(self, phases: Int) -> F64 {
 }
 
 pub spec fn Passage.has_room(self) -> Bool { @lead_in() + @easing() <= @phases() }
+
+// The last pattern can't end before she has played its own repeats, closed any gap and settled.
+fn Passage.fewest_phases(self) -> Int { max(@pattern.repeats * phases_per_repeat, @lead_in()) }
+
+// The first whole count on which it can end, if it begins on `start`. Less than a phase is put down
+// to rounding, so that an exact fit still fits.
+pub fn Passage.earliest_end(self, start: F64) -> Int {
+  too_soon = start + @counts_until(@fewest_phases() - 1)
+  (too_soon.floor().to_int() else panic("a count is finite")) + 1
+}
+
+// The last pattern, played from `start` up to `end_count`, which is no sooner than its earliest
+// end.
+pub fn Passage.played_until(self, start: F64, end_count: Positive) -> Passage {
+  written = F64(end_count) - start + ease.gain(@joining_speed)
+  nearest = (written / @pattern.counts_for(1)).round().to_int() else panic("a count is finite")
+  phases = max(nearest, @fewest_phases())
+  Passage {
+    ..self,
+    added_repeats: phases / phases_per_repeat - @pattern.repeats,
+    run_on: phases % phases_per_repeat,
+    end_count,
+  }
+}
+
+// The time for a move from `start` to the end of its first `phases`, which is `counts` as written.
+// An end count can fall between two phases, and the longer of the lead-in and the steady part makes
+// up the difference. The other may be so brief that even that would jolt a string.
+pub fn Passage.timed(self, start: F64, phases: Int, counts: F64) -> F64 {
+  end_count = @end_count else return counts
+  longer_part_end = if 2 * @lead_in() > @phases() { @lead_in() } else { @phases() }
+  if phases != longer_part_end { return counts }
+  F64(end_count) - @pattern.counts_for(@phases() - phases) - start
+}
 
 // Repeats are added only for an ease, and with one fewer there'd be no room.
 spec fn Passage.adds_no_spare_repeat(self) -> Bool {

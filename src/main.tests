@@ -61,6 +61,18 @@ test "a length that's too large or given twice is a mistake on its line" with sc
   })
 }
 
+test "a length that's too short is a mistake on its line, and nothing is saved" with scenarios {
+  with_tool(() => {
+    short = "Flower: arm 1 cw, string 3 ccw, 2 repeats\nlength = 11\ntempo = 120\n"
+    expect run_command("- -o a.svg", input: short) == CommandResult {
+      exit_code: 1,
+      stderr: "lights: line 2: the length is too short: these patterns need at least 12 counts\n",
+    }
+
+    expect scenarios.read_file("a.svg") is none
+  })
+}
+
 test "--out saves the picture, but never over the routine or for a bad one" with scenarios {
   with_tool(() => {
     expect run_command("flower.txt -o a.svg").stdout == sheet.text(samples.perform(flower))

@@ -3,11 +3,11 @@ import ./arrangement { Passage, arrange }
 import ./body { Joint, Limb, Pose, Side, full_turn }
 import ./ease
 import ./motion { Closing, Move, Timeline, counts_after }
-import ./routine { Routine }
+import ./routine { Length, Mistake, Routine }
 import ./slack { Span }
 import ./transition { Gap, Match }
 
-const wind_counts = 2.0   // to get going from rest, or to come back to it
+const wind_counts = 2     // to get going from rest, or to come back to it
 const ramp_counts = 1.5   // to brake into a stall, or to launch out of one
 const stall_counts = 4.0  // give or take half a count, so that it ends on a whole count
 
@@ -82,10 +82,12 @@ spec fn plays(passage: Passage, moves: [Move], first: Int, end: Int) -> Bool {
     and (settled == first
       or identical(moves[settled - 1].to, passage.pose_after(passage.lead_in())))
     and (settled != first + 1
-      or identical(moves[first].counts, passage.counts_until(passage.lead_in())))
+      or takes(passage, moves[first], passage.lead_in(), passage.counts_until(passage.lead_in())))
     and (settled != first + 2
-      or identical(
-        moves[first + 1].counts,
+      or takes(
+        passage,
+        moves[first + 1],
+        passage.lead_in(),
         passage.counts_until(passage.lead_in()) - moves[first].counts,
       ))
     and (eased == settled or is_steady(passage, moves[settled], steady_end))
@@ -97,11 +99,17 @@ spec fn lead_in_moves(passage: Passage) -> Int {
   if passage.settling() == 0 or passage.settling() == passage.closing { 1 } else { 2 }
 }
 
+// Whether a move that ends after `phases` takes `counts`, or else is timed to meet an end count.
+spec fn takes(passage: Passage, move: Move, phases: Int, counts: F64) -> Bool {
+  if passage.end_count is none { return identical(move.counts, counts) }
+  identical(move.counts, passage.timed(move.start, phases, counts))
+}
+
 // Whether a move plays the phases from the lead-in to `last`, in the time that they take.
 spec fn is_steady(passage: Passage, move: Move, last: Int) -> Bool {
   identical(move.from, passage.pose_after(passage.lead_in()))
     and identical(move.to, passage.pose_after(last))
-    and identical(move.counts, passage.pattern.counts_for(last - passage.lead_in()))
+    and takes(passage, move, last, passage.pattern.counts_for(last - passage.lead_in()))
 }
 
 // Whether a move goes from the written speed after `done` phases to the leaving speed at the exit.
@@ -120,6 +128,17 @@ spec fn hangs_still(limb: Limb) -> Bool {
   limb.arm.rate == 0.0 and limb.string.rate == 0.0 and limb.string.angle == 0
 }
 
+// Whether `played` is what was arranged. A length changes only how long the last pattern goes on.
+spec fn is_as_arranged(routine: Routine, played: Passage, arranged: Passage) -> Bool {
+  if routine.length is none or arranged.leaving is not none { return played == arranged }
+  played == Passage {
+    ..arranged,
+    added_repeats: played.added_repeats,
+    run_on: played.run_on,
+    end_count: played.end_count,
+  }
+}
+
 // Whether `part` is the flow or the stall that was arranged to follow a passage.
 spec fn follows(part: Part, passage: Passage) -> Bool {
   match passage.leaving {
@@ -133,24 +152,33 @@ pub fn Performance.moves_of(self, section: Section) -> [Move] {
   @timeline.moves[section.first_move..section.end_move]
 }
 
+// Fails if the routine's length is too short for it.
 pub fn perform(routine: Routine) -> Performance {
   require routine.patterns.size > 0
 
   // After winding up, she plays each pattern in order, and then flows, stalls or winds down, just
   // as was arranged. No move is left out of the sections.
-  claim result.routine == routine
-  claim result.sections.size == 2 * routine.patterns.size + 1
-  claim result.sections[0].part is :wind_up
-  claim every i, passage in arrange(routine) {
-    result.sections[2 * i + 1].part is :play(played)
-      and played == passage
-      and follows(result.sections[2 * i + 2].part, passage)
+  claim if succeeds {
+    result.routine == routine
+      and result.sections.size == 2 * routine.patterns.size + 1
+      and result.sections[0].part is :wind_up
+      and result.sections[result.sections.size - 1].end_move == result.timeline.moves.size
   }
 
-  claim result.sections[result.sections.size - 1].end_move == result.timeline.moves.size
+  claim if succeeds {
+    every i, passage in arrange(routine) {
+      result.sections[2 * i + 1].part is :play(played)
+        and is_as_arranged(routine, played, passage)
+        and follows(result.sections[2 * i + 2].part, passage)
+    }
+  }
 
   // So the animation can loop without a jump.
-  claim identical(result.timeline.pose(), result.timeline.moves[0].from)
+  claim if succeeds {
+    identical(result.timeline.pose(), result.timeline.moves[0].from)
+  }
+
+  claim succeeds or routine.length is not none
 
   var performance = Performance { routine }
   passages = arrange(routine)
@@ -158,7 +186,8 @@ pub fn perform(routine: Routine) -> Performance {
     invariant performance.sections.size == 2 * index
     invariant if index > 0 { performance.sections[0].part is :wind_up }
     invariant every i in 0..index {
-      performance.sections[2 * i + 1].part is :play(played) and played == passages[i]
+      performance.sections[2 * i + 1].part is :play(played)
+        and is_as_arranged(routine, played, passages[i])
     }
 
     // The latest pattern's flow or stall is still to come, since it needs this pattern's pose.
@@ -172,11 +201,28 @@ pub fn perform(routine: Routine) -> Performance {
       some(:stall(closest)) => performance.stall(closest, first_pose)
     }
 
-    performance.play(passage)
+    if passage.leaving is none and routine.length is some(length) {
+      performance.play(fill(length, passage, performance.timeline.counts()))
+    } else {
+      performance.play(passage)
+    }
   }
 
   performance.wind(:wind_down, Pose {})
   performance
+}
+
+// The last pattern, which begins on `start`, goes on until it's time to wind down.
+fn fill(length: Length, last: Passage, start: F64) -> Passage {
+  shortest = last.earliest_end(start) + wind_counts
+  if length.counts < shortest {
+    fail Mistake {
+      line_number: length.line_number,
+      message: "the length is too short: these patterns need at least {shortest} counts",
+    }
+  }
+
+  last.played_until(start, length.counts - wind_counts)
 }
 
 // How many of the moves belong to a section.
@@ -223,7 +269,7 @@ fn Performance.wind(edit self, take part: Part, to: Pose) {
 
   claim adds_section(old self, old part, self) and identical(@timeline.pose(), to)
 
-  @timeline.move_to(to, wind_counts)
+  @timeline.move_to(to, F64(wind_counts))
   @end_section(part)
 }
 
@@ -237,7 +283,8 @@ fn Performance.play(edit self, passage: Passage) {
 
   steady_end = passage.phases() - passage.easing()
   if passage.lead_in() < steady_end {
-    counts = passage.pattern.counts_for(steady_end - passage.lead_in())
+    written = passage.pattern.counts_for(steady_end - passage.lead_in())
+    counts = passage.timed(@timeline.counts(), steady_end, written)
     @timeline.move_to(passage.pose_after(steady_end), counts)
   }
 
@@ -268,6 +315,7 @@ fn join(edit timeline: Timeline, passage: Passage) {
     counts_left -= counts
   }
 
+  counts_left = passage.timed(timeline.counts(), passage.lead_in(), counts_left)
   timeline.move_to(passage.pose_after(passage.lead_in()), counts_left)
 }
 
