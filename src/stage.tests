@@ -30,6 +30,20 @@ test "through both counts of an ease, the stage says so and the pointer is on it
   expect colors_under_pointer(scene, count / 2.0).has(drawing.ease_color) == (5.15 < count < 7.15)
 }
 
+// Without a length, this routine ends on count 22.5.
+test "with a length, she winds down two counts before it, and everything loops on it" {
+  counts = each(23, 64)
+  played = samples.perform("length = {counts}\n{samples.three_patterns}")
+  scene = watch(played)
+  seconds = F64(counts) / 2.0
+  expect scene.elements.all(each => each.animations.all(looped => looped.seconds == seconds))
+  expect scene.words_at(seconds - 1.01) == ["Triquetra", "3-petal antispin", "split-opposite"]
+  expect scene.words_at(seconds - each(0.99, 0.01)) == ["wind down"]
+  expect scene.words_at(seconds + 0.01) == ["wind up"]
+  check_captions(played)
+  check_progress_bar(played)
+}
+
 fn is_eased(section: Section) -> Bool { section.part is :flow(found) and found.ease.change != 0 }
 
 fn check_captions(played: Performance) {

@@ -59,6 +59,14 @@ done >> everyday.txt
 expect_exit 0 timeout 3 "$PROGRAM" everyday.txt -o everyday.svg
 expect_text out 'with 0 flows and 19 stalls'
 
+# The longest length, after the example's flows and stalls. Every animation loops on that count.
+{ grep : "$example"; echo 'tempo = 120'; echo 'length = 1000'; } > timed.txt
+expect_exit 0 "$PROGRAM" timed.txt -o timed.svg
+expect_text out '998.00  8:19.0  wind down'
+expect_text out '1000.00 counts in 8:20.0'
+grep -o "dur='[^']*'" timed.svg | sort -u > durations
+echo "dur='500.000000s'" | cmp - durations
+
 # The ways to give it the routine in kept.txt. Each passes its arguments on.
 by_name() { "$PROGRAM" kept.txt "$@"; }
 by_link() { "$PROGRAM" link.txt "$@"; }
