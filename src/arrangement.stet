@@ -84,6 +84,11 @@ pub fn Passage.earliest_end(self, start: F64) -> Int {
 // The last pattern, played from `start` up to `end_count`, which is no sooner than its earliest
 // end.
 pub fn Passage.played_until(self, start: F64, end_count: Positive) -> Passage {
+  claim result
+    == Passage { ..self, added_repeats: result.added_repeats, run_on: result.run_on, end_count }
+
+  claim result.phases() >= max(@pattern.repeats * phases_per_repeat, result.lead_in())
+
   written = F64(end_count) - start + ease.gain(@joining_speed)
   nearest = (written / @pattern.counts_for(1)).round().to_int() else panic("a count is finite")
   phases = max(nearest, @fewest_phases())

@@ -84,6 +84,7 @@ pub type Timeline { pub readonly moves: List<Move> = [] }
   claim every i in 0..@moves.size {
     @moves[i].counts > 0.0 and identical(@moves[i].start, counts_after(@moves, i))
   }
+  claim every move in @moves { move.start >= 0.0 }
 
 // The count on which the first `done` moves are over.
 pub spec fn counts_after(moves: [Move], done: Int) -> F64 {
@@ -98,6 +99,8 @@ pub fn Timeline.pose(self) -> Pose {
 }
 
 pub fn Timeline.counts(self) -> F64 {
+  claim result >= 0.0
+
   if @moves.last() is some(move) { move.time_at(1.0) } else { 0.0 }
 }
 

@@ -119,6 +119,9 @@ pub type Phase = Int where 0 <= it < phases_per_repeat
 
 // How long the pattern takes to advance by this many phases.
 pub fn Pattern.counts_for(self, phases: Int) -> F64 {
+  claim if phases >= 0 { result >= 0.0 }
+  claim if phases == 0 { result == 0.0 }
+
   F64(phases) * @repeat_length().to_float() / F64(phases_per_repeat)
 }
 

@@ -3,6 +3,7 @@ import ./arrangement { Passage, arrange }
 import ./body { Joint, Limb, Pose, Side, full_turn }
 import ./ease
 import ./motion { Closing, Move, Timeline, counts_after }
+import ./ranges { Positive }
 import ./routine { Length, Mistake, Routine }
 import ./slack { Span }
 import ./transition { Gap, Match }
@@ -148,6 +149,9 @@ spec fn follows(part: Part, passage: Passage) -> Bool {
   }
 }
 
+// Proofs allow for the worst that floats could round.
+spec fn is_on(time: F64, count: Positive, error: F64) -> Bool { (time - F64(count)).abs() <= error }
+
 pub fn Performance.moves_of(self, section: Section) -> [Move] {
   @timeline.moves[section.first_move..section.end_move]
 }
@@ -178,7 +182,12 @@ pub fn perform(routine: Routine) -> Performance {
     identical(result.timeline.pose(), result.timeline.moves[0].from)
   }
 
+  // Only a length can be refused. With one, she winds down two counts before it, and ends on it.
   claim succeeds or routine.length is not none
+  claim if succeeds and routine.length is some(length) {
+    is_on(result.sections[result.sections.size - 1].start + 2.0, length.counts, 1e-9)
+      and is_on(result.timeline.counts(), length.counts, 1e-9)
+  }
 
   var performance = Performance { routine }
   passages = arrange(routine)
@@ -193,6 +202,10 @@ pub fn perform(routine: Routine) -> Performance {
     // The latest pattern's flow or stall is still to come, since it needs this pattern's pose.
     invariant every i in 1..index { follows(performance.sections[2 * i].part, passages[i - 1]) }
 
+    invariant if index == passages.size and routine.length is some(length) {
+      length.counts > 2 and is_on(performance.timeline.counts(), length.counts - 2, 1e-11)
+    }
+
     first_pose = passage.pattern.pose(passage.entry)
     arrival = if index == 0 { none } else { passages[index - 1].leaving }
     match arrival {
@@ -206,6 +219,10 @@ pub fn perform(routine: Routine) -> Performance {
     } else {
       performance.play(passage)
     }
+  }
+
+  if routine.length is some(length) {
+    proof winds_down_on(length.counts, performance.timeline.counts())
   }
 
   performance.wind(:wind_down, Pose {})
@@ -268,6 +285,8 @@ fn Performance.wind(edit self, take part: Part, to: Pose) {
   proved require part is :wind_up or (part is :wind_down and identical(to, Pose {}))
 
   claim adds_section(old self, old part, self) and identical(@timeline.pose(), to)
+  claim identical(@sections[@sections.size - 1].start, (old @timeline).counts())
+  claim identical(@timeline.counts(), (old @timeline).counts() + 2.0)
 
   @timeline.move_to(to, F64(wind_counts))
   @end_section(part)
@@ -278,12 +297,19 @@ fn Performance.play(edit self, passage: Passage) {
   proved require passage.lead_in() > 0 or identical(@timeline.pose(), passage.pose_after(0))
 
   claim adds_section(old self, :play(passage), self)
+  claim if passage.leaving is none and passage.end_count is some(count) {
+    is_on(@timeline.counts(), count, 1e-11)
+  }
 
   if passage.lead_in() > 0 { join(edit @timeline, passage) }
 
   steady_end = passage.phases() - passage.easing()
   if passage.lead_in() < steady_end {
     written = passage.pattern.counts_for(steady_end - passage.lead_in())
+    if passage.end_count is some(count) {
+      proof lands_on(count, @timeline.counts(), passage.pattern.counts_for(0))
+    }
+
     counts = passage.timed(@timeline.counts(), steady_end, written)
     @timeline.move_to(passage.pose_after(steady_end), counts)
   }
@@ -298,9 +324,34 @@ fn Performance.play(edit self, passage: Passage) {
   @end_section(:play(passage))
 }
 
+// A move that's timed to leave just `rest` before a count does so, but for rounding.
+proof fn lands_on(count: Positive, start: F64, rest: F64) {
+  spec counts = F64(count) - rest - start
+  claim if start >= 0.0 and rest >= 0.0 and counts > 0.0 {
+    is_on(start + counts * 1.0 + rest * 1.0, count, 1e-11)
+  }
+
+  claim if start >= 0.0 and rest == 0.0 and counts > 0.0 {
+    is_on(start + counts * 1.0, count, 1e-11)
+  }
+}
+
+proof fn winds_down_on(count: Positive, start: F64) {
+  claim if count > 2 and is_on(start, count - 2, 1e-11) { is_on(start + 2.0, count, 1e-9) }
+}
+
 // A flow leaves a small gap. So the pattern's first move starts from where the last pattern really
 // ended, and closes the gap smoothly. After an ease she settles too, and a move ends with each.
 fn join(edit timeline: Timeline, passage: Passage) {
+  spec steady = passage.phases() - passage.lead_in()
+  claim if 0 <= steady < passage.lead_in() and passage.end_count is some(count) {
+    if steady == 0 {
+      is_on(timeline.counts(), count, 1e-11)
+    } else {
+      is_on(timeline.counts() + passage.pattern.counts_for(steady) * 1.0, count, 1e-11)
+    }
+  }
+
   (pattern, speed) = (passage.pattern, passage.joining_speed)
   var counts_left = passage.counts_until(passage.lead_in())
   if passage.closing < passage.settling() {
@@ -313,6 +364,12 @@ fn join(edit timeline: Timeline, passage: Passage) {
     counts = passage.counts_until(passage.settling())
     timeline.move_to(gap.pose(passage.pose_after(passage.settling()), counts), counts)
     counts_left -= counts
+  }
+
+  proof {
+    if 0 <= steady < passage.lead_in() and passage.end_count is some(count) {
+      lands_on(count, timeline.counts(), pattern.counts_for(steady))
+    }
   }
 
   counts_left = passage.timed(timeline.counts(), passage.lead_in(), counts_left)
