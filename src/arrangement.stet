@@ -15,12 +15,12 @@ pub data Passage {
   pattern: Pattern,
   entry: Phase,
   joining_speed: Speed = 100,
-  closing: Phase = 0,  // how long she takes to close the gap, if she flows in
-  added_repeats: Size = 0,  // to make room for an ease, or to fill a length
-  run_on: Phase = 0,  // how long it goes on after its repeats, to reach its exit or end
-  leaving: Transition? = none,  // none for the last pattern
+  closing: Phase = 0,              // how long she takes to close the gap, if she flows in
+  added_repeats: Size = 0,         // to make room for an ease, or to fill a length
+  run_on: Phase = 0,               // how long it goes on after its repeats, to its exit or end
+  leaving: Transition? = none,     // none for the last pattern
   smooth_exits: List<Phase> = [],  // every moment that was found at which it could flow on
-  end_count: Positive? = none,  // for the last pattern, if the routine has a length
+  end_count: Positive? = none,     // for the last pattern, if the routine has a length
 }
 
 pub fn Passage.phases(self) -> Int {
@@ -81,8 +81,7 @@ pub fn Passage.earliest_end(self, start: F64) -> Int {
   (too_soon.floor().to_int() else panic("a count is finite")) + 1
 }
 
-// The last pattern, played from `start` up to `end_count`, which is no sooner than its earliest
-// end.
+// The last pattern, played from `start` up to `end_count`, which mustn't be too early for it.
 pub fn Passage.played_until(self, start: F64, end_count: Positive) -> Passage {
   claim result
     == Passage { ..self, added_repeats: result.added_repeats, run_on: result.run_on, end_count }
@@ -169,6 +168,7 @@ pub fn arrange(routine: Routine) -> List<Passage> {
 
   claim if result.last() is some(last) { last.leaving is none and last.run_on == 0 }
   claim every passage in result { passage.has_room() and passage.adds_no_spare_repeat() }
+  claim every passage in result { passage.end_count is none }
 
   // She never goes faster or slower than she allowed, and what one ramp gains, the other loses.
   claim every i in 1..result.size {
@@ -225,6 +225,7 @@ fn Passage.closing_after(self, previous: Passage) -> Phase {
 fn lead_into(routine: Routine, pattern: Pattern, entry: Phase, next: Pattern) -> Passage {
   claim result.pattern == pattern and result.entry == entry
   claim result.joining_speed == 100 and result.closing == 0 and result.added_repeats == 0
+  claim result.end_count is none
   claim leads_into(routine, result, next)
   claim if result.leaving is some(:flow(found)) {
     result.smooth_exits.has(found.exit)
