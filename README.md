@@ -35,6 +35,11 @@ cm and cm/s, two patterns may be where one flows into the next. Numbers are whol
 75. She speeds up or slows down through one pattern's last count, joins the next as much slower or
 faster, and settles through its first count. She eases as little as will flow, in steps of 5%.
 
+`length = 64` makes the whole routine 64 counts long, from the start of the wind-up to the end of the
+wind-down. It has no default. She keeps to the last pattern until two counts before the end, even
+partway through a repeat, and nothing before that pattern changes. A length that leaves no time for
+its repeats is a mistake, and the message says how many counts she needs.
+
 A pattern is a name, a colon, and these in any order. Only `arm` and `string` are needed.
 
 | Write | Meaning |
@@ -55,7 +60,9 @@ An ordinary routine takes a few hundredths of a second. The search slows with th
 turns in one repeat, to about 3 seconds for two patterns of 100 turns, and 45 for two of 400. It can
 also take most of a minute over two very fast circles whose speeds differ by a thousandth, if they
 only just miss the limit. Twenty everyday patterns at `ease = 75` take about half a second, or up to
-5 if the position limit is so loose that it rules nothing out.
+5 if the position limit is so loose that it rules nothing out. A length costs what the repeats that
+fill it would: 1,000 counts take a tenth of a second for an everyday flower, and 80 seconds for the
+sheet alone at 1,000 turns a count.
 
 ## What's proved, and what's tested
 
@@ -67,7 +74,12 @@ Proved, for every routine that has been read:
 - **Patterns.** She winds up, plays every pattern in its order, for its repeats and less than one
   more, and winds down. Repeats are added to that only for an ease, and only the fewest that leave
   room to close the gap, settle and then ease. How much of the figure each of those three takes is
-  only tested, and so is converting repeats to counts.
+  only tested, and so is converting repeats to counts. With a length, the last pattern may go on
+  for any longer than its repeats, and still has room to close the gap and settle.
+- **A length.** Unless it's refused, she begins to wind down two counts before it and is at rest on
+  it, both to a billionth of a count. No routine without one is refused as too short. That only a
+  length that's too short is refused, that she keeps to the written speed until then, and that
+  nothing before the last pattern changes are only tested.
 - **Flows.** Each transition is a stall, or else its gap is within the limit at the very moments
   where one pattern is left and the next is joined, at the speeds that were chosen. Measuring a gap,
   at any speed, is only tested.
@@ -95,7 +107,8 @@ range, and that each move takes some time, is checked as the program runs.
 
 Only tested, on generated routines and worked examples:
 - Where each hand and light is on any count, her speed through each ease, and each gap, against a
-  separate model (src/model.tests). An ease's count is rounded to a 3,600,000th of a repeat.
+  separate model (src/model.tests). An ease's count is rounded to a 3,600,000th of a repeat, and so
+  is the point of the figure where a length ends it.
 - That she never stalls where any two moments at all are within 99% of the limit, at the written
   speeds or at allowed ones.
 - That lights never jump in place or velocity, even when the animation loops, and that no joint is
@@ -105,8 +118,8 @@ Only tested, on generated routines and worked examples:
   falls between two of the program's checks.
 - What the SVG shows. A small viewer (src/viewer.tests) plays it, and the tests look at the
   captions, lights, trails, stall rings, red strings and progress bar at chosen seconds, and at each
-  card's flowers and marks. No test runs a browser, so the glow and the fonts are checked only by
-  eye.
+  card's flowers and marks, and that it loops on a length. No test runs a browser, so the glow and
+  the fonts are checked only by eye.
 - The sheet's counts, times, cues, gaps, eases and warnings, by reading them back.
 - Reading the routine, counting petals, the exit codes, and saving the picture.
 
