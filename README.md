@@ -66,43 +66,40 @@ sheet alone at 1,000 turns a count.
 
 ## What's proved, and what's tested
 
-Proved, for every routine that has been read:
-- **Repeats.** In a pattern's repeat length, the arm and the string each make whole turns, and they
-  both do so in no shorter time. The length is in lowest terms. The right arm and string make just
-  those turns from pose to pose, and as a pair they take no pose twice in a repeat. The left hand's
-  poses are only tested.
-- **Patterns.** She winds up, plays every pattern in its order, for its repeats and less than one
-  more, and winds down. Repeats are added to that only for an ease, and only the fewest that leave
-  room to close the gap, settle and then ease. How much of the figure each of those three takes is
-  only tested, and so is converting repeats to counts. With a length, the last pattern may go on
-  for any longer than its repeats, and still has room to close the gap and settle.
-- **A length.** Unless it's refused, she begins to wind down two counts before it and is at rest on
-  it, both to a billionth of a count. No routine without one is refused as too short. That only a
-  length that's too short is refused, that she keeps to the written speed until then, and that
-  nothing before the last pattern changes are only tested.
-- **Flows.** Each transition is a stall, or else its gap is within the limit at the very moments
-  where one pattern is left and the next is joined, at the speeds that were chosen. Measuring a gap,
-  at any speed, is only tested.
-- **Eases.** She leaves and joins at speeds that are within what was allowed, and add up to 200%. An
-  ease begins from the figure at the written speed, and she settles back onto it. Her speed and her
-  path in between are only tested, and so is that an ease costs no time.
-- **The search.** It first tries every 2 degrees of each pattern's faster joint. She stalls only if
-  none of those tries is within the limit at any allowed speeds, and eases only if none is at the
-  written speeds or at any that come earlier in her order. At the chosen speeds, no try is smoother
-  than the flow that she takes, and none that's as smooth comes earlier. Looking between the tries
-  is only tested.
-- **The stop.** Wherever a stall is arranged, she holds a pose with both arms still and both strings
-  hanging. The hold is 0.5 to 1.5 counts, give or take a thousandth, in a routine's first billion
-  counts.
-- **No jumps.** Each move begins when the last one ends, with exactly the angles and rates that it
-  ended with, and the turn that's planned for each joint lands it on its next angle. She ends in the
-  pose that she began in. The curve between a move's two ends is only tested, and so is adding up
-  the counts.
-- **The sheet.** Every move belongs to one part of the performance, and every part has an entry for
-  the count sheet. A stall's is labeled STALL, a flow's is labeled flow, and a pattern's has its
-  name. The rest of each entry, and printing it, are only tested.
+The proofs cover her plan. That's a chain of moves, each with a starting pose, an ending pose and a
+time. They don't cover her path and speed during a move, or even how many whole turns she makes in
+it. Those are only tested, and so are reading the routine, the sheet's numbers and the animation.
 
-The proofs are about runs that finish, and don't rule out a panic. That numbers stay finite and in
+Proved of the plan:
+- **Repeats.** A repeat length is the shortest time in which the arm and the string both make whole
+  turns, and it's in lowest terms. The right hand's poses go through just those turns, and none comes
+  twice in a repeat. The left hand's poses are only tested.
+- **Patterns.** She winds up, plays every pattern in order for at least its repeats, and winds down.
+  She runs on for less than one more repeat, except to fill a length or to make room for an ease. For
+  an ease, she adds the fewest repeats that leave room to close the gap, settle and then ease. How
+  much room those take is only tested, and so is converting repeats to counts.
+- **A length.** If it's accepted, she begins to wind down two counts before it and is at rest on it,
+  both to a billionth of a count. She still has room to close the last gap and settle. A routine with
+  no length is never refused as too short. It's only tested that a long enough length is accepted,
+  and that it changes nothing before the last pattern.
+- **Flows.** Each transition is a stall, or else its gap is within the limit, at the moments and the
+  speeds at which she leaves one pattern and joins the next. Measuring a gap is only tested.
+- **Eases.** The speeds chosen for leaving and joining are within what you allowed, and add up to
+  200%. She's on the figure when an ease begins, and again once she has settled and closed the gap.
+  It's only tested that she really moves at those speeds, and that an ease costs no time.
+- **The search.** It tries every 2 degrees of each pattern's faster joint. She stalls only if none of
+  those tries is within the limit, at the written speeds or with any allowed ease. She eases only if
+  none is at the written speeds or with a smaller ease. At the chosen speeds, no try is smoother than
+  the flow that she takes, and none that's as smooth comes earlier. Looking between the tries is only
+  tested.
+- **Stalls.** In every stall, she holds a pose with both arms still and both strings hanging. The hold
+  is 0.5 to 1.5 counts, give or take a thousandth, in a routine's first billion counts.
+- **No jumps between moves.** Each move begins when the last one ends, with exactly the same angles
+  and turning speeds. She ends in the pose that she began in.
+- **The sheet.** Every move belongs to one entry of the count sheet. A stall's entry is labeled STALL,
+  a flow's is labeled flow, and a pattern's has its name. Printing the entries is only tested.
+
+The proofs don't rule out a crash, or a run that never finishes. That numbers stay finite and in
 range, and that each move takes some time, is checked as the program runs.
 
 Only tested, on generated routines and worked examples:
