@@ -120,3 +120,24 @@ pub fn Small.easing(self) -> Small {
 }
 
 pub fn Small.or_easing(self) -> Small { each(self, @easing()) }
+
+// With a short string and no limit on position, she flows across gaps of up to half a turn.
+fn Small.loose(self) -> Small {
+  Small {
+    ..@easing(),
+    performer: Performer { string: 1 + @performer.string % 60, tempo: 120 },
+    smoothness: Smoothness { position: 1000, velocity: 1 + @smoothness.velocity % 300 },
+  }
+}
+
+// With four times the counts at four times the tempo, most gaps take over a count to close.
+fn Small.slowly_counted(self) -> Routine {
+  var listed = @routine()
+  listed.performer.tempo *= 4
+  for edit pattern in listed.patterns { pattern.counts *= 4 }
+  listed
+}
+
+pub fn Small.in_any_style(self) -> Routine {
+  each(@routine(), @easing().routine(), @loose().routine(), @loose().slowly_counted())
+}
