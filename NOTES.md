@@ -20,6 +20,8 @@
 9. When I give a length, any sheet and animation that I get end on that count.
 10. A length changes nothing before my last pattern: not the tempo, and no earlier pattern, flow or
     stall.
+11. In the animation, every arm and string makes the turns that the sheet lists, give or take a flow's
+    gap.
 
 ## Other rules that a user would notice
 - Everything happens in one upright plane, drawn from behind. Nothing checks whether a light would
@@ -46,6 +48,8 @@
   pattern is measured at its leaving speed, and the new at its joining speed or 100%, whichever is
   faster. She closes the gap while she settles, and either may end first. If they'd end within a
   hundredth of a count, they end together.
+- Each arm and string closes its gap the short way round, on top of the new pattern's turns. Across a
+  wide gap, it can briefly go nearly four times as fast as either pattern.
 - A pattern needs room to close any gap and settle, and after that for its own ease. If it's too
   short, she adds the fewest whole repeats that make room, and an exact fit is enough. "Played" is
   how much of the figure she draws, with those repeats. A flow that's off by 0.0 needs that room

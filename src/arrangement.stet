@@ -206,7 +206,7 @@ pub fn arrange(routine: Routine) -> List<Passage> {
 }
 
 // A gap is closed in a third of a turn of the fastest joint in either pattern, at the fastest that
-// it goes meanwhile. At half a turn, a joint that reverses could take the wrong way around.
+// it goes meanwhile.
 fn Passage.closing_after(self, previous: Passage) -> Phase {
   claim result > 0
 

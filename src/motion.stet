@@ -1,9 +1,10 @@
 // Movement, as a chain of exact poses with a smooth curve from each to the next.
 import ./body { Joint, Limb, Pose, Side, Spin, Swing, full_turn, to_turns }
+import ./sweep { LimbSweep, Sweep }
 
-// Each joint follows the cubic that has the right angle and rate at both ends. In the middle of a
-// pattern, that cubic is a straight line. `start` and `counts` are its time and its length.
-pub data Move { from: Pose, to: Pose, start: F64, counts: F64 }
+// Each joint turns through its sweep, along the cubic that has the right rate at both ends. In the
+// middle of a pattern, that cubic is a straight line. `start` and `counts` are its time and length.
+pub data Move { from: Pose, to: Pose, sweep: Sweep, start: F64, counts: F64 }
 
 pub fn Move.time_at(self, progress: F64) -> F64 { @start + @counts * progress }
 
@@ -11,9 +12,10 @@ pub fn Move.time_at(self, progress: F64) -> F64 { @start + @counts * progress }
 pub fn Move.swing(self, side: Side, progress: F64) -> Swing {
   from = @from.limb(side)
   to = @to.limb(side)
+  angles = @sweep.limb(side)
   Swing {
-    arm: spin_between(from.arm, to.arm, @counts, progress),
-    string: spin_between(from.string, to.string, @counts, progress),
+    arm: spin_between(from.arm, to.arm, angles.arm, @counts, progress),
+    string: spin_between(from.string, to.string, angles.string, @counts, progress),
   }
 }
 
@@ -24,19 +26,8 @@ pub fn Move.steps(self, per_turn: Int) -> Int {
   (max(fastest * @counts, 1.0) * F64(per_turn)).round().to_int() else panic("a move is finite")
 }
 
-// The angle that a joint turns through. Of all those that land it on `to`, this is the nearest to
-// what it would cover at the average of its two rates.
-pub fn sweep(from: Joint, to: Joint, counts: F64) -> Int {
-  claim (from.angle + result).floor_mod(full_turn) == to.angle
-
-  direct = to.angle - from.angle
-  coasting = (from.rate + to.rate) / 2.0 * counts
-  whole_turns = (coasting - to_turns(direct)).round().to_int() else panic("a move is finite")
-  direct + whole_turns * full_turn
-}
-
-fn spin_between(from: Joint, to: Joint, counts: F64, progress: F64) -> Spin {
-  turns = to_turns(sweep(from, to, counts))
+fn spin_between(from: Joint, to: Joint, angle: Int, counts: F64, progress: F64) -> Spin {
+  turns = to_turns(angle)
   linear = from.rate * counts
   square = 3.0 * turns - (2.0 * from.rate + to.rate) * counts
   cube = (from.rate + to.rate) * counts - 2.0 * turns
@@ -49,36 +40,44 @@ fn spin_between(from: Joint, to: Joint, counts: F64, progress: F64) -> Spin {
 
 // The gap between the pose that she's in and the one that she joins, which shrinks to nothing along
 // a cubic in `counts`.
-pub data Closing { from: Pose, joined: Pose, counts: F64 }
+pub data Closing { from: Pose, joined: Pose, gap: Sweep, counts: F64 }
 
-// Where she is after `elapsed` counts, if she'd be at `due` with no gap.
-pub fn Closing.pose(self, due: Pose, elapsed: F64) -> Pose {
-  Pose { left: @limb(:left, due.left, elapsed), right: @limb(:right, due.right, elapsed) }
+// Where she is after `elapsed` counts, if she'd be at `due` with no gap, and what's left of the
+// gap.
+pub fn Closing.after(self, due: Pose, elapsed: F64) -> (Pose, Sweep) {
+  claim result.1.leads(result.0, due)
+
+  (left, left_gap) = @limb(:left, due.left, elapsed)
+  (right, right_gap) = @limb(:right, due.right, elapsed)
+  (Pose { left, right }, Sweep { left: left_gap, right: right_gap })
 }
 
-fn Closing.limb(self, side: Side, due: Limb, elapsed: F64) -> Limb {
-  (from, joined) = (@from.limb(side), @joined.limb(side))
-  Limb {
-    arm: @joint(from.arm, joined.arm, due.arm, elapsed),
-    string: @joint(from.string, joined.string, due.string, elapsed),
-  }
+fn Closing.limb(self, side: Side, due: Limb, elapsed: F64) -> (Limb, LimbSweep) {
+  (from, joined, gap) = (@from.limb(side), @joined.limb(side), @gap.limb(side))
+  (arm, arm_gap) = @joint(from.arm, joined.arm, gap.arm, due.arm, elapsed)
+  (string, string_gap) = @joint(from.string, joined.string, gap.string, due.string, elapsed)
+  (Limb { arm, string }, LimbSweep { arm: arm_gap, string: string_gap })
 }
 
-fn Closing.joint(self, from: Joint, joined: Joint, due: Joint, elapsed: F64) -> Joint {
-  gap = Joint {
-    angle: (from.angle - joined.angle).floor_mod(full_turn),
-    rate: from.rate - joined.rate,
-  }
-
-  rest = spin_between(gap, Joint {}, @counts, elapsed / @counts)
-  angle = (rest.angle * F64(full_turn)).round().to_int() else panic("a gap is finite")
-  Joint { angle: (due.angle + angle).floor_mod(full_turn), rate: due.rate + rest.rate }
+fn Closing.joint(
+  self,
+  from: Joint,
+  joined: Joint,
+  gap: Int,
+  due: Joint,
+  elapsed: F64,
+) -> (Joint, Int) {
+  extra = Joint { rate: from.rate - joined.rate }
+  closed = spin_between(extra, Joint {}, gap, @counts, elapsed / @counts)
+  rest = gap - ((closed.angle * F64(full_turn)).round().to_int() else panic("a gap is finite"))
+  (Joint { angle: (due.angle - rest).floor_mod(full_turn), rate: due.rate + closed.rate }, rest)
 }
 
 pub type Timeline { pub readonly moves: List<Move> = [] }
   // Nothing jumps: each move begins with the very angles and rates that the last one ended with.
   claim every i in 1..@moves.size { identical(@moves[i].from, @moves[i - 1].to) }
   claim if @moves.size > 0 { identical(@moves[0].from, Pose {}) }
+  claim every move in @moves { move.sweep.leads(move.from, move.to) }
 
   // Nor does time: each move takes some, and begins when the last one ends.
   claim every i in 0..@moves.size {
@@ -104,8 +103,16 @@ pub fn Timeline.counts(self) -> F64 {
   if @moves.last() is some(move) { move.time_at(1.0) } else { 0.0 }
 }
 
-pub fn Timeline.move_to(edit self, pose: Pose, counts: F64) {
+pub fn Timeline.move_to(edit self, pose: Pose, angles: Sweep, counts: F64) {
+  require counts > 0.0
+  proved require angles.leads(@pose(), pose)
+
+  @moves.push(Move { from: @pose(), to: pose, sweep: angles, start: @counts(), counts })
+}
+
+// For a wind or a stall, where no pattern says how many turns to make.
+pub fn Timeline.coast_to(edit self, pose: Pose, counts: F64) {
   require counts > 0.0
 
-  @moves.push(Move { from: @pose(), to: pose, start: @counts(), counts })
+  @move_to(pose, sweep.coasting(@pose(), pose, counts), counts)
 }

@@ -3,14 +3,14 @@ import ./pattern { Pattern, Phase, phases_per_repeat }
 
 fn is_same_angle(a: F64, b: F64) -> Bool { (a - b - (a - b).round()).abs() < 1e-8 }
 
-data Ends { from: Angle, to: Angle, from_rate: i8, to_rate: i8, length: u8 }
+data Ends { from: Angle, to: Angle, whole_turns: i8, from_rate: i8, to_rate: i8, length: u8 }
 
 fn Ends.counts(self) -> F64 { (F64(@length) + 1.0) / 16.0 }
 
 fn Ends.spin(self, progress: F64) -> Spin {
   from = Joint { angle: @from, rate: F64(@from_rate) / 8.0 }
   to = Joint { angle: @to, rate: F64(@to_rate) / 8.0 }
-  spin_between(from, to, @counts(), progress)
+  spin_between(from, to, @to - @from + Int(@whole_turns) * full_turn, @counts(), progress)
 }
 
 test "a joint leaves and arrives with the angles and rates of its two poses" (ends: Ends) {
@@ -30,7 +30,8 @@ test "a joint's rate and acceleration are how its angle changes" (ends: Ends, at
 
 test "a move between two poses of a pattern follows the pattern" (pattern: Pattern, phase: Phase) {
   counts = pattern.counts_for(2 * phases_per_repeat)
-  move = Move { from: pattern.pose(0), to: pattern.pose(0), start: 0.0, counts }
+  angles = pattern.sweep(2 * phases_per_repeat)
+  move = Move { from: pattern.pose(0), to: pattern.pose(0), sweep: angles, start: 0.0, counts }
   for side in Side.all {
     swing = move.swing(side, F64(phase) / F64(2 * phases_per_repeat))
     expected = pattern.pose(phase).limb(side).swing()
@@ -40,13 +41,14 @@ test "a move between two poses of a pattern follows the pattern" (pattern: Patte
 }
 
 test "a timeline begins at rest, and each move begins when the last one ends" {
-  pose = Pattern { name: "flower", arm_turns: 1, string_turns: -3 }.pose(1000)
+  flower = Pattern { name: "flower", arm_turns: 1, string_turns: -3 }
+  (pose, out, back) = (flower.pose(1000), flower.sweep(1000), flower.sweep(-1000))
   var timeline = Timeline.new()
-  timeline.move_to(pose, 1.5)
-  timeline.move_to(Pose {}, 2.0)
+  timeline.move_to(pose, out, 1.5)
+  timeline.move_to(Pose {}, back, 2.0)
   expect timeline.moves == [
-    Move { from: Pose {}, to: pose, start: 0.0, counts: 1.5 },
-    Move { from: pose, to: Pose {}, start: 1.5, counts: 2.0 },
+    Move { from: Pose {}, to: pose, sweep: out, start: 0.0, counts: 1.5 },
+    Move { from: pose, to: Pose {}, sweep: back, start: 1.5, counts: 2.0 },
   ]
   expect timeline.counts() == 3.5
 }

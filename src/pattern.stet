@@ -1,6 +1,7 @@
 // A flower pattern, and what follows exactly from its whole-number turns.
 import ./body { Angle, Joint, Limb, Pose, full_turn }
 import ./ranges { Allowance, Positive, Turns, max_number }
+import ./sweep { LimbSweep, Sweep }
 
 // How far the left hand trails the right, in quarters of a turn.
 pub table Timing | lag_quarters: Int {
@@ -140,12 +141,23 @@ pub fn Pattern.pose(self, phase: Phase) -> Pose {
 
   leading_turns = if @arm_turns != 0 { @arm_turns } else { @string_turns }
   lag = leading_turns.sign() * @timing.lag_quarters * (full_turn / 4)
-  mirror = match @direction {
+  Pose { left: @limb(phase, @left_sign(), lag), right: @limb(phase, 1, 0) }
+}
+
+fn Pattern.left_sign(self) -> Int {
+  match @direction {
     :same => 1
     :opposite => -1
   }
+}
 
-  Pose { left: @limb(phase, mirror, lag), right: @limb(phase, 1, 0) }
+// How far each joint turns in this many phases.
+pub fn Pattern.sweep(self, phases: Int) -> Sweep {
+  (arm, string) = (@arm_turns_per_repeat() * phases, @string_turns_per_repeat() * phases)
+  Sweep {
+    left: LimbSweep { arm: @left_sign() * arm, string: @left_sign() * string },
+    right: LimbSweep { arm, string },
+  }
 }
 
 // The poses that are played and drawn don't come round any sooner than a repeat, either.

@@ -6,6 +6,7 @@ import ./motion { Closing, Move, Timeline, counts_after }
 import ./ranges { Positive }
 import ./routine { Length, Mistake, Routine }
 import ./slack { Span }
+import ./sweep
 import ./transition { Gap, Match }
 
 const wind_counts = 2     // to get going from rest, or to come back to it
@@ -288,7 +289,7 @@ fn Performance.wind(edit self, take part: Part, to: Pose) {
   claim identical(@sections[@sections.size - 1].start, (old @timeline).counts())
   claim identical(@timeline.counts(), (old @timeline).counts() + 2.0)
 
-  @timeline.move_to(to, F64(wind_counts))
+  @timeline.coast_to(to, F64(wind_counts))
   @end_section(part)
 }
 
@@ -311,14 +312,16 @@ fn Performance.play(edit self, passage: Passage) {
     }
 
     counts = passage.timed(@timeline.counts(), steady_end, written)
-    @timeline.move_to(passage.pose_after(steady_end), counts)
+    angles = passage.pattern.sweep(steady_end - passage.lead_in())
+    @timeline.move_to(passage.pose_after(steady_end), angles, counts)
   }
 
   // Between two poses of the figure whose rates differ, a move's cubic is an even ramp.
   speed = passage.leaving_speed()
   if speed != 100 {
     exit = passage.pattern.pose(passage.exit()).at(ease.share(speed))
-    @timeline.move_to(exit, passage.pattern.counts_for(passage.easing()) - ease.gain(speed))
+    counts = passage.pattern.counts_for(passage.easing()) - ease.gain(speed)
+    @timeline.move_to(exit, passage.pattern.sweep(passage.easing()), counts)
   }
 
   @end_section(:play(passage))
@@ -341,7 +344,8 @@ proof fn winds_down_on(count: Positive, start: F64) {
 }
 
 // A flow leaves a small gap. So the pattern's first move starts from where the last pattern really
-// ended, and closes the gap smoothly. After an ease she settles too, and a move ends with each.
+// ended, and closes the gap smoothly, on top of the pattern's own turns. After an ease she settles
+// too, and a move ends with each.
 fn join(edit timeline: Timeline, passage: Passage) {
   spec steady = passage.phases() - passage.lead_in()
   claim if 0 <= steady < passage.lead_in() and passage.end_count is some(count) {
@@ -353,17 +357,24 @@ fn join(edit timeline: Timeline, passage: Passage) {
   }
 
   (pattern, speed) = (passage.pattern, passage.joining_speed)
+  (from, joined) = (timeline.pose(), passage.pose_after(0).at(ease.share(speed)))
+  gap = sweep.shortest(from, joined)
   var counts_left = passage.counts_until(passage.lead_in())
+  var sweep_left = pattern.sweep(passage.lead_in()).plus(gap)
   if passage.closing < passage.settling() {
     (reached, counts) = ease.partway(speed, pattern.counts_for(passage.closing))
-    timeline.move_to(passage.pose_after(passage.closing).at(reached), counts)
+    angles = pattern.sweep(passage.closing).plus(gap)
+    timeline.move_to(passage.pose_after(passage.closing).at(reached), angles, counts)
     counts_left -= counts
+    sweep_left = sweep_left.minus(angles)
   } else if 0 < passage.settling() < passage.closing {
-    joined = passage.pose_after(0).at(ease.share(speed))
-    gap = Closing { from: timeline.pose(), joined, counts: counts_left }
+    closing = Closing { from, joined, gap, counts: counts_left }
     counts = passage.counts_until(passage.settling())
-    timeline.move_to(gap.pose(passage.pose_after(passage.settling()), counts), counts)
+    (settled, gap_left) = closing.after(passage.pose_after(passage.settling()), counts)
+    angles = pattern.sweep(passage.settling()).plus(gap.minus(gap_left))
+    timeline.move_to(settled, angles, counts)
     counts_left -= counts
+    sweep_left = sweep_left.minus(angles)
   }
 
   proof {
@@ -373,7 +384,7 @@ fn join(edit timeline: Timeline, passage: Passage) {
   }
 
   counts_left = passage.timed(timeline.counts(), passage.lead_in(), counts_left)
-  timeline.move_to(passage.pose_after(passage.lead_in()), counts_left)
+  timeline.move_to(passage.pose_after(passage.lead_in()), sweep_left, counts_left)
 }
 
 fn Performance.stall(edit self, closest: Gap, to: Pose) {
@@ -385,9 +396,9 @@ fn Performance.stall(edit self, closest: Gap, to: Pose) {
   still = Pose { left: still_limb(from.left, to.left), right: still_limb(from.right, to.right) }
   hold = hold_counts(@timeline.counts(), @sections.any(section => section.part.is_eased()))
 
-  @timeline.move_to(still, ramp_counts)
-  @timeline.move_to(still, hold)
-  @timeline.move_to(to, ramp_counts)
+  @timeline.coast_to(still, ramp_counts)
+  @timeline.coast_to(still, hold)
+  @timeline.coast_to(to, ramp_counts)
   @end_section(:stall(closest))
 }
 

@@ -52,20 +52,30 @@ fn written_rate(pattern: Pattern) -> F64 {
 }
 
 // A jump could hide in a very fast move. At worst, under a loose limit, a joint has half a turn to
-// make up, and a cubic's peak is 1.5 times its average.
+// make up, and a cubic's peak is 1.5 times its average. One that reverses has its new third of a
+// turn to make as well, and peaks at just under 3.82 times the top rate.
 test "no joint is whipped around to close a gap" (small: Small, side: Side) {
-  played = perform(small.or_easing().routine())
+  played = perform(small.in_any_style())
   for index, section in played.sections {
     moves = played.moves_of(section)
-    for move in moves {
+    closing_moves = if section.part is :play(_) {
+      moves.size - samples.on_figure(played, section).size
+    } else {
+      0
+    }
+
+    for number, move in moves {
       var top_rate = max(move.from.fastest_rate(), move.to.fastest_rate())
 
       // After an ease, a gap is closed at the pace of the whole lead-in, and not of one move of it.
-      if section.part is :play(passage) and pace_of(played, index).joining != 1.0 {
-        top_rate = max(top_rate, max(moves[0].from.fastest_rate(), written_rate(passage.pattern)))
+      if section.part is :play(passage) and passage.joining_speed != 100 {
+        share = if number < closing_moves { max(pace_of(played, index).joining, 1.0) } else { 1.0 }
+        top_rate =
+          max(top_rate, max(moves[0].from.fastest_rate(), written_rate(passage.pattern) * share))
       }
 
-      allowed = top_rate + max(2.25 * top_rate, 0.5) + 1e-9
+      extra = if number < closing_moves { 2.82 } else { 2.25 }
+      allowed = top_rate + max(extra * top_rate, 0.5) + 1e-9
       for step in 0..=20 {
         swing = move.swing(side, F64(step) / 20.0)
         expect swing.arm.rate.abs() <= allowed and swing.string.rate.abs() <= allowed

@@ -81,7 +81,7 @@ test "a section's spans are in order and apart, and lie within it" (small: Small
 // Both ends are at rest, so the move's rates give no hint that anything happens between them.
 test "slack is found in the middle of a move that starts and ends still" {
   var timeline = motion.Timeline.new()
-  timeline.move_to(Pose { right: Limb { arm: Joint { angle: 900_000 } } }, 0.1)
+  timeline.coast_to(Pose { right: Limb { arm: Joint { angle: 900_000 } } }, 0.1)
   expect timeline.moves[0].steps(steps_per_turn) == 360
   expect spans(Performer {}, timeline.moves, :right).size == 1
   expect spans(Performer {}, timeline.moves, :left).is_empty()
@@ -98,7 +98,8 @@ test "a string that's slack only between two checks is warned about" {
 // As the tempo rises, this flower's slack narrows toward nothing, and slides across the checks.
 test "however brief the slack is, it's found, and none is made up" {
   flower = Pattern { name: "flower", arm_turns: -2, string_turns: 2, counts: 1 }
-  move = Move { from: flower.pose(0), to: flower.pose(0), start: 0.0, counts: 0.5 }
+  repeat = flower.sweep(3_600_000)
+  move = Move { from: flower.pose(0), to: flower.pose(0), sweep: repeat, start: 0.0, counts: 0.5 }
   string: Positive = each(96, 97)
   for tempo in 60..=200 {
     performer = Performer { arm: 96, string, tempo }
