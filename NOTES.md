@@ -22,6 +22,8 @@
     stall.
 11. In the animation, every arm and string makes the turns that the sheet lists, give or take a flow's
     gap.
+12. Left and right are treated alike: a mirrored routine stays mirrored, and a routine's mirror image
+    gets the same warnings.
 
 ## Other rules that a user would notice
 - Everything happens in one upright plane, drawn from behind. Nothing checks whether a light would
@@ -64,6 +66,11 @@
   at the chosen speeds.
 - A stall brakes for 1.5 counts, holds with the strings hanging for 0.5 to 1.5 so that it ends on a
   whole count, and launches for 1.5.
+- In a wind or a stall, each arm and string takes the way round that's nearest to changing speed
+  evenly. Of two that are equally good, to a twentieth of a degree, it takes the shorter in a wind and
+  the longer in a stall. An arm's way is counted through the whole stall.
+- Where it's half a turn either way, in a flow's gap or a stall that reverses an arm, a joint goes
+  the way that it was turning. If it was still, or is speeding up, it drops back by half a turn.
 - A string is slack where gravity and the hand's motion would need it to push. That's checked in
   transitions and eases too, and its start and end are rounded outward to about a degree of a turn.
   It's only a warning: the exit code is 0, and the animation keeps the string straight and turns it

@@ -1,6 +1,6 @@
 // Movement, as a chain of exact poses with a smooth curve from each to the next.
 import ./body { Joint, Limb, Pose, Side, Spin, Swing, full_turn, to_turns }
-import ./sweep { LimbSweep, Sweep }
+import ./sweep { LimbSweep, Sweep, Tie }
 
 // Each joint turns through its sweep, along the cubic that has the right rate at both ends. In the
 // middle of a pattern, that cubic is a straight line. `start` and `counts` are its time and length.
@@ -111,8 +111,8 @@ pub fn Timeline.move_to(edit self, pose: Pose, angles: Sweep, counts: F64) {
 }
 
 // For a wind or a stall, where no pattern says how many turns to make.
-pub fn Timeline.coast_to(edit self, pose: Pose, counts: F64) {
+pub fn Timeline.coast_to(edit self, pose: Pose, counts: F64, tie: Tie) {
   require counts > 0.0
 
-  @move_to(pose, sweep.coasting(@pose(), pose, counts), counts)
+  @move_to(pose, sweep.coasting(@pose(), pose, counts, tie), counts)
 }

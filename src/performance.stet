@@ -289,7 +289,7 @@ fn Performance.wind(edit self, take part: Part, to: Pose) {
   claim identical(@sections[@sections.size - 1].start, (old @timeline).counts())
   claim identical(@timeline.counts(), (old @timeline).counts() + 2.0)
 
-  @timeline.coast_to(to, F64(wind_counts))
+  @timeline.coast_to(to, F64(wind_counts), :shorter)
   @end_section(part)
 }
 
@@ -396,9 +396,9 @@ fn Performance.stall(edit self, closest: Gap, to: Pose) {
   still = Pose { left: still_limb(from.left, to.left), right: still_limb(from.right, to.right) }
   hold = hold_counts(@timeline.counts(), @sections.any(section => section.part.is_eased()))
 
-  @timeline.coast_to(still, ramp_counts)
-  @timeline.coast_to(still, hold)
-  @timeline.coast_to(to, ramp_counts)
+  @timeline.coast_to(still, ramp_counts, :longer)
+  @timeline.coast_to(still, hold, :longer)
+  @timeline.coast_to(to, ramp_counts, :longer)
   @end_section(:stall(closest))
 }
 
@@ -415,13 +415,8 @@ fn hold_counts(start: F64, has_eased: Bool) -> F64 {
 // A light can only be held still if it hangs straight down. The arm stops halfway between where it
 // would coast to, and where it would best start from.
 fn still_limb(from: Limb, to: Limb) -> Limb {
-  coasts_to = from.arm.angle + ramp_sweep(from.arm)
-  starts_from = to.arm.angle - ramp_sweep(to.arm)
-  shortest_way = (starts_from - coasts_to + full_turn / 2).floor_mod(full_turn) - full_turn / 2
-  Limb { arm: Joint { angle: (coasts_to + shortest_way / 2).floor_mod(full_turn) } }
-}
-
-// The angle that a joint covers while it ramps evenly between its rate and rest.
-fn ramp_sweep(joint: Joint) -> Int {
-  (joint.rate * ramp_counts / 2.0 * F64(full_turn)).to_int() else panic("a rate is finite")
+  braking = sweep.coasted(from.arm, Joint {}, ramp_counts)
+  coasted = braking + sweep.coasted(Joint {}, to.arm, ramp_counts)
+  extra = sweep.way_round(from.arm, to.arm, coasted, :longer) - coasted
+  Limb { arm: Joint { angle: (from.arm.angle + braking + extra / 2).floor_mod(full_turn) } }
 }

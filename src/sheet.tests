@@ -67,8 +67,12 @@ test "a flow is cued by the right hand, and slack is listed in a stall too" {
   listed = entries(samples.perform(samples.varied))
   expect listed[2].notes == ["with the right hand at 7 o'clock, off by 5.0 cm and 33.0 cm/s"]
   expect listed[4].notes == ["with the right hand at 1 o'clock, off by 3.4 cm and 19.9 cm/s"]
-  expect listed[8].label == "STALL"
-  expect listed[8].warnings == ["SLACK: left string at counts 29.64-29.85"]
+
+  stall = entries(
+    samples.perform("A: arm 0, string 1 cw, 1 count\nB: arm 0, string 2 cw, 5 counts, split")
+  )[2]
+  expect stall.label == "STALL"
+  expect stall.warnings == ["SLACK: left string at counts 6.90-7.00"]
 }
 
 // The numbers in a line, in order.
@@ -178,7 +182,7 @@ test "any sheet prints all of its entries, and sums them up" (small: Small) {
 test "the verdict warns even if only one of the strings goes slack" {
   (line, warning) = each(
     ("A: arm 0, string 2 ccw, 3 counts, split", "SLACK: left"),
-    ("A: arm 1 cw, string 2 ccw, 2 counts, split", "SLACK: right"),
+    ("A: arm 2 cw, string 3 ccw, 3 counts, split", "SLACK: right"),
   )
   printed = text(samples.perform("tempo = 60\n{line}"))
   expect printed.count("SLACK") > 0 and printed.count(warning) == printed.count("SLACK")

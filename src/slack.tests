@@ -81,7 +81,7 @@ test "a section's spans are in order and apart, and lie within it" (small: Small
 // Both ends are at rest, so the move's rates give no hint that anything happens between them.
 test "slack is found in the middle of a move that starts and ends still" {
   var timeline = motion.Timeline.new()
-  timeline.coast_to(Pose { right: Limb { arm: Joint { angle: 900_000 } } }, 0.1)
+  timeline.coast_to(Pose { right: Limb { arm: Joint { angle: 900_000 } } }, 0.1, :shorter)
   expect timeline.moves[0].steps(steps_per_turn) == 360
   expect spans(Performer {}, timeline.moves, :right).size == 1
   expect spans(Performer {}, timeline.moves, :left).is_empty()

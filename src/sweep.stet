@@ -1,6 +1,7 @@
 // How far each joint turns between two poses. A pose alone can't say, since it's the same after any
 // number of whole turns.
-import ./body { Joint, Limb, Pose, Side, full_turn, to_turns }
+import ./body { Joint, Limb, Pose, Side, full_turn }
+import ./ranges { max_number }
 
 // Clockwise angles, with their whole turns.
 pub data LimbSweep { arm: Int = 0, string: Int = 0 }
@@ -41,35 +42,56 @@ pub spec fn lands(from: Joint, angle: Int, to: Joint) -> Bool {
   (from.angle + angle).floor_mod(full_turn) == to.angle
 }
 
+// Which of two equally good ways round to take.
+pub type Tie = shorter | longer
+
+// Two ways are equally good if the aim is within this angle of midway between them. A length ends a
+// pattern on the nearest phase, and half a phase can move a joint this far.
+const tie_width = max_number / 2
+
 // Each joint goes the short way round.
 pub fn shortest(from: Pose, to: Pose) -> Sweep {
   claim result.leads(from, to)
 
-  coasting(from, to, 0.0)
+  coasting(from, to, 0.0, :shorter)
 }
 
 // Each joint turns as nearly as it can by what it would cover at the average of its two rates.
-pub fn coasting(from: Pose, to: Pose, counts: F64) -> Sweep {
+pub fn coasting(from: Pose, to: Pose, counts: F64, tie: Tie) -> Sweep {
   claim result.leads(from, to)
 
   Sweep {
-    left: limb_coasting(from.left, to.left, counts),
-    right: limb_coasting(from.right, to.right, counts),
+    left: limb_coasting(from.left, to.left, counts, tie),
+    right: limb_coasting(from.right, to.right, counts, tie),
   }
 }
 
-fn limb_coasting(from: Limb, to: Limb, counts: F64) -> LimbSweep {
+fn limb_coasting(from: Limb, to: Limb, counts: F64, tie: Tie) -> LimbSweep {
   LimbSweep {
-    arm: way_round(from.arm, to.arm, counts),
-    string: way_round(from.string, to.string, counts),
+    arm: way_round(from.arm, to.arm, coasted(from.arm, to.arm, counts), tie),
+    string: way_round(from.string, to.string, coasted(from.string, to.string, counts), tie),
   }
 }
 
-fn way_round(from: Joint, to: Joint, counts: F64) -> Int {
+// The angle that a joint covers while it ramps evenly from one rate to the other.
+pub fn coasted(from: Joint, to: Joint, counts: F64) -> Int {
+  ((from.rate + to.rate) / 2.0 * counts * F64(full_turn)).to_int() else panic("a move is finite")
+}
+
+// Of all the angles that take a joint from one place to the other, the nearest to `aim`.
+pub fn way_round(from: Joint, to: Joint, aim: Int, tie: Tie) -> Int {
   claim lands(from, result, to)
 
-  direct = to.angle - from.angle
-  coasted = (from.rate + to.rate) / 2.0 * counts
-  whole_turns = (coasted - to_turns(direct)).round().to_int() else panic("a move is finite")
-  direct + whole_turns * full_turn
+  lower = aim - (from.angle + aim - to.angle).floor_mod(full_turn)
+  (midway, higher) = (lower + full_turn / 2, lower + full_turn)
+  is_higher = if (aim - midway).abs() > tie_width {
+    aim > midway
+  } else if midway != 0 {
+    (midway > 0) == (tie == :longer)
+  } else {
+    // It's half a turn either way, so the joint goes where its old rate would carry it.
+    if from.rate == to.rate { from.rate > 0.0 } else { from.rate > to.rate }
+  }
+
+  if is_higher { higher } else { lower }
 }

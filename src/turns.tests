@@ -73,7 +73,6 @@ test "a flow that reverses a string draws the next pattern's whole circle" {
 
     Count    Time  Move       Notes
      0.00  0:00.0  wind up    from rest
-                              SLACK: both strings at counts 0.61-0.85
      2.00  0:01.3  A          4-petal antispin: arm 1 cw, string 3 ccw in 2 counts, together-same
                               repeats every 2 counts, played 1.02x
      4.04  0:02.7  flow       with the right hand at 6 o'clock, off by 9.0 cm and 66.7 cm/s
