@@ -45,7 +45,14 @@ fn Joint.at(self, share: F64) -> Joint { Joint { angle: @angle, rate: @rate * sh
 pub data Spin { angle: F64, rate: F64, acceleration: F64 = 0.0 }
 pub data Swing { arm: Spin, string: Spin }
 
-fn Joint.spin(self) -> Spin { Spin { angle: to_turns(@angle), rate: @rate } }
+// Its angle, from half a turn back to half a turn on. A mirror image's is just the negative, so the
+// two round alike, and get the same verdict where a string's tension is zero.
+pub fn Joint.turns(self) -> F64 {
+  is_back = @angle > full_turn / 2 or (@angle == full_turn / 2 and @rate < 0.0)
+  to_turns(if is_back { @angle - full_turn } else { @angle })
+}
+
+fn Joint.spin(self) -> Spin { Spin { angle: @turns(), rate: @rate } }
 
 pub fn Limb.swing(self) -> Swing { Swing { arm: @arm.spin(), string: @string.spin() } }
 

@@ -32,7 +32,7 @@ fn spin_between(from: Joint, to: Joint, angle: Int, counts: F64, progress: F64) 
   square = 3.0 * turns - (2.0 * from.rate + to.rate) * counts
   cube = (from.rate + to.rate) * counts - 2.0 * turns
   Spin {
-    angle: to_turns(from.angle) + progress * (linear + progress * (square + progress * cube)),
+    angle: from.turns() + progress * (linear + progress * (square + progress * cube)),
     rate: (linear + progress * (2.0 * square + 3.0 * progress * cube)) / counts,
     acceleration: (2.0 * square + 6.0 * progress * cube) / (counts * counts),
   }
