@@ -1,0 +1,89 @@
+// Titles and names in the picture, against the room that they have in DejaVu Sans.
+import ./picture
+import ./samples
+import ./sheet
+import ./viewer { Element, Scene }
+
+// Some characters, and how wide Chromium sets each in DejaVu Sans Bold, in 2,048ths of its size.
+const letters = "ABCDEFGHIJKLMNOPQRSTUVWXYZ,eilmorwéЖ‱…\u{fffd} "
+
+const advances = [
+  1585, 1561, 1503, 1700, 1399, 1399, 1681, 1714, 762, 762, 1587, 1305, 2038, 1714, 1741, 1501,
+  1741, 1577, 1475, 1397, 1663, 1585, 2259, 1579, 1483, 1485, 778, 1389, 702, 702, 2134, 1407,
+  1010, 1892, 1389, 2507, 3864, 2048, 2280, 713,
+]
+
+// Kerning narrows most pairs, and widens this one the most.
+const between_two_ts = 47
+
+fn bold_width(words: Str, size: F64) -> F64 {
+  known = letters.char_list()
+  var units = 0, previous: Char = ' '
+  for letter in words.chars {
+    units += advances[known.find(letter) else panic("{letter} wasn't measured")]
+    if previous == 'T' and letter == 'T' { units += between_two_ts }
+    previous = letter
+  }
+
+  F64(units) * size / 2048.0
+}
+
+// A line of text as it's drawn, and the pixels that it has to itself.
+data Shown { words: Text, width: F64, room: F64 }
+
+fn font_size(scene: Scene, style: Str) -> F64 {
+  rules =
+    scene.elements.first_where(each => each.name == "style") else panic("there's a style sheet")
+  (_, some(rule)) =
+    rules.words.cut_text(".{style} \{ font-size: ") else panic("{style} has no size")
+  rule.cut('p').0.to_float() else panic("a size is in pixels")
+}
+
+// The first line in this style while the first pattern plays, which mustn't go past `right`.
+fn shown(scene: Scene, style: Str, right: F64) -> Shown {
+  line = scene.showing(2.0, each => each.has_class(style))[0]
+  Shown {
+    words: line.words,
+    width: bold_width(line.words, font_size(scene, style)),
+    room: right - scene.place(line, line.number("x"), 0.0).x,
+  }
+}
+
+// The title ends at the page's margin, and a card's name as far inside its card as it begins. A
+// light can come as far left as 350 at the height of a caption.
+fn bold_lines(scene: Scene) -> List<Shown> {
+  card = scene.showing(0.0, each => each.has_class("panel"))[1]
+  [
+    shown(scene, "title", scene.elements[0].number("width") - 20.0),
+    shown(scene, "caption", 350.0),
+    shown(scene, "name", scene.place(card, card.number("width") - 14.0, 0.0).x),
+  ]
+}
+
+test "a title and a name in capitals are shortened to fit, and printed whole" {
+  played = samples.perform("""
+    title = MIDSUMMER NIGHT SHOWCASE AT THE OLD MARKET HALL, ACT TWO
+    MOONWALK WINDMILL ONE: arm 1 cw, string 3 ccw
+    B: arm 1 cw, string 3 ccw
+    """)
+  for line in bold_lines(viewer.open(picture.draw(played))) {
+    expect line.width <= line.room and line.words.ends_with("…")
+  }
+
+  expect sheet.text(played) == """
+    MIDSUMMER NIGHT SHOWCASE AT THE OLD MARKET HALL, ACT TWO
+    Tempo 90, arms 60 cm, strings 60 cm. A flow has to be within 10 cm and 75 cm/s.
+
+    Count    Time  Move                   Notes
+     0.00  0:00.0  wind up                from rest
+     2.00  0:01.3  MOONWALK WINDMILL ONE  4-petal antispin: arm 1 cw, string 3 ccw in 4 counts, together-same
+                                          repeats every 4 counts, played 1x
+     6.00  0:04.0  flow                   with the right hand at 6 o'clock, off by 0.0 cm and 0.0 cm/s
+     6.00  0:04.0  B                      4-petal antispin: arm 1 cw, string 3 ccw in 4 counts, together-same
+                                          repeats every 4 counts, played 1x
+    10.00  0:06.7  wind down              to rest
+
+    12.00 counts in 0:08.0, with 1 flow and 0 stalls. The strings stay taut.
+
+    """
+}
