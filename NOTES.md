@@ -81,7 +81,8 @@
 - A setting applies to the whole routine, wherever it stands. Giving one twice is a mistake, and so
   is repeating part of a pattern. Only a whole line can be a comment, and a name can't hold `:` or
   `=`.
-- The SVG shortens long names and titles to fit. The printed sheet doesn't.
+- In the SVG, a title has the page's width, a name has its card's, and a caption ends before the
+  circle that the lights can reach. The SVG's count sheet has 20 columns for a name.
 - `-o` replaces its file all at once, and refuses to overwrite the routine's file, even one that's
   redirected to standard input.
 - If `-o` leads to standard output, as `/dev/stdout` does, the sheet is printed to standard error.

@@ -13,6 +13,11 @@ move.
 Without `-o` it only prints the sheet. It exits with 1 for a mistake in the routine, and with 2 for
 a wrong option or a file that it can't read or write.
 
+The picture shortens a title or a name with "…" until it fits its place in DejaVu Sans, or in DejaVu
+Sans Mono on its count sheet. No rule can suit every font. A browser uses its system's, so with a
+wider one, or a character that those fonts lack, text may still be cut off. The printed sheet has
+every name whole.
+
 ## Writing a routine
 
     # Every setting is optional, and these are the defaults.

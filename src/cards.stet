@@ -1,9 +1,9 @@
 // A card for each pattern, with its petals, where it can flow on and where it goes slack.
 import markup
-import unicode
 import ./arrangement { Passage }
 import ./body { Performer, Point, Side }
 import ./drawing { Block, View, label }
+import ./lettering
 import ./pattern { Pattern }
 import ./performance { Performance }
 import ./sheet
@@ -12,7 +12,7 @@ const columns = 4
 const spacing = 12.0
 const card_width = (drawing.width - F64(columns - 1) * spacing) / F64(columns)
 const card_height = 318.0
-const name_columns = 21
+const name_width = card_width - 2.0 * 14.0
 
 pub fn draw(played: Performance) -> Block {
   var cards = List<Html>()
@@ -40,7 +40,7 @@ fn card(performer: Performer, passage: Passage) -> Html {
     exits(view, passage),
     glowing_petals(view, pattern),
     slack_marks(view, pattern),
-    label(14.0, 232.0, "name", unicode.truncate(pattern.name, name_columns)),
+    label(14.0, 232.0, "name", lettering.fit(pattern.name, :name, name_width)),
     label(14.0, 251.0, "small", figure),
     label(14.0, 268.0, "small", sheet.turns_text(pattern)),
     label(14.0, 285.0, "small", sheet.repeat_text(pattern)),

@@ -1,15 +1,14 @@
 // The whole SVG.
 import markup
-import unicode
 import ./cards
 import ./drawing { Block, label }
+import ./lettering
 import ./performance { Part, Performance }
 import ./sheet
 import ./stage
 
 const style: Html = embed "style.svg"
 const margin = 20.0
-const title_columns = 56
 const label_columns = 20
 const line_height = 19.0
 
@@ -32,7 +31,7 @@ pub fn draw(played: Performance) -> Text {
 }
 
 fn heading(played: Performance) -> Block {
-  title = label(0.0, 26.0, "title", unicode.truncate(played.routine.title, title_columns))
+  title = label(0.0, 26.0, "title", lettering.fit(played.routine.title, :title, drawing.width))
   Block {
     markup: "{title}{label(0.0, 50.0, "note", sheet.settings(played.routine))}",
     height: 50.0,
@@ -69,7 +68,7 @@ fn count_sheet(played: Performance) -> Block {
 fn row(y: F64, tone: Str, count: Str, time: Str, move: Str) -> Html {
   """
     <g text-anchor='end'>{label(68.0, y, tone, count)}{label(134.0, y, tone, time)}</g>
-    {label(150.0, y, tone, unicode.truncate(move, label_columns))}
+    {label(150.0, y, tone, lettering.fit_columns(move, label_columns))}
     """
 }
 

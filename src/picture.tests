@@ -111,6 +111,6 @@ test "a long name or title is shortened in the picture, and printed whole" {
   shown = viewer.open(draw(played)).words_at(2.0).filter(words => words.starts_with("Flower"))
 
   // They're the title, the caption, the card and the count sheet.
-  expect shown.map(words => words.char_count()) == [56, 18, 21, 20]
+  expect shown.map(words => words.char_count()) == [52, 20, 18, 20]
   expect sheet.text(played).count(name) == 2
 }

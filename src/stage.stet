@@ -1,17 +1,19 @@
 // The animated part of the picture: the performer, captions and a progress bar.
 import markup
-import unicode
 import ./animation { Key, Loop }
 import ./body { Point, Side }
 import ./drawing { Block, View, label }
 import ./figure
+import ./lettering
 import ./performance { Performance, Section }
 import ./sheet
 
 const height = 640.0
 const center = Point { x: drawing.width / 2.0, y: 295.0 }
 const radius = 290.0
-const name_columns = 18
+
+// A caption ends before the circle that the lights can reach.
+const caption_width = 300.0
 
 // A flow is instant, so its caption stays up for this many counts.
 const flow_caption_counts = 1.5
@@ -45,7 +47,7 @@ fn eases(played: Performance) -> List<(F64, F64)> {
 
 // What's shown behind the performer during one section.
 fn cue(view: View, clock: Loop, section: Section) -> Html {
-  name = unicode.truncate(sheet.label(section.part), name_columns)
+  name = lettering.fit(sheet.label(section.part), :caption, caption_width)
   whole = [(section.start, section.end)]
   match section.part {
     :wind_up | :wind_down => clock.during(whole, label(24.0, 42.0, "caption quiet", name))
