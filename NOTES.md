@@ -1,9 +1,7 @@
 # Notes
 
 ## Open questions about the spec
-- **May a length cut my last pattern short of the repeats that I asked for?** Here it may not, since
-  rule 6 outranks "the last pattern takes up the difference". One 4-count flower with `2 repeats`
-  and `length = 11` is a mistake on the length's line, which says that she needs at least 12 counts.
+None.
 
 ## Rules that must always hold
 1. My arms and my strings never change length.
@@ -79,8 +77,7 @@
 - A card dots its pattern's slack at the written speed, every 3 degrees, so a briefer one or one in
   an ease may be missing there. The count sheet and the animation have them all.
 - A setting applies to the whole routine, wherever it stands. Giving one twice is a mistake, and so
-  is repeating part of a pattern. Only a whole line can be a comment, and a name can't hold `:` or
-  `=`.
+  is repeating part of a pattern. A name can't hold `:` or `=`.
 - In the SVG, a title has the page's width, a name has its card's, and a caption ends before the
   circle that the lights can reach. The SVG's count sheet has 20 columns for a name.
 - `-o` replaces its file all at once, and refuses to overwrite the routine's file, even one that's

@@ -45,6 +45,9 @@ wind-down. It has no default. She keeps to the last pattern until two counts bef
 partway through a repeat, and nothing before that pattern changes. A length that leaves no time for
 its repeats is a mistake, and the message says how many counts she needs.
 
+A line that begins with `#` is a comment, even `#1 Opener: arm 1 cw, string 3 ccw`, so a name can't
+begin with one. Only a whole line can be a comment.
+
 A pattern is a name, a colon, and these in any order. Only `arm` and `string` are needed.
 
 | Write | Meaning |

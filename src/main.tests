@@ -33,6 +33,14 @@ test "a mistake in the routine exits with 1, and a missing file with 2" with sce
   })
 }
 
+test "a line that begins with # is a comment, even if it reads as a pattern" with scenarios {
+  with_tool(() => {
+    closer = "Closer: arm 1 ccw, string 3 cw\n"
+    expect run_command("-", input: "#1 Opener: arm 1 cw, string 3 ccw\n{closer}")
+      == CommandResult { stdout: sheet.text(samples.perform(closer)) }
+  })
+}
+
 test "an ease that's too large or given twice is a mistake on its line" with scenarios {
   with_tool(() => {
     expect run_command("-", input: "tempo = 120\nease = 76\nSpin: arm 0, string 1 cw\n")
