@@ -4,6 +4,7 @@ import ./ease { Ease, Speed }
 import ./pattern { Pattern, Phase, phases_per_repeat }
 import ./ranges { Positive }
 import ./routine { Routine, Smoothness }
+import ./sweep { Sweep }
 import ./transition { Match, Transition, can_flow, gap_at, is_best }
 
 // If she'd close a gap within this many counts of settling, she does both at once. A move between
@@ -36,9 +37,37 @@ pub fn Passage.exit(self) -> Phase {
   (@entry + @phases()) % phases_per_repeat
 }
 
+fn Passage.phase_after(self, phases: Int) -> Phase {
+  (@entry + phases.floor_mod(phases_per_repeat)) % phases_per_repeat
+}
+
 // Her pose on the figure after this many phases, at the written speed.
-pub fn Passage.pose_after(self, phases: Int) -> Pose {
-  @pattern.pose((@entry + phases).floor_mod(phases_per_repeat))
+pub fn Passage.pose_after(self, phases: Int) -> Pose { @pattern.pose(@phase_after(phases)) }
+
+// The figure's own turns, from after `first` phases to after `last`.
+pub fn Passage.sweep(self, first: Int, last: Int) -> Sweep {
+  claim result.leads(@pose_after(first), @pose_after(last)) by {
+    pattern.sweep_follows_figure(@pattern, @phase_after(first), last - first, @phase_after(last))
+  }
+
+  @pattern.sweep(last - first)
+}
+
+// From the pose that a flow leaves her in, to the figure after this many phases. Each joint closes
+// its gap the short way round, on top of the figure's own turns.
+pub fn Passage.sweep_from(self, from: Pose, phases: Int) -> Sweep {
+  claim result.leads(from, @pose_after(phases)) by {
+    spec joined = @pose_after(0)
+    sweep.adds_up(
+      from,
+      sweep.shortest(from, joined),
+      joined,
+      @sweep(0, phases),
+      @pose_after(phases),
+    )
+  }
+
+  sweep.shortest(from, @pose_after(0)).plus(@sweep(0, phases))
 }
 
 pub fn Passage.leaving_speed(self) -> Speed {

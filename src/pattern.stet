@@ -1,7 +1,7 @@
 // A flower pattern, and what follows exactly from its whole-number turns.
 import ./body { Angle, Joint, Limb, Pose, full_turn }
 import ./ranges { Allowance, Positive, Turns, max_number }
-import ./sweep { LimbSweep, Sweep }
+import ./sweep { LimbSweep, Sweep, lands }
 
 // How far the left hand trails the right, in quarters of a turn.
 pub table Timing | lag_quarters: Int {
@@ -139,9 +139,12 @@ pub fn Pattern.pose(self, phase: Phase) -> Pose {
   claim result.right.arm.angle == (@arm_turns_per_repeat() * phase).floor_mod(full_turn)
   claim result.right.string.angle == (@string_turns_per_repeat() * phase).floor_mod(full_turn)
 
+  Pose { left: @limb(phase, @left_sign(), @lag()), right: @limb(phase, 1, 0) }
+}
+
+fn Pattern.lag(self) -> Int {
   leading_turns = if @arm_turns != 0 { @arm_turns } else { @string_turns }
-  lag = leading_turns.sign() * @timing.lag_quarters * (full_turn / 4)
-  Pose { left: @limb(phase, @left_sign(), lag), right: @limb(phase, 1, 0) }
+  leading_turns.sign() * @timing.lag_quarters * (full_turn / 4)
 }
 
 fn Pattern.left_sign(self) -> Int {
@@ -153,11 +156,48 @@ fn Pattern.left_sign(self) -> Int {
 
 // How far each joint turns in this many phases.
 pub fn Pattern.sweep(self, phases: Int) -> Sweep {
-  (arm, string) = (@arm_turns_per_repeat() * phases, @string_turns_per_repeat() * phases)
-  Sweep {
-    left: LimbSweep { arm: @left_sign() * arm, string: @left_sign() * string },
-    right: LimbSweep { arm, string },
+  claim result.right.arm == @arm_turns_per_repeat() * phases
+  claim result.right.string == @string_turns_per_repeat() * phases
+
+  Sweep { left: @limb_sweep(phases, @left_sign()), right: @limb_sweep(phases, 1) }
+}
+
+fn Pattern.limb_sweep(self, phases: Int, mirror: Int) -> LimbSweep {
+  LimbSweep {
+    arm: mirror * @arm_turns / @closings() * phases,
+    string: mirror * @string_turns / @closings() * phases,
   }
+}
+
+// A pattern's sweep takes her from any of its poses to the one that many phases later.
+pub proof fn sweep_follows_figure(pattern: Pattern, from: Phase, phases: Int, to: Phase) {
+  require to == (from + phases).floor_mod(phases_per_repeat)
+
+  claim pattern.sweep(phases).leads(pattern.pose(from), pattern.pose(to))
+
+  spec sign = pattern.left_sign()
+  joint_follows(pattern, pattern.arm_turns, 0, from, phases, to)
+  joint_follows(pattern, pattern.string_turns, 0, from, phases, to)
+  joint_follows(pattern, sign * pattern.arm_turns, sign * pattern.lag(), from, phases, to)
+  joint_follows(pattern, sign * pattern.string_turns, sign * pattern.lag(), from, phases, to)
+}
+
+proof fn joint_follows(
+  pattern: Pattern,
+  turns: Turns,
+  lag: Int,
+  from: Phase,
+  phases: Int,
+  to: Phase,
+) {
+  require to == (from + phases).floor_mod(phases_per_repeat)
+
+  spec per_repeat = turns / pattern.closings()
+  claim lands(pattern.joint(turns, from, lag), per_repeat * phases, pattern.joint(turns, to, lag))
+
+  spec repeats = (from + phases).floor_div(phases_per_repeat)
+  prove per_repeat * from + per_repeat * phases
+    == per_repeat * to + per_repeat * repeats * full_turn
 }
 
 // The poses that are played and drawn don't come round any sooner than a repeat, either.

@@ -312,7 +312,7 @@ fn Performance.play(edit self, passage: Passage) {
     }
 
     counts = passage.timed(@timeline.counts(), steady_end, written)
-    angles = passage.pattern.sweep(steady_end - passage.lead_in())
+    angles = passage.sweep(passage.lead_in(), steady_end)
     @timeline.move_to(passage.pose_after(steady_end), angles, counts)
   }
 
@@ -321,7 +321,14 @@ fn Performance.play(edit self, passage: Passage) {
   if speed != 100 {
     exit = passage.pattern.pose(passage.exit()).at(ease.share(speed))
     counts = passage.pattern.counts_for(passage.easing()) - ease.gain(speed)
-    @timeline.move_to(exit, passage.pattern.sweep(passage.easing()), counts)
+    angles = passage.sweep(steady_end, passage.phases())
+    proof sweep.ignores_speed(
+      @timeline.pose(),
+      angles,
+      passage.pose_after(passage.phases()),
+      ease.share(speed),
+    )
+    @timeline.move_to(exit, angles, counts)
   }
 
   @end_section(:play(passage))
@@ -357,21 +364,33 @@ fn join(edit timeline: Timeline, passage: Passage) {
   }
 
   (pattern, speed) = (passage.pattern, passage.joining_speed)
-  (from, joined) = (timeline.pose(), passage.pose_after(0).at(ease.share(speed)))
-  gap = sweep.shortest(from, joined)
+  (from, end) = (timeline.pose(), passage.pose_after(passage.lead_in()))
   var counts_left = passage.counts_until(passage.lead_in())
-  var sweep_left = pattern.sweep(passage.lead_in()).plus(gap)
+  var sweep_left = passage.sweep_from(from, passage.lead_in())
   if passage.closing < passage.settling() {
     (reached, counts) = ease.partway(speed, pattern.counts_for(passage.closing))
-    angles = pattern.sweep(passage.closing).plus(gap)
-    timeline.move_to(passage.pose_after(passage.closing).at(reached), angles, counts)
+    (closed, angles) =
+      (passage.pose_after(passage.closing), passage.sweep_from(from, passage.closing))
+    proof {
+      sweep.ignores_speed(from, angles, closed, reached)
+      sweep.splits(from, sweep_left, end, angles, closed.at(reached))
+    }
+
+    timeline.move_to(closed.at(reached), angles, counts)
     counts_left -= counts
     sweep_left = sweep_left.minus(angles)
   } else if 0 < passage.settling() < passage.closing {
-    closing = Closing { from, joined, gap, counts: counts_left }
+    gap = Closing { from, joined: passage.pose_after(0).at(ease.share(speed)), counts: counts_left }
     counts = passage.counts_until(passage.settling())
-    (settled, gap_left) = closing.after(passage.pose_after(passage.settling()), counts)
-    angles = pattern.sweep(passage.settling()).plus(gap.minus(gap_left))
+    (due, whole) =
+      (passage.pose_after(passage.settling()), passage.sweep_from(from, passage.settling()))
+    (settled, gap_left) = gap.after(due, counts)
+    angles = whole.minus(gap_left)
+    proof {
+      sweep.splits(from, whole, due, gap_left, settled)
+      sweep.splits(from, sweep_left, end, angles, settled)
+    }
+
     timeline.move_to(settled, angles, counts)
     counts_left -= counts
     sweep_left = sweep_left.minus(angles)
@@ -384,7 +403,7 @@ fn join(edit timeline: Timeline, passage: Passage) {
   }
 
   counts_left = passage.timed(timeline.counts(), passage.lead_in(), counts_left)
-  timeline.move_to(passage.pose_after(passage.lead_in()), sweep_left, counts_left)
+  timeline.move_to(end, sweep_left, counts_left)
 }
 
 fn Performance.stall(edit self, closest: Gap, to: Pose) {

@@ -32,6 +32,7 @@ fn LimbSweep.minus(self, other: LimbSweep) -> LimbSweep {
 
 // Whether it takes every joint from one pose to the other.
 pub spec fn Sweep.leads(self, from: Pose, to: Pose) -> Bool {
+  opaque
   lands(from.left.arm, @left.arm, to.left.arm)
     and lands(from.left.string, @left.string, to.left.string)
     and lands(from.right.arm, @right.arm, to.right.arm)
@@ -40,6 +41,31 @@ pub spec fn Sweep.leads(self, from: Pose, to: Pose) -> Bool {
 
 pub spec fn lands(from: Joint, angle: Int, to: Joint) -> Bool {
   (from.angle + angle).floor_mod(full_turn) == to.angle
+}
+
+// Whether no joint turns more than half a turn.
+pub spec fn Sweep.is_short(self) -> Bool {
+  max(max(@left.arm.abs(), @left.string.abs()), max(@right.arm.abs(), @right.string.abs()))
+    <= full_turn / 2
+}
+
+// One sweep after another leads where their sum does.
+pub proof fn adds_up(a: Pose, first: Sweep, b: Pose, second: Sweep, c: Pose) {
+  require first.leads(a, b), second.leads(b, c)
+
+  claim first.plus(second).leads(a, c)
+}
+
+// Taking the beginning or the end off a sweep leaves the other part.
+pub proof fn splits(a: Pose, whole: Sweep, c: Pose, part: Sweep, b: Pose) {
+  require whole.leads(a, c)
+
+  claim if part.leads(a, b) { whole.minus(part).leads(b, c) }
+  claim if part.leads(b, c) { whole.minus(part).leads(a, b) }
+}
+
+pub proof fn ignores_speed(from: Pose, angles: Sweep, to: Pose, share: F64) {
+  claim angles.leads(from, to.at(share)) == angles.leads(from, to)
 }
 
 // Which of two equally good ways round to take.
@@ -51,9 +77,16 @@ const tie_width = max_number / 2
 
 // Each joint goes the short way round.
 pub fn shortest(from: Pose, to: Pose) -> Sweep {
-  claim result.leads(from, to)
+  claim result.leads(from, to) and result.is_short()
 
-  coasting(from, to, 0.0, :shorter)
+  Sweep { left: limb_shortest(from.left, to.left), right: limb_shortest(from.right, to.right) }
+}
+
+fn limb_shortest(from: Limb, to: Limb) -> LimbSweep {
+  LimbSweep {
+    arm: way_round(from.arm, to.arm, 0, :shorter),
+    string: way_round(from.string, to.string, 0, :shorter),
+  }
 }
 
 // Each joint turns as nearly as it can by what it would cover at the average of its two rates.
@@ -81,6 +114,7 @@ pub fn coasted(from: Joint, to: Joint, counts: F64) -> Int {
 // Of all the angles that take a joint from one place to the other, the nearest to `aim`.
 pub fn way_round(from: Joint, to: Joint, aim: Int, tie: Tie) -> Int {
   claim lands(from, result, to)
+  claim if aim == 0 and tie == :shorter { result.abs() <= full_turn / 2 }
 
   lower = aim - (from.angle + aim - to.angle).floor_mod(full_turn)
   (midway, higher) = (lower + full_turn / 2, lower + full_turn)
