@@ -67,6 +67,8 @@ pub fn Passage.sweep_from(self, from: Pose, phases: Int) -> Sweep {
     )
   }
 
+  claim result.is_near(@pattern.sweep(phases))
+
   sweep.shortest(from, @pose_after(0)).plus(@sweep(0, phases))
 }
 

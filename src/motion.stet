@@ -115,5 +115,9 @@ pub fn Timeline.move_to(edit self, pose: Pose, angles: Sweep, counts: F64) {
 pub fn Timeline.coast_to(edit self, pose: Pose, counts: F64, tie: Tie) {
   require counts > 0.0
 
+  spec done = (old @moves).size
+  claim @moves.size == done + 1 and identical(@moves[..done], (old @moves)[..])
+  claim identical(@moves[done].to, pose) and identical(@moves[done].counts, counts)
+
   @move_to(pose, sweep.coasting(@pose(), pose, counts, tie), counts)
 }

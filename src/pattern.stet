@@ -158,6 +158,10 @@ fn Pattern.left_sign(self) -> Int {
 pub fn Pattern.sweep(self, phases: Int) -> Sweep {
   claim result.right.arm == @arm_turns_per_repeat() * phases
   claim result.right.string == @string_turns_per_repeat() * phases
+  claim result.left.arm
+    == if @direction == :opposite { -result.right.arm } else { result.right.arm }
+  claim result.left.string
+    == if @direction == :opposite { -result.right.string } else { result.right.string }
 
   Sweep { left: @limb_sweep(phases, @left_sign()), right: @limb_sweep(phases, 1) }
 }

@@ -6,7 +6,7 @@ import ./motion { Closing, Move, Timeline, counts_after }
 import ./ranges { Positive }
 import ./routine { Length, Mistake, Routine }
 import ./slack { Span }
-import ./sweep
+import ./sweep { Sweep }
 import ./transition { Gap, Match }
 
 const wind_counts = 2     // to get going from rest, or to come back to it
@@ -81,17 +81,7 @@ spec fn plays(passage: Passage, moves: [Move], first: Int, end: Int) -> Bool {
   0 <= first
     and end == (if passage.leaving_speed() == 100 { eased } else { eased + 1 })
     and end <= moves.size
-    and (settled == first
-      or identical(moves[settled - 1].to, passage.pose_after(passage.lead_in())))
-    and (settled != first + 1
-      or takes(passage, moves[first], passage.lead_in(), passage.counts_until(passage.lead_in())))
-    and (settled != first + 2
-      or takes(
-        passage,
-        moves[first + 1],
-        passage.lead_in(),
-        passage.counts_until(passage.lead_in()) - moves[first].counts,
-      ))
+    and (settled == first or leads_in(passage, moves, first))
     and (eased == settled or is_steady(passage, moves[settled], steady_end))
     and (end == eased or eases_out(passage, moves[eased], steady_end))
 }
@@ -99,6 +89,22 @@ spec fn plays(passage: Passage, moves: [Move], first: Int, end: Int) -> Bool {
 spec fn lead_in_moves(passage: Passage) -> Int {
   if passage.lead_in() == 0 { return 0 }
   if passage.settling() == 0 or passage.settling() == passage.closing { 1 } else { 2 }
+}
+
+// Whether the moves from `first` take her onto the figure, in the lead-in's time. They make the
+// figure's turns, give or take a gap that's closed the short way round.
+spec fn leads_in(passage: Passage, moves: [Move], first: Int) -> Bool {
+  (phases, last) = (passage.lead_in(), first + lead_in_moves(passage) - 1)
+  if not (0 <= first <= last < moves.size) { return false }
+
+  (turns, counts) = (passage.pattern.sweep(phases), passage.counts_until(phases))
+  identical(moves[last].to, passage.pose_after(phases))
+    and if last == first {
+      takes(passage, moves[last], phases, counts) and moves[last].sweep.is_near(turns)
+    } else {
+      takes(passage, moves[last], phases, counts - moves[first].counts)
+        and sweep.is_sum_near(moves[first].sweep, moves[last].sweep, turns)
+    }
 }
 
 // Whether a move that ends after `phases` takes `counts`, or else is timed to meet an end count.
@@ -111,6 +117,7 @@ spec fn takes(passage: Passage, move: Move, phases: Int, counts: F64) -> Bool {
 spec fn is_steady(passage: Passage, move: Move, last: Int) -> Bool {
   identical(move.from, passage.pose_after(passage.lead_in()))
     and identical(move.to, passage.pose_after(last))
+    and move.sweep == passage.pattern.sweep(last - passage.lead_in())
     and takes(passage, move, last, passage.pattern.counts_for(last - passage.lead_in()))
 }
 
@@ -119,11 +126,15 @@ spec fn eases_out(passage: Passage, move: Move, done: Int) -> Bool {
   (pattern, speed) = (passage.pattern, passage.leaving_speed())
   identical(move.from, passage.pose_after(done))
     and identical(move.to, pattern.pose(passage.exit()).at(ease.share(speed)))
+    and move.sweep == pattern.sweep(passage.phases() - done)
     and identical(move.counts, pattern.counts_for(passage.easing()) - ease.gain(speed))
 }
 
 spec fn is_full_stop(hold: Move) -> Bool {
-  identical(hold.from, hold.to) and hangs_still(hold.to.left) and hangs_still(hold.to.right)
+  identical(hold.from, hold.to)
+    and hold.sweep == Sweep {}
+    and hangs_still(hold.to.left)
+    and hangs_still(hold.to.right)
 }
 
 spec fn hangs_still(limb: Limb) -> Bool {
@@ -354,6 +365,13 @@ proof fn winds_down_on(count: Positive, start: F64) {
 // ended, and closes the gap smoothly, on top of the pattern's own turns. After an ease she settles
 // too, and a move ends with each.
 fn join(edit timeline: Timeline, passage: Passage) {
+  proved require passage.lead_in() > 0
+
+  spec first = (old timeline).moves.size
+  claim timeline.moves.size == first + lead_in_moves(passage)
+  claim every i in 0..first { identical(timeline.moves[i], (old timeline).moves[i]) }
+  claim leads_in(passage, timeline.moves, first)
+
   spec steady = passage.phases() - passage.lead_in()
   claim if 0 <= steady < passage.lead_in() and passage.end_count is some(count) {
     if steady == 0 {
@@ -416,7 +434,7 @@ fn Performance.stall(edit self, closest: Gap, to: Pose) {
   hold = hold_counts(@timeline.counts(), @sections.any(section => section.part.is_eased()))
 
   @timeline.coast_to(still, ramp_counts, :longer)
-  @timeline.coast_to(still, hold, :longer)
+  @timeline.move_to(still, Sweep {}, hold)
   @timeline.coast_to(to, ramp_counts, :longer)
   @end_section(:stall(closest))
 }
@@ -434,6 +452,8 @@ fn hold_counts(start: F64, has_eased: Bool) -> F64 {
 // A light can only be held still if it hangs straight down. The arm stops halfway between where it
 // would coast to, and where it would best start from.
 fn still_limb(from: Limb, to: Limb) -> Limb {
+  claim hangs_still(result)
+
   braking = sweep.coasted(from.arm, Joint {}, ramp_counts)
   coasted = braking + sweep.coasted(Joint {}, to.arm, ramp_counts)
   extra = sweep.way_round(from.arm, to.arm, coasted, :longer) - coasted

@@ -43,10 +43,14 @@ pub spec fn lands(from: Joint, angle: Int, to: Joint) -> Bool {
   (from.angle + angle).floor_mod(full_turn) == to.angle
 }
 
-// Whether no joint turns more than half a turn.
-pub spec fn Sweep.is_short(self) -> Bool {
-  max(max(@left.arm.abs(), @left.string.abs()), max(@right.arm.abs(), @right.string.abs()))
-    <= full_turn / 2
+// Whether it turns each joint to within half a turn of `due`.
+pub spec fn Sweep.is_near(self, due: Sweep) -> Bool { is_sum_near(self, Sweep {}, due) }
+
+pub spec fn is_sum_near(a: Sweep, b: Sweep, due: Sweep) -> Bool {
+  (a.left.arm + b.left.arm - due.left.arm).abs() <= full_turn / 2
+    and (a.left.string + b.left.string - due.left.string).abs() <= full_turn / 2
+    and (a.right.arm + b.right.arm - due.right.arm).abs() <= full_turn / 2
+    and (a.right.string + b.right.string - due.right.string).abs() <= full_turn / 2
 }
 
 // One sweep after another leads where their sum does.
@@ -77,7 +81,7 @@ const tie_width = max_number / 2
 
 // Each joint goes the short way round.
 pub fn shortest(from: Pose, to: Pose) -> Sweep {
-  claim result.leads(from, to) and result.is_short()
+  claim result.leads(from, to) and result.is_near(Sweep {})
 
   Sweep { left: limb_shortest(from.left, to.left), right: limb_shortest(from.right, to.right) }
 }
@@ -114,7 +118,15 @@ pub fn coasted(from: Joint, to: Joint, counts: F64) -> Int {
 // Of all the angles that take a joint from one place to the other, the nearest to `aim`.
 pub fn way_round(from: Joint, to: Joint, aim: Int, tie: Tie) -> Int {
   claim lands(from, result, to)
+  claim (result - aim).abs() <= full_turn / 2 + tie_width
   claim if aim == 0 and tie == :shorter { result.abs() <= full_turn / 2 }
+
+  // If another way is as good, this is the one that `tie` asks for.
+  claim every other: Int {
+    if lands(from, other, to) and (other - aim).abs() <= (result - aim).abs() {
+      if tie == :shorter { result.abs() <= other.abs() } else { result.abs() >= other.abs() }
+    }
+  }
 
   lower = aim - (from.angle + aim - to.angle).floor_mod(full_turn)
   (midway, higher) = (lower + full_turn / 2, lower + full_turn)
@@ -128,4 +140,17 @@ pub fn way_round(from: Joint, to: Joint, aim: Int, tie: Tie) -> Int {
   }
 
   if is_higher { higher } else { lower }
+}
+
+// A joint's mirror image goes just the other way round. One that's still at both ends has no way to
+// favor, but it hangs down at both.
+pub proof fn mirror_goes_other_way(from: Joint, to: Joint, aim: Int, tie: Tie) {
+  require from.rate > to.rate or from.rate < to.rate or (from.rate == to.rate and from.rate != 0.0)
+  require aim.abs() <= Int.max_value() / 2
+
+  claim way_round(mirrored(from), mirrored(to), -aim, tie) == -way_round(from, to, aim, tie)
+}
+
+spec fn mirrored(joint: Joint) -> Joint {
+  Joint { angle: (-joint.angle).floor_mod(full_turn), rate: -joint.rate }
 }
