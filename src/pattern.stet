@@ -198,10 +198,6 @@ proof fn joint_follows(
 
   spec per_repeat = turns / pattern.closings()
   claim lands(pattern.joint(turns, from, lag), per_repeat * phases, pattern.joint(turns, to, lag))
-
-  spec repeats = (from + phases).floor_div(phases_per_repeat)
-  prove per_repeat * from + per_repeat * phases
-    == per_repeat * to + per_repeat * repeats * full_turn
 }
 
 // The poses that are played and drawn don't come round any sooner than a repeat, either.
