@@ -74,9 +74,9 @@ sheet alone at 1,000 turns a count.
 
 ## What's proved, and what's tested
 
-The proofs cover her plan. That's a chain of moves, each with a starting pose, an ending pose and a
-time. They don't cover her path and speed during a move, or even how many whole turns she makes in
-it. Those are only tested, and so are reading the routine, the sheet's numbers and the animation.
+The proofs cover her plan. That's a chain of moves, each with a starting pose, an ending pose, the
+angle that each arm and string turns through, and a time. They don't cover her path and speed during
+a move. Those are only tested, and so are reading the routine, the sheet's numbers and the animation.
 
 Proved of the plan:
 - **Repeats.** A repeat length is the shortest time in which the arm and the string both make whole
@@ -86,6 +86,11 @@ Proved of the plan:
   She runs on for less than one more repeat, except to fill a length or to make room for an ease. For
   an ease, she adds the fewest repeats that leave room to close the gap, settle and then ease. How
   much room those take is only tested, and so is converting repeats to counts.
+- **Turns.** In each pattern, every arm and string makes the turns that it's played for, give or take
+  at most half a turn while she closes a flow's gap.
+- **Ways round.** Where a joint has two equally good ways round, the rule that chooses takes the
+  shorter or the longer, as it's asked. It sends a turning joint's mirror image just the other way.
+  That winds ask for the shorter and stalls for the longer is only tested.
 - **A length.** If it's accepted, she begins to wind down two counts before it and is at rest on it,
   both to a billionth of a count. She still has room to close the last gap and settle. A routine with
   no length is never refused as too short. It's only tested that a long enough length is accepted,
@@ -103,7 +108,8 @@ Proved of the plan:
 - **Stalls.** In every stall, she holds a pose with both arms still and both strings hanging. The hold
   is 0.5 to 1.5 counts, give or take a thousandth, in a routine's first billion counts.
 - **No jumps between moves.** Each move begins when the last one ends, with exactly the same angles
-  and turning speeds. She ends in the pose that she began in.
+  and turning speeds, and its turns bring each joint to its ending pose. She ends in the pose that
+  she began in.
 - **The sheet.** Every move belongs to one entry of the count sheet. A stall's entry is labeled STALL,
   a flow's is labeled flow, and a pattern's has its name. Printing the entries is only tested.
 
@@ -118,13 +124,17 @@ Only tested, on generated routines and worked examples:
   speeds or at allowed ones.
 - That lights never jump in place or velocity, even when the animation loops, and that no joint is
   whipped around to close a gap.
+- That the animation makes the turns that are planned, read back from the SVG.
+- That her left side mirrors her right from rest to rest if every pattern is `together, opposite`,
+  and that swapping `cw` and `ccw` mirrors a routine and keeps its counts, gaps and warnings.
 - That arms and strings keep their lengths. A pose holds only angles, and the SVG only rotates them.
 - Slack warnings, against Newton's law applied to the lights' paths, and for slack so brief that it
   falls between two of the program's checks.
 - What the SVG shows. A small viewer (src/viewer.tests) plays it, and the tests look at the
   captions, lights, trails, stall rings, red strings and progress bar at chosen seconds, and at each
-  card's flowers and marks, and that it loops on a length. No test runs a browser, so the glow and
-  the fonts are checked only by eye.
+  card's flowers and marks, and that it loops on a length. No test runs a browser, so the glow is
+  checked only by eye.
+- That titles and names fit their places, by the widths of some forty characters of DejaVu Sans.
 - The sheet's counts, times, cues, gaps, eases and warnings, by reading them back.
 - Reading the routine, counting petals, the exit codes, and saving the picture.
 
