@@ -18,8 +18,8 @@ None.
 9. When I give a length, any sheet and animation that I get end on that count.
 10. A length changes nothing before my last pattern: not the tempo, and no earlier pattern, flow or
     stall.
-11. In the animation, every arm and string makes the turns that the sheet lists, give or take a flow's
-    gap.
+11. In the animation, every arm and string makes the turns that the sheet lists, give or take a
+    flow's gap.
 12. Left and right are treated alike: a mirrored routine stays mirrored, and a routine's mirror image
     gets the same warnings.
 

@@ -53,23 +53,29 @@ pub fn Passage.sweep(self, first: Int, last: Int) -> Sweep {
   @pattern.sweep(last - first)
 }
 
-// From the pose that a flow leaves her in, to the figure after this many phases. Each joint closes
-// its gap the short way round, on top of the figure's own turns.
+// Her pose on the figure as she joins it.
+pub fn Passage.joined(self) -> Pose { @pose_after(0).at(ease.share(@joining_speed)) }
+
+// From the pose that a flow leaves her in, each joint closes its gap the short way round.
+pub fn Passage.gap_from(self, from: Pose) -> Sweep {
+  claim result.leads(from, @pose_after(0)) by {
+    sweep.ignores_speed(from, result, @pose_after(0), ease.share(@joining_speed))
+  }
+
+  claim result.is_near(Sweep {})
+
+  sweep.shortest(from, @joined())
+}
+
+// That gap, on top of the figure's own turns in its first `phases`.
 pub fn Passage.sweep_from(self, from: Pose, phases: Int) -> Sweep {
   claim result.leads(from, @pose_after(phases)) by {
-    spec joined = @pose_after(0)
-    sweep.adds_up(
-      from,
-      sweep.shortest(from, joined),
-      joined,
-      @sweep(0, phases),
-      @pose_after(phases),
-    )
+    sweep.adds_up(from, @gap_from(from), @pose_after(0), @sweep(0, phases), @pose_after(phases))
   }
 
   claim result.is_near(@pattern.sweep(phases))
 
-  sweep.shortest(from, @pose_after(0)).plus(@sweep(0, phases))
+  @gap_from(from).plus(@sweep(0, phases))
 }
 
 pub fn Passage.leaving_speed(self) -> Speed {

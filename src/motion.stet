@@ -40,7 +40,7 @@ fn spin_between(from: Joint, to: Joint, angle: Int, counts: F64, progress: F64) 
 
 // The gap between the pose that she's in and the one that she joins, which shrinks to nothing along
 // a cubic in `counts`.
-pub data Closing { from: Pose, joined: Pose, counts: F64 }
+pub data Closing { from: Pose, joined: Pose, gap: Sweep, counts: F64 }
 
 // Where she is after `elapsed` counts, if she'd be at `due` with no gap, and what's left of the
 // gap.
@@ -53,8 +53,7 @@ pub fn Closing.after(self, due: Pose, elapsed: F64) -> (Pose, Sweep) {
 }
 
 fn Closing.limb(self, side: Side, due: Limb, elapsed: F64) -> (Limb, LimbSweep) {
-  (from, joined, gap) =
-    (@from.limb(side), @joined.limb(side), sweep.shortest(@from, @joined).limb(side))
+  (from, joined, gap) = (@from.limb(side), @joined.limb(side), @gap.limb(side))
   (arm, arm_gap) = @joint(from.arm, joined.arm, gap.arm, due.arm, elapsed)
   (string, string_gap) = @joint(from.string, joined.string, gap.string, due.string, elapsed)
   (Limb { arm, string }, LimbSweep { arm: arm_gap, string: string_gap })

@@ -398,11 +398,17 @@ fn join(edit timeline: Timeline, passage: Passage) {
     counts_left -= counts
     sweep_left = sweep_left.minus(angles)
   } else if 0 < passage.settling() < passage.closing {
-    gap = Closing { from, joined: passage.pose_after(0).at(ease.share(speed)), counts: counts_left }
+    closing = Closing {
+      from,
+      joined: passage.joined(),
+      gap: passage.gap_from(from),
+      counts: counts_left,
+    }
+
     counts = passage.counts_until(passage.settling())
     (due, whole) =
       (passage.pose_after(passage.settling()), passage.sweep_from(from, passage.settling()))
-    (settled, gap_left) = gap.after(due, counts)
+    (settled, gap_left) = closing.after(due, counts)
     angles = whole.minus(gap_left)
     proof {
       sweep.splits(from, whole, due, gap_left, settled)
