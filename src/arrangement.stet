@@ -58,10 +58,7 @@ pub fn Passage.joined(self) -> Pose { @pose_after(0).at(ease.share(@joining_spee
 
 // From the pose that a flow leaves her in, each joint closes its gap the short way round.
 pub fn Passage.gap_from(self, from: Pose) -> Sweep {
-  claim result.leads(from, @pose_after(0)) by {
-    sweep.ignores_speed(from, result, @pose_after(0), ease.share(@joining_speed))
-  }
-
+  claim result.leads(from, @pose_after(0))
   claim result.is_near(Sweep {})
 
   sweep.shortest(from, @joined())
