@@ -1,4 +1,6 @@
 // These tests run the real main on a simulated machine.
+import codec
+import sha256
 import server/scenarios { CommandResult, run_command }
 import ./samples
 
@@ -81,6 +83,23 @@ test "a length that's too short is a mistake on its line, and nothing is saved" 
   })
 }
 
+test "a length with no time to settle is too short" with scenarios {
+  with_tool(() => {
+    short = """
+      tempo = 120
+      ease = 75
+      velocity limit = 1
+      length = 7
+      Fast: arm 0, string 3 cw, 1 count, 8 repeats
+      Last: arm 0, string 2 cw, 1 count
+      """
+    expect run_command("-", input: short) == CommandResult {
+      exit_code: 1,
+      stderr: "lights: line 4: the length is too short: these patterns need at least 8 counts\n",
+    }
+  })
+}
+
 test "--out saves the picture, but never over the routine or for a bad one" with scenarios {
   with_tool(() => {
     expect run_command("flower.txt -o a.svg").stdout == sheet.text(samples.perform(flower))
@@ -89,6 +108,27 @@ test "--out saves the picture, but never over the routine or for a bad one" with
 
     expect run_command("flower.txt -o ./flower.txt").exit_code == 2
     expect scenarios.read_file("flower.txt") == flower
+  })
+}
+
+// If you change the picture on purpose, look at it in a browser before you replace this digest.
+test "a routine's saved picture stays the same, byte for byte" with scenarios {
+  with_tool(() => {
+    scenarios.write_file("set.txt", samples.out_of_order)
+    expect run_command("set.txt -o set.svg")
+      == CommandResult { stdout: sheet.text(samples.perform(samples.out_of_order)) }
+    saved = scenarios.read_file("set.svg") else panic("the picture is saved")
+    expect codec.hex(sha256.sha256(saved))
+      == "d2763c7a5c404d90848b833586c4660be503d3f4d3c068489db725f42fe8a82b"
+  })
+}
+
+test "refusing to overwrite the routine says so, and prints no sheet" with scenarios {
+  with_tool(() => {
+    scenarios.write_file("set.txt", samples.out_of_order)
+    refused = run_command("set.txt --out ./set.txt")
+    expect refused.exit_code == 2 and refused.stdout == "" and refused.stderr.contains("overwrite")
+    expect scenarios.read_file("set.txt") == samples.out_of_order
   })
 }
 

@@ -43,6 +43,17 @@ pub const eased = """
   Slow spin: arm 0, string 1 cw, 2 counts, split
   """
 
+pub const out_of_order = """
+  title = Act 2: fire = light\r
+  \r
+  Four petals: 2 repeats, opposite, string 3 ccw, arm 1 cw\r
+  Big circles: opposite, arm 1 ccw, string 1 ccw\r
+  arm = 55\r
+  string = 52\r
+  tempo = 130\r
+
+  """
+
 pub fn perform(text: Str) -> Performance { performance.perform(routine.parse(text)) }
 
 pub fn seconds_at(played: Performance, count: F64) -> F64 {
