@@ -16,9 +16,9 @@ pub data Passage {
   pattern: Pattern,
   entry: Phase,
   joining_speed: Speed = 100,
-  closing: Phase = 0,              // how long she takes to close the gap, if she flows in
+  closing_phases: Phase = 0,       // how long she takes to close the gap, if she flows in
   added_repeats: Size = 0,         // to make room for an ease, or to fill a length
-  run_on: Phase = 0,               // how long it goes on after its repeats, to its exit or end
+  run_on_phases: Phase = 0,        // how long it goes on after its repeats, to its exit or end
   leaving: Transition? = none,     // none for the last pattern
   smooth_exits: List<Phase> = [],  // every moment that was found at which it could flow on
   end_count: Positive? = none,     // for the last pattern, if the routine has a length
@@ -28,11 +28,11 @@ pub fn Passage.phases(self) -> Int {
   spec repeats = @pattern.repeats + @added_repeats
   claim repeats * phases_per_repeat <= result < (repeats + 1) * phases_per_repeat
 
-  (@pattern.repeats + @added_repeats) * phases_per_repeat + @run_on
+  (@pattern.repeats + @added_repeats) * phases_per_repeat + @run_on_phases
 }
 
 pub fn Passage.exit(self) -> Phase {
-  claim result == (@entry + @run_on) % phases_per_repeat
+  claim result == (@entry + @run_on_phases) % phases_per_repeat
 
   (@entry + @phases()) % phases_per_repeat
 }
@@ -46,7 +46,7 @@ pub fn Passage.pose_after(self, phases: Int) -> Pose { @pattern.pose(@phase_afte
 
 // The figure's own turns, from after `first` phases to after `last`.
 pub fn Passage.sweep(self, first: Int, last: Int) -> Sweep {
-  claim result.leads(@pose_after(first), @pose_after(last)) by {
+  claim result.connects(@pose_after(first), @pose_after(last)) by {
     pattern.sweep_follows_figure(@pattern, @phase_after(first), last - first, @phase_after(last))
   }
 
@@ -58,7 +58,7 @@ pub fn Passage.joined(self) -> Pose { @pose_after(0).at(ease.share(@joining_spee
 
 // From the pose that a flow leaves her in, each joint closes its gap the short way round.
 pub fn Passage.gap_from(self, from: Pose) -> Sweep {
-  claim result.leads(from, @pose_after(0))
+  claim result.connects(from, @pose_after(0))
   claim result.is_near(Sweep {})
 
   sweep.shortest(from, @joined())
@@ -66,7 +66,7 @@ pub fn Passage.gap_from(self, from: Pose) -> Sweep {
 
 // That gap, on top of the figure's own turns in its first `phases`.
 pub fn Passage.sweep_from(self, from: Pose, phases: Int) -> Sweep {
-  claim result.leads(from, @pose_after(phases)) by {
+  claim result.connects(from, @pose_after(phases)) by {
     sweep.adds_up(from, @gap_from(from), @pose_after(0), @sweep(0, phases), @pose_after(phases))
   }
 
@@ -81,11 +81,11 @@ pub fn Passage.leaving_speed(self) -> Speed {
 
 // The phases of the count in which she settles, and of the one in which she eases. One is rounded
 // up and the other down, so that an exact fit still fits.
-pub fn Passage.settling(self) -> Int {
+pub fn Passage.settling_phases(self) -> Int {
   ramp_phases(@pattern, @joining_speed).ceil_div(@pattern.repeat_length().numerator)
 }
 
-pub fn Passage.easing(self) -> Int {
+pub fn Passage.easing_phases(self) -> Int {
   ramp_phases(@pattern, @leaving_speed()) / @pattern.repeat_length().numerator
 }
 
@@ -96,17 +96,19 @@ fn ramp_phases(pattern: Pattern, speed: Speed) -> Int {
 }
 
 // The phases until she has both closed the gap and settled.
-pub fn Passage.lead_in(self) -> Int { max(@closing, @settling()) }
+pub fn Passage.lead_in_phases(self) -> Int { max(@closing_phases, @settling_phases()) }
 
 // The time that its first `phases` take, if they end after she has settled and before she eases.
 pub fn Passage.counts_until(self, phases: Int) -> F64 {
   @pattern.counts_for(phases) - ease.gain(@joining_speed)
 }
 
-pub spec fn Passage.has_room(self) -> Bool { @lead_in() + @easing() <= @phases() }
+pub spec fn Passage.has_room(self) -> Bool { @lead_in_phases() + @easing_phases() <= @phases() }
 
 // The last pattern can't end before she has played its own repeats, closed any gap and settled.
-fn Passage.fewest_phases(self) -> Int { max(@pattern.repeats * phases_per_repeat, @lead_in()) }
+fn Passage.fewest_phases(self) -> Int {
+  max(@pattern.repeats * phases_per_repeat, @lead_in_phases())
+}
 
 // The first whole count on which it can end, if it begins on `start`. Less than a phase is put down
 // to rounding, so that an exact fit still fits.
@@ -117,10 +119,14 @@ pub fn Passage.earliest_end(self, start: F64) -> Int {
 
 // The last pattern, played from `start` up to `end_count`, which mustn't be too early for it.
 pub fn Passage.played_until(self, start: F64, end_count: Positive) -> Passage {
-  claim result
-    == Passage { ..self, added_repeats: result.added_repeats, run_on: result.run_on, end_count }
+  claim result == Passage {
+    ..self,
+    added_repeats: result.added_repeats,
+    run_on_phases: result.run_on_phases,
+    end_count,
+  }
 
-  claim result.phases() >= max(@pattern.repeats * phases_per_repeat, result.lead_in())
+  claim result.phases() >= max(@pattern.repeats * phases_per_repeat, result.lead_in_phases())
 
   written = F64(end_count) - start + ease.gain(@joining_speed)
   nearest = (written / @pattern.counts_for(1)).round().to_int() else panic("a count is finite")
@@ -128,7 +134,7 @@ pub fn Passage.played_until(self, start: F64, end_count: Positive) -> Passage {
   Passage {
     ..self,
     added_repeats: phases / phases_per_repeat - @pattern.repeats,
-    run_on: phases % phases_per_repeat,
+    run_on_phases: phases % phases_per_repeat,
     end_count,
   }
 }
@@ -138,7 +144,7 @@ pub fn Passage.played_until(self, start: F64, end_count: Positive) -> Passage {
 // up the difference. The other may be so brief that even that would jolt a string.
 pub fn Passage.timed(self, start: F64, phases: Int, counts: F64) -> F64 {
   end_count = @end_count else return counts
-  longer_part_end = if 2 * @lead_in() > @phases() { @lead_in() } else { @phases() }
+  longer_part_end = if 2 * @lead_in_phases() > @phases() { @lead_in_phases() } else { @phases() }
   if phases != longer_part_end { return counts }
   F64(end_count) - @pattern.counts_for(@phases() - phases) - start
 }
@@ -147,18 +153,18 @@ pub fn Passage.timed(self, start: F64, phases: Int, counts: F64) -> F64 {
 spec fn Passage.adds_no_spare_repeat(self) -> Bool {
   @added_repeats == 0
     or ((@joining_speed != 100 or @leaving_speed() != 100)
-      and @lead_in() + @easing() > @phases() - phases_per_repeat)
+      and @lead_in_phases() + @easing_phases() > @phases() - phases_per_repeat)
 }
 
 // Whether a passage flows into `next` at the first allowed speeds that will do, at the best moment,
 // and within the limit, as measured at the very phase where it ends. Or else it stalls straight
 // after its repeats, and no moments that are tried would do at any allowed speeds.
-spec fn leads_into(routine: Routine, passage: Passage, next: Pattern) -> Bool {
+spec fn exits_as_allowed(routine: Routine, passage: Passage, next: Pattern) -> Bool {
   (performer, limit, from) = (routine.performer, routine.smoothness, passage.pattern)
   allowed = from.ease else routine.ease
   match passage.leaving {
     none => false
-    some(:stall(_)) => passage.run_on == 0 and every other: Ease {
+    some(:stall(_)) => passage.run_on_phases == 0 and every other: Ease {
       not (other.is_allowed(allowed) and can_flow(performer, limit, from, next, other))
     }
     some(:flow(found)) => found.exit == passage.exit()
@@ -177,9 +183,9 @@ spec fn leads_into(routine: Routine, passage: Passage, next: Pattern) -> Bool {
 // Whether `next` is joined at the speed that was found, with time to close the gap of any flow.
 spec fn Passage.is_joined_by(self, next: Passage) -> Bool {
   if @leaving is some(:flow(found)) {
-    next.joining_speed == found.ease.joining() and next.closing > 0
+    next.joining_speed == found.ease.joining() and next.closing_phases > 0
   } else {
-    next.joining_speed == 100 and next.closing == 0
+    next.joining_speed == 100 and next.closing_phases == 0
   }
 }
 
@@ -193,14 +199,17 @@ fn Passage.next_entry(self) -> Phase {
 pub fn arrange(routine: Routine) -> List<Passage> {
   claim result.size == routine.patterns.size
   claim every i, passage in result { passage.pattern == routine.patterns[i] }
-  claim every i in 1..result.size { leads_into(routine, result[i - 1], routine.patterns[i]) }
+  claim every i in 1..result.size {
+    exits_as_allowed(routine, result[i - 1], routine.patterns[i])
+  }
+
   claim every i in 1..result.size { result[i].entry == result[i - 1].next_entry() }
   claim every i in 1..result.size { result[i - 1].is_joined_by(result[i]) }
   claim if result.first() is some(first) {
-    first.entry == 0 and first.joining_speed == 100 and first.closing == 0
+    first.entry == 0 and first.joining_speed == 100 and first.closing_phases == 0
   }
 
-  claim if result.last() is some(last) { last.leaving is none and last.run_on == 0 }
+  claim if result.last() is some(last) { last.leaving is none and last.run_on_phases == 0 }
   claim every passage in result { passage.has_room() and passage.adds_no_spare_repeat() }
   claim every passage in result { passage.end_count is none }
 
@@ -214,24 +223,24 @@ pub fn arrange(routine: Routine) -> List<Passage> {
   for index, pattern in routine.patterns {
     invariant every i in 0..passages.size {
       if i + 1 < routine.patterns.size {
-        leads_into(routine, passages[i], routine.patterns[i + 1])
+        exits_as_allowed(routine, passages[i], routine.patterns[i + 1])
       } else {
-        passages[i].leaving is none and passages[i].run_on == 0
+        passages[i].leaving is none and passages[i].run_on_phases == 0
       }
     }
 
     entry = if passages.last() is some(previous) { previous.next_entry() } else { 0 }
     var passage = match routine.patterns.get(index + 1) {
-      some(next) => lead_into(routine, pattern, entry, next)
+      some(next) => plan_exit(routine, pattern, entry, next)
       none => Passage { pattern, entry }
     }
 
     if passages.last() is some(previous) and previous.leaving is some(:flow(found)) {
       passage.joining_speed = found.ease.joining()
-      passage.closing = passage.closing_after(previous)
+      passage.closing_phases = passage.closing_phases_after(previous)
     }
 
-    missing = passage.lead_in() + passage.easing() - passage.phases()
+    missing = passage.lead_in_phases() + passage.easing_phases() - passage.phases()
     if missing > 0 { passage.added_repeats = missing.ceil_div(phases_per_repeat) }
     passages.push(passage)
   }
@@ -241,13 +250,13 @@ pub fn arrange(routine: Routine) -> List<Passage> {
 
 // A gap is closed in a third of a turn of the fastest joint in either pattern, at the fastest that
 // it goes meanwhile.
-fn Passage.closing_after(self, previous: Passage) -> Phase {
+fn Passage.closing_phases_after(self, previous: Passage) -> Phase {
   claim result > 0
 
   old_rate = previous.pattern.pose(0).fastest_rate() * ease.share(previous.leaving_speed())
   new_rate = @pattern.pose(0).fastest_rate() * max(ease.share(@joining_speed), 1.0)
   counts = 1.0 / 3.0 / max(old_rate, new_rate)
-  if @joining_speed != 100 and (counts - 1.0).abs() < shortest_move { return @settling() }
+  if @joining_speed != 100 and (counts - 1.0).abs() < shortest_move { return @settling_phases() }
 
   // A float can be a hair over a whole number of phases, which mustn't spoil an exact fit.
   hair = if @leaving_speed() == 100 { 0.0 } else { 1e-6 }
@@ -256,11 +265,11 @@ fn Passage.closing_after(self, previous: Passage) -> Phase {
     else panic("a third of a turn is less than a repeat")
 }
 
-fn lead_into(routine: Routine, pattern: Pattern, entry: Phase, next: Pattern) -> Passage {
+fn plan_exit(routine: Routine, pattern: Pattern, entry: Phase, next: Pattern) -> Passage {
   claim result.pattern == pattern and result.entry == entry
-  claim result.joining_speed == 100 and result.closing == 0 and result.added_repeats == 0
+  claim result.joining_speed == 100 and result.closing_phases == 0 and result.added_repeats == 0
   claim result.end_count is none
-  claim leads_into(routine, result, next)
+  claim exits_as_allowed(routine, result, next)
   claim if result.leaving is some(:flow(found)) {
     result.smooth_exits.has(found.exit)
   } else {
@@ -276,7 +285,13 @@ fn lead_into(routine: Routine, pattern: Pattern, entry: Phase, next: Pattern) ->
     :stall(_) => 0
   }
 
-  Passage { pattern, entry, run_on, leaving, smooth_exits: exits_within(matches, limit) }
+  Passage {
+    pattern,
+    entry,
+    run_on_phases: run_on,
+    leaving,
+    smooth_exits: exits_within(matches, limit),
+  }
 }
 
 fn exits_within(matches: [Match], limit: Smoothness) -> List<Phase> {

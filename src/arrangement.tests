@@ -24,7 +24,7 @@ test "a pattern runs on to its smoothest exit, and a stall starts the next from 
   expect passages[0].leaving is some(:flow(_))
   expect passages[1].leaving is some(:stall(_))
   expect passages[1].smooth_exits.is_empty()
-  expect passages.map(passage => (passage.entry, passage.run_on)) == [(0, 0), (0, 0), (0, 0)]
+  expect passages.map(passage => (passage.entry, passage.run_on_phases)) == [(0, 0), (0, 0), (0, 0)]
 }
 
 test "a pattern is joined where the flow from the last one lands" {
@@ -34,7 +34,8 @@ test "a pattern is joined where the flow from the last one lands" {
     """)
 
   // These two only match between petals, at 450,000 and 3,150,000. Those are the nearest samples.
-  expect passages.map(passage => (passage.entry, passage.run_on)) == [(0, 446_666), (3_148_000, 0)]
+  expect passages.map(passage => (passage.entry, passage.run_on_phases))
+    == [(0, 446_666), (3_148_000, 0)]
 }
 
 test "of equally smooth exits, a pattern that's joined partway takes the first after its repeats" {
@@ -43,7 +44,7 @@ test "of equally smooth exits, a pattern that's joined partway takes the first a
     Inspin: arm 1 ccw, string 5 ccw
     Again: arm 1 ccw, string 5 ccw
     """)
-  expect passages[1..].map(passage => (passage.entry, passage.run_on))
+  expect passages[1..].map(passage => (passage.entry, passage.run_on_phases))
     == [(3_148_000, 0), (3_148_000, 0)]
 }
 

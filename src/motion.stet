@@ -45,7 +45,7 @@ pub data Closing { from: Pose, joined: Pose, gap: Sweep, counts: F64 }
 // Where she is after `elapsed` counts, if she'd be at `due` with no gap, and what's left of the
 // gap.
 pub fn Closing.after(self, due: Pose, elapsed: F64) -> (Pose, Sweep) {
-  claim result.1.leads(result.0, due)
+  claim result.1.connects(result.0, due)
 
   (left, left_gap) = @limb(:left, due.left, elapsed)
   (right, right_gap) = @limb(:right, due.right, elapsed)
@@ -77,7 +77,7 @@ pub type Timeline { pub readonly moves: List<Move> = [] }
   // Nothing jumps: each move begins with the very angles and rates that the last one ended with.
   claim every i in 1..@moves.size { identical(@moves[i].from, @moves[i - 1].to) }
   claim if @moves.size > 0 { identical(@moves[0].from, Pose {}) }
-  claim every move in @moves { move.sweep.leads(move.from, move.to) }
+  claim every move in @moves { move.sweep.connects(move.from, move.to) }
 
   // Nor does time: each move takes some, and begins when the last one ends.
   claim every i in 0..@moves.size {
@@ -105,7 +105,7 @@ pub fn Timeline.counts(self) -> F64 {
 
 pub fn Timeline.move_to(edit self, pose: Pose, angles: Sweep, counts: F64) {
   require counts > 0.0
-  proved require angles.leads(@pose(), pose)
+  proved require angles.connects(@pose(), pose)
 
   @moves.push(Move { from: @pose(), to: pose, sweep: angles, start: @counts(), counts })
 }

@@ -177,7 +177,7 @@ fn Pattern.limb_sweep(self, phases: Int, mirror: Int) -> LimbSweep {
 pub proof fn sweep_follows_figure(pattern: Pattern, from: Phase, phases: Int, to: Phase) {
   require to == (from + phases).floor_mod(phases_per_repeat)
 
-  claim pattern.sweep(phases).leads(pattern.pose(from), pattern.pose(to))
+  claim pattern.sweep(phases).connects(pattern.pose(from), pattern.pose(to))
 
   spec sign = pattern.left_sign()
   joint_follows(pattern, pattern.arm_turns, 0, from, phases, to)

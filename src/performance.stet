@@ -76,25 +76,29 @@ spec fn carries_out(part: Part, moves: [Move], first: Int, end: Int) -> Bool {
 // Whether the moves are a passage's lead-in, its steady part and its ease, for those that it has.
 spec fn plays(passage: Passage, moves: [Move], first: Int, end: Int) -> Bool {
   settled = first + lead_in_moves(passage)
-  steady_end = passage.phases() - passage.easing()
-  eased = if passage.lead_in() < steady_end { settled + 1 } else { settled }
+  steady_end = passage.phases() - passage.easing_phases()
+  eased = if passage.lead_in_phases() < steady_end { settled + 1 } else { settled }
   0 <= first
     and end == (if passage.leaving_speed() == 100 { eased } else { eased + 1 })
     and end <= moves.size
-    and (settled == first or leads_in(passage, moves, first))
+    and (settled == first or reaches_figure(passage, moves, first))
     and (eased == settled or is_steady(passage, moves[settled], steady_end))
     and (end == eased or eases_out(passage, moves[eased], steady_end))
 }
 
 spec fn lead_in_moves(passage: Passage) -> Int {
-  if passage.lead_in() == 0 { return 0 }
-  if passage.settling() == 0 or passage.settling() == passage.closing { 1 } else { 2 }
+  if passage.lead_in_phases() == 0 { return 0 }
+  if passage.settling_phases() == 0 or passage.settling_phases() == passage.closing_phases {
+    1
+  } else {
+    2
+  }
 }
 
 // Whether the moves from `first` take her onto the figure, in the lead-in's time. They make the
 // figure's turns, give or take a gap that's closed the short way round.
-spec fn leads_in(passage: Passage, moves: [Move], first: Int) -> Bool {
-  (phases, last) = (passage.lead_in(), first + lead_in_moves(passage) - 1)
+spec fn reaches_figure(passage: Passage, moves: [Move], first: Int) -> Bool {
+  (phases, last) = (passage.lead_in_phases(), first + lead_in_moves(passage) - 1)
   if not (0 <= first <= last < moves.size) { return false }
 
   (turns, counts) = (passage.pattern.sweep(phases), passage.counts_until(phases))
@@ -115,10 +119,10 @@ spec fn takes(passage: Passage, move: Move, phases: Int, counts: F64) -> Bool {
 
 // Whether a move plays the phases from the lead-in to `last`, in the time that they take.
 spec fn is_steady(passage: Passage, move: Move, last: Int) -> Bool {
-  identical(move.from, passage.pose_after(passage.lead_in()))
+  identical(move.from, passage.pose_after(passage.lead_in_phases()))
     and identical(move.to, passage.pose_after(last))
-    and move.sweep == passage.pattern.sweep(last - passage.lead_in())
-    and takes(passage, move, last, passage.pattern.counts_for(last - passage.lead_in()))
+    and move.sweep == passage.pattern.sweep(last - passage.lead_in_phases())
+    and takes(passage, move, last, passage.pattern.counts_for(last - passage.lead_in_phases()))
 }
 
 // Whether a move goes from the written speed after `done` phases to the leaving speed at the exit.
@@ -127,7 +131,7 @@ spec fn eases_out(passage: Passage, move: Move, done: Int) -> Bool {
   identical(move.from, passage.pose_after(done))
     and identical(move.to, pattern.pose(passage.exit()).at(ease.share(speed)))
     and move.sweep == pattern.sweep(passage.phases() - done)
-    and identical(move.counts, pattern.counts_for(passage.easing()) - ease.gain(speed))
+    and identical(move.counts, pattern.counts_for(passage.easing_phases()) - ease.gain(speed))
 }
 
 spec fn is_full_stop(hold: Move) -> Bool {
@@ -147,7 +151,7 @@ spec fn is_as_arranged(routine: Routine, played: Passage, arranged: Passage) -> 
   played == Passage {
     ..arranged,
     added_repeats: played.added_repeats,
-    run_on: played.run_on,
+    run_on_phases: played.run_on_phases,
     end_count: played.end_count,
   }
 }
@@ -306,24 +310,24 @@ fn Performance.wind(edit self, take part: Part, to: Pose) {
 
 fn Performance.play(edit self, passage: Passage) {
   proved require @named_moves() == @timeline.moves.size and passage.has_room()
-  proved require passage.lead_in() > 0 or identical(@timeline.pose(), passage.pose_after(0))
+  proved require passage.lead_in_phases() > 0 or identical(@timeline.pose(), passage.pose_after(0))
 
   claim adds_section(old self, :play(passage), self)
   claim if passage.leaving is none and passage.end_count is some(count) {
     is_on(@timeline.counts(), count, 1e-11)
   }
 
-  if passage.lead_in() > 0 { join(edit @timeline, passage) }
+  if passage.lead_in_phases() > 0 { join(edit @timeline, passage) }
 
-  steady_end = passage.phases() - passage.easing()
-  if passage.lead_in() < steady_end {
-    written = passage.pattern.counts_for(steady_end - passage.lead_in())
+  steady_end = passage.phases() - passage.easing_phases()
+  if passage.lead_in_phases() < steady_end {
+    written = passage.pattern.counts_for(steady_end - passage.lead_in_phases())
     if passage.end_count is some(count) {
       proof lands_on(count, @timeline.counts(), passage.pattern.counts_for(0))
     }
 
     counts = passage.timed(@timeline.counts(), steady_end, written)
-    angles = passage.sweep(passage.lead_in(), steady_end)
+    angles = passage.sweep(passage.lead_in_phases(), steady_end)
     @timeline.move_to(passage.pose_after(steady_end), angles, counts)
   }
 
@@ -331,7 +335,7 @@ fn Performance.play(edit self, passage: Passage) {
   speed = passage.leaving_speed()
   if speed != 100 {
     exit = passage.pattern.pose(passage.exit()).at(ease.share(speed))
-    counts = passage.pattern.counts_for(passage.easing()) - ease.gain(speed)
+    counts = passage.pattern.counts_for(passage.easing_phases()) - ease.gain(speed)
     angles = passage.sweep(steady_end, passage.phases())
     proof sweep.ignores_speed(
       @timeline.pose(),
@@ -365,15 +369,15 @@ proof fn winds_down_on(count: Positive, start: F64) {
 // ended, and closes the gap smoothly, on top of the pattern's own turns. After an ease she settles
 // too, and a move ends with each.
 fn join(edit timeline: Timeline, passage: Passage) {
-  proved require passage.lead_in() > 0
+  proved require passage.lead_in_phases() > 0
 
   spec first = (old timeline).moves.size
   claim timeline.moves.size == first + lead_in_moves(passage)
   claim every i in 0..first { identical(timeline.moves[i], (old timeline).moves[i]) }
-  claim leads_in(passage, timeline.moves, first)
+  claim reaches_figure(passage, timeline.moves, first)
 
-  spec steady = passage.phases() - passage.lead_in()
-  claim if 0 <= steady < passage.lead_in() and passage.end_count is some(count) {
+  spec steady = passage.phases() - passage.lead_in_phases()
+  claim if 0 <= steady < passage.lead_in_phases() and passage.end_count is some(count) {
     if steady == 0 {
       is_on(timeline.counts(), count, 1e-11)
     } else {
@@ -382,13 +386,13 @@ fn join(edit timeline: Timeline, passage: Passage) {
   }
 
   (pattern, speed) = (passage.pattern, passage.joining_speed)
-  (from, end) = (timeline.pose(), passage.pose_after(passage.lead_in()))
-  var counts_left = passage.counts_until(passage.lead_in())
-  var sweep_left = passage.sweep_from(from, passage.lead_in())
-  if passage.closing < passage.settling() {
-    (reached, counts) = ease.partway(speed, pattern.counts_for(passage.closing))
+  (from, end) = (timeline.pose(), passage.pose_after(passage.lead_in_phases()))
+  var counts_left = passage.counts_until(passage.lead_in_phases())
+  var sweep_left = passage.sweep_from(from, passage.lead_in_phases())
+  if passage.closing_phases < passage.settling_phases() {
+    (reached, counts) = ease.partway(speed, pattern.counts_for(passage.closing_phases))
     (closed, angles) =
-      (passage.pose_after(passage.closing), passage.sweep_from(from, passage.closing))
+      (passage.pose_after(passage.closing_phases), passage.sweep_from(from, passage.closing_phases))
     proof {
       sweep.ignores_speed(from, angles, closed, reached)
       sweep.splits(from, sweep_left, end, angles, closed.at(reached))
@@ -397,7 +401,7 @@ fn join(edit timeline: Timeline, passage: Passage) {
     timeline.move_to(closed.at(reached), angles, counts)
     counts_left -= counts
     sweep_left = sweep_left.minus(angles)
-  } else if 0 < passage.settling() < passage.closing {
+  } else if 0 < passage.settling_phases() < passage.closing_phases {
     closing = Closing {
       from,
       joined: passage.joined(),
@@ -405,9 +409,11 @@ fn join(edit timeline: Timeline, passage: Passage) {
       counts: counts_left,
     }
 
-    counts = passage.counts_until(passage.settling())
-    (due, whole) =
-      (passage.pose_after(passage.settling()), passage.sweep_from(from, passage.settling()))
+    counts = passage.counts_until(passage.settling_phases())
+    (due, whole) = (
+      passage.pose_after(passage.settling_phases()),
+      passage.sweep_from(from, passage.settling_phases()),
+    )
     (settled, gap_left) = closing.after(due, counts)
     angles = whole.minus(gap_left)
     proof {
@@ -421,12 +427,12 @@ fn join(edit timeline: Timeline, passage: Passage) {
   }
 
   proof {
-    if 0 <= steady < passage.lead_in() and passage.end_count is some(count) {
+    if 0 <= steady < passage.lead_in_phases() and passage.end_count is some(count) {
       lands_on(count, timeline.counts(), pattern.counts_for(steady))
     }
   }
 
-  counts_left = passage.timed(timeline.counts(), passage.lead_in(), counts_left)
+  counts_left = passage.timed(timeline.counts(), passage.lead_in_phases(), counts_left)
   timeline.move_to(end, sweep_left, counts_left)
 }
 

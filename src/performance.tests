@@ -230,7 +230,7 @@ test "a gap that's still closing when she settles goes on along the same curve" 
   check_figures(played)
   for index, section in played.sections {
     :play(passage) = section.part else continue
-    if not 0 < passage.settling() < passage.closing { continue }
+    if not 0 < passage.settling_phases() < passage.closing_phases { continue }
 
     moves = played.moves_of(section)
     (before, after) = (moves[0].swing(:right, 1.0), moves[1].swing(:right, 0.0))
@@ -252,7 +252,7 @@ test "a gap of just half a turn is closed the same way before and after she sett
   pattern = Pattern { name: "wheel", arm_turns: 0, string_turns: 1, counts: 12 }
   var timeline = Timeline.new()
   timeline.coast_to(pattern.pose(1_800_000).at(0.9), 2.0, :shorter)
-  join(edit timeline, Passage { pattern, entry: 0, joining_speed: 80, closing: 1_200_000 })
+  join(edit timeline, Passage { pattern, entry: 0, joining_speed: 80, closing_phases: 1_200_000 })
 
   [_, settling, rest] = timeline.moves else panic("she settles before the gap is closed")
   expect settling.sweep.right.string > 0 and rest.sweep.right.string > 0

@@ -63,7 +63,12 @@ pub fn seconds_at(played: Performance, count: F64) -> F64 {
 // A pattern's moves from when she has closed any gap.
 pub fn on_figure(played: Performance, section: Section) -> [Move] {
   :play(passage) = section.part else panic("only a pattern has a figure")
-  closing_moves = if 0 < passage.settling() < passage.closing { 2 } else { min(passage.closing, 1) }
+  closing_moves = if 0 < passage.settling_phases() < passage.closing_phases {
+    2
+  } else {
+    min(passage.closing_phases, 1)
+  }
+
   played.moves_of(section)[closing_moves..]
 }
 

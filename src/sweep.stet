@@ -31,7 +31,7 @@ fn LimbSweep.minus(self, other: LimbSweep) -> LimbSweep {
 }
 
 // Whether it takes every joint from one pose to the other.
-pub spec fn Sweep.leads(self, from: Pose, to: Pose) -> Bool {
+pub spec fn Sweep.connects(self, from: Pose, to: Pose) -> Bool {
   opaque
   lands(from.left.arm, @left.arm, to.left.arm)
     and lands(from.left.string, @left.string, to.left.string)
@@ -53,23 +53,23 @@ pub spec fn is_sum_near(a: Sweep, b: Sweep, due: Sweep) -> Bool {
     and (a.right.string + b.right.string - due.right.string).abs() <= full_turn / 2
 }
 
-// One sweep after another leads where their sum does.
+// One sweep after another connects the same poses as their sum.
 pub proof fn adds_up(a: Pose, first: Sweep, b: Pose, second: Sweep, c: Pose) {
-  require first.leads(a, b), second.leads(b, c)
+  require first.connects(a, b), second.connects(b, c)
 
-  claim first.plus(second).leads(a, c)
+  claim first.plus(second).connects(a, c)
 }
 
 // Taking the beginning or the end off a sweep leaves the other part.
 pub proof fn splits(a: Pose, whole: Sweep, c: Pose, part: Sweep, b: Pose) {
-  require whole.leads(a, c)
+  require whole.connects(a, c)
 
-  claim if part.leads(a, b) { whole.minus(part).leads(b, c) }
-  claim if part.leads(b, c) { whole.minus(part).leads(a, b) }
+  claim if part.connects(a, b) { whole.minus(part).connects(b, c) }
+  claim if part.connects(b, c) { whole.minus(part).connects(a, b) }
 }
 
 pub proof fn ignores_speed(from: Pose, angles: Sweep, to: Pose, share: F64) {
-  claim angles.leads(from, to.at(share)) == angles.leads(from, to)
+  claim angles.connects(from, to.at(share)) == angles.connects(from, to)
 }
 
 // Which of two equally good ways round to take.
@@ -81,7 +81,7 @@ const tie_width = max_number / 2
 
 // Each joint goes the short way round.
 pub fn shortest(from: Pose, to: Pose) -> Sweep {
-  claim result.leads(from, to) and result.is_near(Sweep {})
+  claim result.connects(from, to) and result.is_near(Sweep {})
 
   Sweep { left: limb_shortest(from.left, to.left), right: limb_shortest(from.right, to.right) }
 }
@@ -95,7 +95,7 @@ fn limb_shortest(from: Limb, to: Limb) -> LimbSweep {
 
 // Each joint turns as nearly as it can by what it would cover at the average of its two rates.
 pub fn coasting(from: Pose, to: Pose, counts: F64, tie: Tie) -> Sweep {
-  claim result.leads(from, to)
+  claim result.connects(from, to)
 
   Sweep {
     left: limb_coasting(from.left, to.left, counts, tie),
