@@ -19,7 +19,7 @@ pub data Passage {
   closing_phases: Phase = 0,       // how long she takes to close the gap, if she flows in
   added_repeats: Size = 0,         // to make room for an ease, or to fill a length
   run_on_phases: Phase = 0,        // how long it goes on after its repeats, to its exit or end
-  leaving: Transition? = none,     // none for the last pattern
+  transition: Transition? = none,  // none for the last pattern
   smooth_exits: List<Phase> = [],  // every moment that was found at which it could flow on
   end_count: Positive? = none,     // for the last pattern, if the routine has a length
 }
@@ -56,27 +56,27 @@ pub fn Passage.sweep(self, first: Int, last: Int) -> Sweep {
 // Her pose on the figure as she joins it.
 pub fn Passage.joined(self) -> Pose { @pose_after(0).at(ease.share(@joining_speed)) }
 
-// From the pose that a flow leaves her in, each joint closes its gap the short way round.
-pub fn Passage.gap_from(self, from: Pose) -> Sweep {
+// How far each joint is off the figure in the pose that a flow leaves her in, the short way round.
+pub fn Passage.offset_from(self, from: Pose) -> Sweep {
   claim result.connects(from, @pose_after(0))
   claim result.is_near(Sweep {})
 
   sweep.shortest(from, @joined())
 }
 
-// That gap, on top of the figure's own turns in its first `phases`.
+// That offset, on top of the figure's own turns in its first `phases`.
 pub fn Passage.sweep_from(self, from: Pose, phases: Int) -> Sweep {
   claim result.connects(from, @pose_after(phases)) by {
-    sweep.adds_up(from, @gap_from(from), @pose_after(0), @sweep(0, phases), @pose_after(phases))
+    sweep.adds_up(from, @offset_from(from), @pose_after(0), @sweep(0, phases), @pose_after(phases))
   }
 
   claim result.is_near(@pattern.sweep(phases))
 
-  @gap_from(from).plus(@sweep(0, phases))
+  @offset_from(from).plus(@sweep(0, phases))
 }
 
 pub fn Passage.leaving_speed(self) -> Speed {
-  if @leaving is some(:flow(found)) { found.ease.leaving() } else { 100 }
+  if @transition is some(:flow(found)) { found.ease.leaving_speed() } else { 100 }
 }
 
 // The phases of the count in which she settles, and of the one in which she eases. One is rounded
@@ -162,7 +162,7 @@ spec fn Passage.adds_no_spare_repeat(self) -> Bool {
 spec fn exits_as_allowed(routine: Routine, passage: Passage, next: Pattern) -> Bool {
   (performer, limit, from) = (routine.performer, routine.smoothness, passage.pattern)
   allowed = from.ease else routine.ease
-  match passage.leaving {
+  match passage.transition {
     none => false
     some(:stall(_)) => passage.run_on_phases == 0 and every other: Ease {
       not (other.is_allowed(allowed) and can_flow(performer, limit, from, next, other))
@@ -182,8 +182,8 @@ spec fn exits_as_allowed(routine: Routine, passage: Passage, next: Pattern) -> B
 
 // Whether `next` is joined at the speed that was found, with time to close the gap of any flow.
 spec fn Passage.is_joined_by(self, next: Passage) -> Bool {
-  if @leaving is some(:flow(found)) {
-    next.joining_speed == found.ease.joining() and next.closing_phases > 0
+  if @transition is some(:flow(found)) {
+    next.joining_speed == found.ease.joining_speed() and next.closing_phases > 0
   } else {
     next.joining_speed == 100 and next.closing_phases == 0
   }
@@ -191,9 +191,9 @@ spec fn Passage.is_joined_by(self, next: Passage) -> Bool {
 
 // After a stall, the next pattern begins from the bottom.
 fn Passage.next_entry(self) -> Phase {
-  claim result == if @leaving is some(:flow(found)) { found.entry } else { 0 }
+  claim result == if @transition is some(:flow(found)) { found.entry } else { 0 }
 
-  if @leaving is some(:flow(found)) { found.entry } else { 0 }
+  if @transition is some(:flow(found)) { found.entry } else { 0 }
 }
 
 pub fn arrange(routine: Routine) -> List<Passage> {
@@ -209,7 +209,7 @@ pub fn arrange(routine: Routine) -> List<Passage> {
     first.entry == 0 and first.joining_speed == 100 and first.closing_phases == 0
   }
 
-  claim if result.last() is some(last) { last.leaving is none and last.run_on_phases == 0 }
+  claim if result.last() is some(last) { last.transition is none and last.run_on_phases == 0 }
   claim every passage in result { passage.has_room() and passage.adds_no_spare_repeat() }
   claim every passage in result { passage.end_count is none }
 
@@ -225,7 +225,7 @@ pub fn arrange(routine: Routine) -> List<Passage> {
       if i + 1 < routine.patterns.size {
         exits_as_allowed(routine, passages[i], routine.patterns[i + 1])
       } else {
-        passages[i].leaving is none and passages[i].run_on_phases == 0
+        passages[i].transition is none and passages[i].run_on_phases == 0
       }
     }
 
@@ -235,8 +235,8 @@ pub fn arrange(routine: Routine) -> List<Passage> {
       none => Passage { pattern, entry }
     }
 
-    if passages.last() is some(previous) and previous.leaving is some(:flow(found)) {
-      passage.joining_speed = found.ease.joining()
+    if passages.last() is some(previous) and previous.transition is some(:flow(found)) {
+      passage.joining_speed = found.ease.joining_speed()
       passage.closing_phases = passage.closing_phases_after(previous)
     }
 
@@ -270,7 +270,7 @@ fn plan_exit(routine: Routine, pattern: Pattern, entry: Phase, next: Pattern) ->
   claim result.joining_speed == 100 and result.closing_phases == 0 and result.added_repeats == 0
   claim result.end_count is none
   claim exits_as_allowed(routine, result, next)
-  claim if result.leaving is some(:flow(found)) {
+  claim if result.transition is some(:flow(found)) {
     result.smooth_exits.has(found.exit)
   } else {
     result.smooth_exits.is_empty()
@@ -289,7 +289,7 @@ fn plan_exit(routine: Routine, pattern: Pattern, entry: Phase, next: Pattern) ->
     pattern,
     entry,
     run_on_phases: run_on,
-    leaving,
+    transition: leaving,
     smooth_exits: exits_within(matches, limit),
   }
 }

@@ -7,7 +7,7 @@ fn arranged(text: Str) -> List<Passage> { arrange(routine.parse(text)) }
 test "a lone pattern plays just its repeats" {
   [only] = arranged("A: arm 1 cw, string 3 ccw, 3 repeats") else panic("one pattern is listed")
   expect only.phases() == 3 * phases_per_repeat
-  expect only.leaving is none
+  expect only.transition is none
 }
 
 test "a pattern runs on to its smoothest exit, and a stall starts the next from the bottom" {
@@ -21,8 +21,8 @@ test "a pattern runs on to its smoothest exit, and a stall starts the next from 
   // It could leave at each of its four tips, or up to two samples to either side of one.
   expect passages[0].smooth_exits.size == 20
   expect passages[0].smooth_exits.all(exit => (exit + 13_334) % 900_000 <= 26_668)
-  expect passages[0].leaving is some(:flow(_))
-  expect passages[1].leaving is some(:stall(_))
+  expect passages[0].transition is some(:flow(_))
+  expect passages[1].transition is some(:stall(_))
   expect passages[1].smooth_exits.is_empty()
   expect passages.map(passage => (passage.entry, passage.run_on_phases)) == [(0, 0), (0, 0), (0, 0)]
 }
@@ -56,7 +56,7 @@ test "two patterns that match exactly flow, however tight the limit" {
     Antispin: arm 1 cw, string 3 ccw
     Inspin: arm 1 ccw, string 5 ccw
     """)
-  some(:flow(found)) = passages[0].leaving else panic("she stalls")
+  some(:flow(found)) = passages[0].transition else panic("she stalls")
   expect found.gap == Gap { position_mm: 0, velocity_mm: 0 }
   expect (found.exit - 450_000).abs() <= 1 and (found.entry - 3_150_000).abs() <= 1
 }
@@ -68,7 +68,7 @@ test "a flow that lasts for less than 2 degrees is found" {
     One: arm 1 cw, string 5 ccw, 3 counts
     Two: arm 2 cw, string 5 ccw, 3 counts
     """)
-  expect passages[0].leaving is some(:flow(_))
+  expect passages[0].transition is some(:flow(_))
 }
 
 fn repeats_added(text: Str) -> List<Int> {
@@ -110,7 +110,7 @@ test "a pattern's ease is for the change out of it, and not the one into it" {
     """)
   expect passages.map(each => (Int(each.joining_speed), Int(each.leaving_speed())))
     == [(100, 80), (120, 100), (100, 100)]
-  expect passages[1].leaving is some(:stall(_))
+  expect passages[1].transition is some(:stall(_))
 }
 
 // A small gap, found by trying ten times as many moments around the search's closest pair.
@@ -162,7 +162,7 @@ test "she never stalls if any two moments at all are within the limit, with a li
     position = limit_above(gap.position_mm) else continue  // No limit is that loose.
     velocity = limit_above(gap.velocity_mm) else continue
     smoothness = Smoothness { position, velocity }
-    expect arrange(Routine { performer, smoothness, patterns: [from, to] })[0].leaving
+    expect arrange(Routine { performer, smoothness, patterns: [from, to] })[0].transition
       is some(:flow(_))
   }
 }

@@ -59,7 +59,7 @@ fn glowing_petals(view: View, pattern: Pattern) -> Html {
 
 // A halo lies along every stretch where she could flow on, and a ring marks where she does.
 fn exits(view: View, passage: Passage) -> Html {
-  some(:flow(chosen)) = passage.leaving else return ""
+  some(:flow(chosen)) = passage.transition else return ""
 
   var marks = List<Html>()
   for side in Side.all {
@@ -89,7 +89,7 @@ fn slack_marks(view: View, pattern: Pattern) -> Html {
 }
 
 fn ending(passage: Passage) -> Html {
-  match passage.leaving {
+  match passage.transition {
     some(:flow(found)) => {
       words = if found.ease.is_needed() { "eases into the next" } else { "flows into the next" }
       label(14.0, 305.0, "small flow", words)

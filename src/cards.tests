@@ -74,7 +74,7 @@ fn check_exits(played: Performance) {
   for card in page.cards {
     rings = card.elements.filter(each => each.name == "circle").map(ring => page.scene.center(ring))
     halos = page.paths(card, drawing.flow_color)
-    if card.passage.leaving is not some(:flow(_)) {
+    if card.passage.transition is not some(:flow(_)) {
       expect rings.is_empty() and halos.is_empty()
       continue
     }

@@ -14,12 +14,14 @@ pub type Change = Int where -max_ease <= it <= max_ease
 
 pub fn Ease.is_needed(self) -> Bool { @change != 0 }
 
-pub fn Ease.leaving(self) -> Speed { 100 + @change }
+pub fn Ease.leaving_speed(self) -> Speed { 100 + @change }
 
-pub fn Ease.joining(self) -> Speed { 100 - @change }
+pub fn Ease.joining_speed(self) -> Speed { 100 - @change }
 
 pub spec fn Ease.is_allowed(self, allowed: Allowance) -> Bool {
-  @change % 5 == 0 and (@leaving() - 100).abs() <= allowed and (@joining() - 100).abs() <= allowed
+  @change % 5 == 0
+    and (@leaving_speed() - 100).abs() <= allowed
+    and (@joining_speed() - 100).abs() <= allowed
 }
 
 // Smaller changes come first, and of two that are equal, the one that leaves faster.

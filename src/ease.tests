@@ -1,5 +1,5 @@
 fn speeds(allowed: Allowance) -> List<(Int, Int)> {
-  choices(allowed).map(each => (Int(each.leaving()), Int(each.joining())))
+  choices(allowed).map(each => (Int(each.leaving_speed()), Int(each.joining_speed())))
 }
 
 test "she tries speeds in fives, leaving faster first, as far as she's allowed" {

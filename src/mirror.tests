@@ -136,7 +136,7 @@ test "all three hold for everyday flowers, wherever a length ends them" {
   check_everything(lengthened(Routine { patterns: [flower] }, each(0, 1, 3, 6)))
 }
 
-test "all three hold for everyday stalls, and for gaps of just half a turn" {
+test "all three hold for everyday stalls, and for offsets of just half a turn" {
   limits = each("position limit = 1\nvelocity limit = 1", "string = 15\nposition limit = 100")
   check_everything(routine.parse("""
     {limits}

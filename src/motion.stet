@@ -38,39 +38,41 @@ fn spin_between(from: Joint, to: Joint, angle: Int, counts: F64, progress: F64) 
   }
 }
 
-// The gap between the pose that she's in and the one that she joins, which shrinks to nothing along
-// a cubic in `counts`.
-pub data Closing { from: Pose, joined: Pose, gap: Sweep, counts: F64 }
+// An offset is the angle by which each joint is off the figure, where a flow has left a gap. This
+// one runs from the pose that she's in to the one that she joins, and fades along a cubic in
+// `counts`.
+pub data FadingOffset { from: Pose, joined: Pose, angles: Sweep, counts: F64 }
 
-// Where she is after `elapsed` counts, if she'd be at `due` with no gap, and what's left of the
-// gap.
-pub fn Closing.after(self, due: Pose, elapsed: F64) -> (Pose, Sweep) {
+// Where she is after `elapsed` counts, if she'd be at `due` with no offset, and what's left of the
+// offset.
+pub fn FadingOffset.after(self, due: Pose, elapsed: F64) -> (Pose, Sweep) {
   claim result.1.connects(result.0, due)
 
-  (left, left_gap) = @limb(:left, due.left, elapsed)
-  (right, right_gap) = @limb(:right, due.right, elapsed)
-  (Pose { left, right }, Sweep { left: left_gap, right: right_gap })
+  (left, left_offset) = @limb(:left, due.left, elapsed)
+  (right, right_offset) = @limb(:right, due.right, elapsed)
+  (Pose { left, right }, Sweep { left: left_offset, right: right_offset })
 }
 
-fn Closing.limb(self, side: Side, due: Limb, elapsed: F64) -> (Limb, LimbSweep) {
-  (from, joined, gap) = (@from.limb(side), @joined.limb(side), @gap.limb(side))
-  (arm, arm_gap) = @joint(from.arm, joined.arm, gap.arm, due.arm, elapsed)
-  (string, string_gap) = @joint(from.string, joined.string, gap.string, due.string, elapsed)
-  (Limb { arm, string }, LimbSweep { arm: arm_gap, string: string_gap })
+fn FadingOffset.limb(self, side: Side, due: Limb, elapsed: F64) -> (Limb, LimbSweep) {
+  (from, joined, angles) = (@from.limb(side), @joined.limb(side), @angles.limb(side))
+  (arm, arm_offset) = @joint(from.arm, joined.arm, angles.arm, due.arm, elapsed)
+  (string, string_offset) = @joint(from.string, joined.string, angles.string, due.string, elapsed)
+  (Limb { arm, string }, LimbSweep { arm: arm_offset, string: string_offset })
 }
 
-fn Closing.joint(
+fn FadingOffset.joint(
   self,
   from: Joint,
   joined: Joint,
-  gap: Int,
+  offset: Int,
   due: Joint,
   elapsed: F64,
 ) -> (Joint, Int) {
   extra = Joint { rate: from.rate - joined.rate }
-  closed = spin_between(extra, Joint {}, gap, @counts, elapsed / @counts)
-  rest = gap - ((closed.angle * F64(full_turn)).round().to_int() else panic("a gap is finite"))
-  (Joint { angle: (due.angle - rest).floor_mod(full_turn), rate: due.rate + closed.rate }, rest)
+  made_up = spin_between(extra, Joint {}, offset, @counts, elapsed / @counts)
+  angle = (made_up.angle * F64(full_turn)).round().to_int() else panic("an offset is finite")
+  rest = offset - angle
+  (Joint { angle: (due.angle - rest).floor_mod(full_turn), rate: due.rate + made_up.rate }, rest)
 }
 
 pub type Timeline { pub readonly moves: List<Move> = [] }

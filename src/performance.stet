@@ -2,7 +2,7 @@
 import ./arrangement { Passage, arrange }
 import ./body { Joint, Limb, Pose, Side, full_turn }
 import ./ease
-import ./motion { Closing, Move, Timeline, counts_after }
+import ./motion { FadingOffset, Move, Timeline, counts_after }
 import ./ranges { Positive }
 import ./routine { Length, Mistake, Routine }
 import ./slack { Span }
@@ -96,7 +96,7 @@ spec fn lead_in_moves(passage: Passage) -> Int {
 }
 
 // Whether the moves from `first` take her onto the figure, in the lead-in's time. They make the
-// figure's turns, give or take a gap that's closed the short way round.
+// figure's turns, give or take an offset that's made up the short way round.
 spec fn reaches_figure(passage: Passage, moves: [Move], first: Int) -> Bool {
   (phases, last) = (passage.lead_in_phases(), first + lead_in_moves(passage) - 1)
   if not (0 <= first <= last < moves.size) { return false }
@@ -147,7 +147,7 @@ spec fn hangs_still(limb: Limb) -> Bool {
 
 // Whether `played` is what was arranged. A length changes only how long the last pattern goes on.
 spec fn is_as_arranged(routine: Routine, played: Passage, arranged: Passage) -> Bool {
-  if routine.length is none or arranged.leaving is not none { return played == arranged }
+  if routine.length is none or arranged.transition is not none { return played == arranged }
   played == Passage {
     ..arranged,
     added_repeats: played.added_repeats,
@@ -158,7 +158,7 @@ spec fn is_as_arranged(routine: Routine, played: Passage, arranged: Passage) -> 
 
 // Whether `part` is the flow or the stall that was arranged to follow a passage.
 spec fn follows(part: Part, passage: Passage) -> Bool {
-  match passage.leaving {
+  match passage.transition {
     none => part is :wind_down
     some(:flow(found)) => part is :flow(taken) and taken == found
     some(:stall(closest)) => part is :stall(gap) and gap == closest
@@ -223,14 +223,14 @@ pub fn perform(routine: Routine) -> Performance {
     }
 
     first_pose = passage.pattern.pose(passage.entry)
-    arrival = if index == 0 { none } else { passages[index - 1].leaving }
+    arrival = if index == 0 { none } else { passages[index - 1].transition }
     match arrival {
       none => performance.wind(:wind_up, first_pose)
       some(:flow(found)) => performance.end_section(:flow(found))
       some(:stall(closest)) => performance.stall(closest, first_pose)
     }
 
-    if passage.leaving is none and routine.length is some(length) {
+    if passage.transition is none and routine.length is some(length) {
       performance.play(fill(length, passage, performance.timeline.counts()))
     } else {
       performance.play(passage)
@@ -313,7 +313,7 @@ fn Performance.play(edit self, passage: Passage) {
   proved require passage.lead_in_phases() > 0 or identical(@timeline.pose(), passage.pose_after(0))
 
   claim adds_section(old self, :play(passage), self)
-  claim if passage.leaving is none and passage.end_count is some(count) {
+  claim if passage.transition is none and passage.end_count is some(count) {
     is_on(@timeline.counts(), count, 1e-11)
   }
 
@@ -402,10 +402,10 @@ fn join(edit timeline: Timeline, passage: Passage) {
     counts_left -= counts
     sweep_left = sweep_left.minus(angles)
   } else if 0 < passage.settling_phases() < passage.closing_phases {
-    closing = Closing {
+    offset = FadingOffset {
       from,
       joined: passage.joined(),
-      gap: passage.gap_from(from),
+      angles: passage.offset_from(from),
       counts: counts_left,
     }
 
@@ -414,10 +414,10 @@ fn join(edit timeline: Timeline, passage: Passage) {
       passage.pose_after(passage.settling_phases()),
       passage.sweep_from(from, passage.settling_phases()),
     )
-    (settled, gap_left) = closing.after(due, counts)
-    angles = whole.minus(gap_left)
+    (settled, offset_left) = offset.after(due, counts)
+    angles = whole.minus(offset_left)
     proof {
-      sweep.splits(from, whole, due, gap_left, settled)
+      sweep.splits(from, whole, due, offset_left, settled)
       sweep.splits(from, sweep_left, end, angles, settled)
     }
 

@@ -145,7 +145,9 @@ fn check_figures(played: Performance) {
   }
 }
 
-test "past any blend, each light is where a plain model has it, and at its speed" (small: Small) {
+test "once any gap is closed, each light has the place and speed that a plain model gives" (
+  small: Small,
+) {
   check_figures(perform(small.or_easing().routine()))
 }
 
@@ -194,7 +196,7 @@ test "an ease costs no time: a pattern ends when the written lengths before it s
   }
 }
 
-test "a blend lasts for a third of a turn of the fastest joint in either pattern" (small: Small) {
+test "closing a gap takes a third of a turn of the fastest joint in either pattern" (small: Small) {
   listed = small.or_easing().routine()
   played = perform(listed)
   for index in [1, 2] {
@@ -248,7 +250,7 @@ test "a gap that's still closing when she settles goes on along the same curve" 
 
 // Her old speed is between the joining speed and the written one, so they'd settle the tie
 // differently.
-test "a gap of just half a turn is closed the same way before and after she settles" {
+test "an offset of just half a turn is made up the same way before and after she settles" {
   pattern = Pattern { name: "wheel", arm_turns: 0, string_turns: 1, counts: 12 }
   var timeline = Timeline.new()
   timeline.coast_to(pattern.pose(1_800_000).at(0.9), 2.0, :shorter)

@@ -137,7 +137,7 @@ pub fn Small.easing(self) -> Small {
 
 pub fn Small.or_easing(self) -> Small { each(self, @easing()) }
 
-// With a short string and no limit on position, she flows across gaps of up to half a turn.
+// With a short string and no limit on position, she flows with joints up to half a turn off.
 fn Small.loose(self) -> Small {
   Small {
     ..@easing(),

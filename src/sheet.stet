@@ -113,7 +113,7 @@ fn notes(played: Performance, section: Section) -> List<Text> {
 // keeps the other two exactly a count away.
 fn ease_text(eased: Ease, count: F64) -> Text {
   printed = count_text(count).to_float() else panic("a count is a number")
-  "ease from count {count_text(printed - 1.0)} to {eased.leaving()}%, join at {eased.joining()}%, "
+  "ease from count {count_text(printed - 1.0)} to {eased.leaving_speed()}%, join at {eased.joining_speed()}%, "
     + "and settle by count {count_text(printed + 1.0)}"
 }
 

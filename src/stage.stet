@@ -3,7 +3,7 @@ import markup
 import ./animation { Key, Loop }
 import ./body { Point, Side }
 import ./drawing { Block, View, label }
-import ./figure
+import ./performer_drawing
 import ./lettering
 import ./performance { Performance, Section }
 import ./sheet
@@ -26,13 +26,13 @@ pub fn draw(played: Performance) -> Block {
   performer = played.routine.performer
   counts = played.timeline.counts()
   clock = Loop { counts, seconds: performer.seconds(counts) }
-  view = figure.view_within(performer, center, radius)
+  view = performer_drawing.view_within(performer, center, radius)
 
   layers = [
     drawing.panel(drawing.width, height),
     Html.join(played.sections.map(section => cue(view, clock, section))),
     Html.join(eases(played).map(span => clock.during([span], label(24.0, 124.0, "flow", "ease")))),
-    figure.draw(played, view, clock),
+    performer_drawing.draw(played, view, clock),
     progress_bar(played, clock),
   ]
   Block { markup: Html.join(layers), height }

@@ -122,7 +122,7 @@ fn distance_to(route: [Point], point: Point) -> F64 {
   nearest
 }
 
-test "past any blend, each light runs along the one guide of its color that's showing" {
+test "once any gap is closed, each light runs along the one guide of its color that's showing" {
   played = samples.perform(each(samples.varied, samples.eased))
   scene = watch(played)
   side = each(Side.all)

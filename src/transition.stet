@@ -118,8 +118,8 @@ pub fn gap_at(
   eased: Ease = Ease {},
 ) -> Gap {
   gap_between(
-    sample(performer, from, exit).at(eased.leaving()),
-    sample(performer, to, entry).at(eased.joining()),
+    sample(performer, from, exit).at(eased.leaving_speed()),
+    sample(performer, to, entry).at(eased.joining_speed()),
   )
 }
 
@@ -201,9 +201,9 @@ pub fn closest_matches(
 
   claim result.any(each => each.gap.is_within(limit)) == can_flow(performer, limit, from, to, eased)
 
-  entries = samples(performer, to).map(entry => entry.at(eased.joining()))
+  entries = samples(performer, to).map(entry => entry.at(eased.joining_speed()))
   samples(performer, from).map(exit => {
-    entry = closest_entry(exit.at(eased.leaving()), entries, limit)
+    entry = closest_entry(exit.at(eased.leaving_speed()), entries, limit)
     gap = gap_at(performer, from, exit.phase, to, entry, eased)
     Match { exit: exit.phase, entry, gap, ease: eased }
   })
@@ -316,9 +316,9 @@ fn promising(
       }
 
       if found[k] { continue }
-      leaving = exit.at(eased.leaving())
+      leaving = exit.at(eased.leaving_speed())
       found[k] =
-        nearby.any(entry => velocity_gap(leaving, entry.at(eased.joining())) <= velocities[k])
+        nearby.any(entry => velocity_gap(leaving, entry.at(eased.joining_speed())) <= velocities[k])
 
       // Any try that's within the limit was among those that were compared.
       prove every j in 0..tries(to) {
@@ -326,7 +326,7 @@ fn promising(
         if gap_at(performer, from, tried_phase(from, i), to, entry, eased) returns gap {
           if gap.is_within(limit) {
             position_gap(exit, entries[j]) <= position
-              and velocity_gap(leaving, entries[j].at(eased.joining())) <= velocities[k]
+              and velocity_gap(leaving, entries[j].at(eased.joining_speed())) <= velocities[k]
           }
         }
       }
@@ -370,8 +370,8 @@ fn drift(performer: Performer, pattern: Pattern, speed: Speed, phases: Int) -> (
 
 // The widest gap that could still lead to a flow, if the exit and the entry may be this much later.
 fn Search.leeway(self, exit_phases: Int, entry_phases: Int) -> Gap {
-  (exit_place, exit_velocity) = drift(@performer, @from, @ease.leaving(), exit_phases)
-  (entry_place, entry_velocity) = drift(@performer, @to, @ease.joining(), entry_phases)
+  (exit_place, exit_velocity) = drift(@performer, @from, @ease.leaving_speed(), exit_phases)
+  (entry_place, entry_velocity) = drift(@performer, @to, @ease.joining_speed(), entry_phases)
   Gap {
     position_mm: millimeters(sure_share * F64(@limit.position) + exit_place + entry_place),
     velocity_mm: millimeters(sure_share * F64(@limit.velocity) + exit_velocity + entry_velocity),
@@ -391,12 +391,12 @@ fn Gap.fits_in(self, other: Gap) -> Bool {
 // match, which rules out most exits at once.
 fn Search.near_misses(self, tried: [Match]) -> List<(Stretch, Stretch)> {
   leeway = @leeway_of_tries()
-  entries = samples(@performer, @to).map(entry => entry.at(@ease.joining()))
+  entries = samples(@performer, @to).map(entry => entry.at(@ease.joining_speed()))
   var misses = List<(Stretch, Stretch)>()
   for i, closest in tried {
     if closest.gap.roughness(@limit) > leeway.roughness(@limit) { continue }
 
-    exit = sample(@performer, @from, closest.exit).at(@ease.leaving())
+    exit = sample(@performer, @from, closest.exit).at(@ease.leaving_speed())
     for j, entry in entries {
       if gap_between(exit, entry).fits_in(leeway) {
         misses.push((tried_stretch(@from, i), tried_stretch(@to, j)))
