@@ -1,11 +1,12 @@
 // Decides where each pattern of a routine is joined and left.
 import ./body { Pose }
 import ./ease { Ease, Speed }
+import ./gaps { gap_at }
 import ./pattern { Pattern, Phase, phases_per_repeat }
 import ./ranges { Positive }
 import ./routine { Routine, Smoothness }
 import ./sweep { Sweep }
-import ./transition { Match, Transition, can_flow, gap_at, is_best }
+import ./transition { Match, Transition, can_flow, is_best }
 
 // If she'd close a gap within this many counts of settling, she does both at once. A move between
 // the two would be too short to be smooth.

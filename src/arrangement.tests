@@ -1,6 +1,6 @@
 import ./body { Performer }
+import ./gaps { Gap }
 import ./samples { HumanLength, HumanTempo, Small, limit_above }
-import ./transition { Gap }
 
 fn arranged(text: Str) -> List<Passage> { arrange(routine.parse(text)) }
 

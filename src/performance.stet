@@ -2,12 +2,13 @@
 import ./arrangement { Passage, arrange }
 import ./body { Joint, Limb, Pose, Side, full_turn }
 import ./ease
+import ./gaps { Gap }
 import ./motion { FadingOffset, Move, Timeline, counts_after }
 import ./ranges { Positive }
 import ./routine { Length, Mistake, Routine }
 import ./slack { Span }
 import ./sweep { Sweep }
-import ./transition { Gap, Match }
+import ./transition { Match }
 
 const wind_counts = 2     // to get going from rest, or to come back to it
 const ramp_counts = 1.5   // to brake into a stall, or to launch out of one

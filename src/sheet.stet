@@ -4,11 +4,11 @@ import unicode
 import unicode/wrapping
 import ./body { Angle, full_turn }
 import ./ease { Ease }
+import ./gaps { Gap }
 import ./pattern { Pattern, phases_per_repeat }
 import ./performance { Part, Performance, Section }
 import ./routine { Routine }
 import ./slack { Span }
-import ./transition { Gap }
 
 const warning_width = 76.0  // characters
 

@@ -1,6 +1,7 @@
 // Finds the moments where one pattern can flow into the next.
-import ./body { Limb, Performer, Point }
+import ./body { Performer }
 import ./ease { Ease, Speed }
+import ./gaps { Gap, Sample, gap_at, gap_between, millimeters, position_gap, sample, velocity_gap }
 import ./pattern { Pattern, Phase, phases_per_repeat }
 import ./ranges { Allowance }
 import ./routine { Smoothness }
@@ -13,52 +14,11 @@ const samples_per_turn = 180
 // limit would take far longer, for two circles that just miss it all the way around.
 const sure_share = 0.99
 
-// The largest difference between two poses, to the nearest millimeter and millimeter a second.
-// The position covers both hands and both lights, and the velocity covers both lights.
-pub data Gap { position_mm: u32, velocity_mm: u32 }
-
 // A moment to leave one pattern, and the moment at which to join the next. The gap is at the ease's
 // speeds.
 pub data Match { exit: Phase, entry: Phase, gap: Gap, ease: Ease = Ease {} }
 
 pub type Transition = flow(Match) | stall(closest: Gap)
-
-pub fn Gap.is_within(self, limit: Smoothness) -> Bool {
-  claim result == (@position_mm <= 10 * limit.position and @velocity_mm <= 10 * limit.velocity)
-
-  @roughness(limit) <= 10 * limit.position * limit.velocity
-}
-
-// Ranks a gap by whichever half of the limit it uses more of.
-fn Gap.roughness(self, limit: Smoothness) -> Int {
-  max(Int(@position_mm) * limit.velocity, Int(@velocity_mm) * limit.position)
-}
-
-data Reading { hand: Point, light: Point, velocity: Point }
-data Sample { phase: Phase, left: Reading, right: Reading }
-
-fn read_limb(performer: Performer, limb: Limb) -> Reading {
-  swing = limb.swing()
-  Reading {
-    hand: performer.hand(swing),
-    light: performer.light(swing),
-    velocity: performer.light_velocity(swing),
-  }
-}
-
-fn sample(performer: Performer, pattern: Pattern, phase: Phase) -> Sample {
-  pose = pattern.pose(phase)
-  Sample { phase, left: read_limb(performer, pose.left), right: read_limb(performer, pose.right) }
-}
-
-// At another speed, everything passes through the same places.
-fn Sample.at(self, speed: Speed) -> Sample {
-  Sample { ..self, left: @left.at(speed), right: @right.at(speed) }
-}
-
-fn Reading.at(self, speed: Speed) -> Reading {
-  Reading { ..self, velocity: @velocity * ease.share(speed) }
-}
 
 // How many moments of a pattern the search tries.
 fn tries(pattern: Pattern) -> Int {
@@ -84,43 +44,6 @@ fn samples(performer: Performer, pattern: Pattern) -> List<Sample> {
   }
 
   List.filled_by(tries(pattern), index => sample(performer, pattern, tried_phase(pattern, index)))
-}
-
-fn gap_between(a: Sample, b: Sample) -> Gap {
-  Gap { position_mm: position_gap(a, b), velocity_mm: velocity_gap(a, b) }
-}
-
-// Hands are compared too, since a light can reach one place with the hand in either of two.
-fn position_gap(a: Sample, b: Sample) -> u32 {
-  hands = larger_square(a.left.hand - b.left.hand, a.right.hand - b.right.hand)
-  lights = larger_square(a.left.light - b.left.light, a.right.light - b.right.light)
-  millimeters(max(hands, lights).sqrt())
-}
-
-fn velocity_gap(a: Sample, b: Sample) -> u32 {
-  velocities = larger_square(a.left.velocity - b.left.velocity, a.right.velocity - b.right.velocity)
-  millimeters(velocities.sqrt())
-}
-
-fn larger_square(a: Point, b: Point) -> F64 { max(a.length_squared(), b.length_squared()) }
-
-fn millimeters(centimeters: F64) -> u32 {
-  whole = (centimeters * 10.0 + 0.5).to_int() else panic("a gap is finite")
-  u32(whole)
-}
-
-pub fn gap_at(
-  performer: Performer,
-  from: Pattern,
-  exit: Phase,
-  to: Pattern,
-  entry: Phase,
-  eased: Ease = Ease {},
-) -> Gap {
-  gap_between(
-    sample(performer, from, exit).at(eased.leaving_speed()),
-    sample(performer, to, entry).at(eased.joining_speed()),
-  )
 }
 
 fn closest_entry(exit: Sample, entries: [Sample], limit: Smoothness) -> Phase {
@@ -381,10 +304,6 @@ fn Search.leeway(self, exit_phases: Int, entry_phases: Int) -> Gap {
 // The same, from one try up to the next.
 fn Search.leeway_of_tries(self) -> Gap {
   @leeway(phases_per_repeat / tries(@from), phases_per_repeat / tries(@to))
-}
-
-fn Gap.fits_in(self, other: Gap) -> Bool {
-  @position_mm <= other.position_mm and @velocity_mm <= other.velocity_mm
 }
 
 // The stretches of exits and of entries that could hold a flow. `tried` has each exit's closest
