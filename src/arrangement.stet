@@ -6,7 +6,7 @@ import ./pattern { Pattern, Phase, phases_per_repeat }
 import ./ranges { Positive }
 import ./routine { Routine, Smoothness }
 import ./sweep { Sweep }
-import ./transition { Match, Transition, can_flow, is_best }
+import ./transition { Match, Search, Transition, can_flow, is_best }
 
 // If she'd close a gap within this many counts of settling, she does both at once. A move between
 // the two would be too short to be smooth.
@@ -162,21 +162,22 @@ spec fn Passage.adds_no_spare_repeat(self) -> Bool {
 // after its repeats, and no moments that are tried would do at any allowed speeds.
 spec fn exits_as_allowed(routine: Routine, passage: Passage, next: Pattern) -> Bool {
   (performer, limit, from) = (routine.performer, routine.smoothness, passage.pattern)
+  written = Search { performer, limit, from, to: next }
   allowed = from.ease else routine.ease
   match passage.transition {
     none => false
     some(:stall(_)) => passage.run_on_phases == 0 and every other: Ease {
-      not (other.is_allowed(allowed) and can_flow(performer, limit, from, next, other))
+      not (other.is_allowed(allowed) and can_flow(Search { ..written, ease: other }))
     }
     some(:flow(found)) => found.exit == passage.exit()
       and found.gap == gap_at(performer, from, found.exit, next, found.entry, found.ease)
       and found.gap.is_within(limit)
-      and is_best(performer, limit, from, next, passage.entry, found)
+      and is_best(Search { ..written, ease: found.ease }, passage.entry, found)
       and found.ease.is_allowed(allowed)
       and every other: Ease {
         not (other.is_allowed(allowed)
           and other.comes_before(found.ease)
-          and can_flow(performer, limit, from, next, other))
+          and can_flow(Search { ..written, ease: other }))
       }
   }
 }
@@ -278,10 +279,10 @@ fn plan_exit(routine: Routine, pattern: Pattern, entry: Phase, next: Pattern) ->
   }
 
   limit = routine.smoothness
-  matches =
-    transition.find_matches(routine.performer, limit, pattern, next, routine.allowance(pattern))
-  leaving = transition.choose(matches, limit, entry)
-  run_on = match leaving {
+  written = Search { performer: routine.performer, limit, from: pattern, to: next }
+  matches = transition.matches_at_smallest_ease(written, routine.allowance(pattern))
+  chosen = transition.choose(matches, limit, entry)
+  run_on_phases = match chosen {
     :flow(found) => transition.phases_until(entry, found.exit)
     :stall(_) => 0
   }
@@ -289,8 +290,8 @@ fn plan_exit(routine: Routine, pattern: Pattern, entry: Phase, next: Pattern) ->
   Passage {
     pattern,
     entry,
-    run_on_phases: run_on,
-    transition: leaving,
+    run_on_phases,
+    transition: chosen,
     smooth_exits: exits_within(matches, limit),
   }
 }

@@ -18,6 +18,23 @@ const sure_share = 0.99
 // speeds.
 pub data Match { exit: Phase, entry: Phase, gap: Gap, ease: Ease = Ease {} }
 
+// A change from one pattern to the next, at one pair of speeds.
+pub data Search {
+  performer: Performer,
+  limit: Smoothness,
+  from: Pattern,
+  to: Pattern,
+  ease: Ease = Ease {},
+}
+
+pub fn Search.gap_at(self, exit: Phase, entry: Phase) -> Gap {
+  gap_at(@performer, @from, exit, @to, entry, @ease)
+}
+
+pub fn Search.match_at(self, exit: Phase, entry: Phase) -> Match {
+  Match { exit, entry, gap: @gap_at(exit, entry), ease: @ease }
+}
+
 pub type Transition = flow(Match) | stall(closest: Gap)
 
 // How many moments of a pattern the search tries.
@@ -46,224 +63,172 @@ fn samples(performer: Performer, pattern: Pattern) -> List<Sample> {
   List.filled_by(tries(pattern), index => sample(performer, pattern, tried_phase(pattern, index)))
 }
 
-fn closest_entry(exit: Sample, entries: [Sample], limit: Smoothness) -> Phase {
+fn closest_tried_entry(exit: Sample, entries: [Sample], limit: Smoothness) -> Phase {
   closest = entries.min_by(entry => gap_between(exit, entry).roughness(limit))
     else panic("every pattern has samples")
   closest.phase
 }
 
 // Whether any two moments that the search tries, one from each pattern, are within the limit.
-pub spec fn can_flow(
-  performer: Performer,
-  limit: Smoothness,
-  from: Pattern,
-  to: Pattern,
-  eased: Ease,
-) -> Bool {
-  any i in 0..tries(from) { can_leave(performer, limit, from, i, to, eased) }
+pub spec fn can_flow(search: Search) -> Bool {
+  any i in 0..tries(search.from) { can_leave(search, i) }
 }
 
 // The same, for just one of the tries of `from`. A gap that's too large to measure isn't within it.
-spec fn can_leave(
-  performer: Performer,
-  limit: Smoothness,
-  from: Pattern,
-  i: Int,
-  to: Pattern,
-  eased: Ease,
-) -> Bool {
-  0 <= i < tries(from) and any j in 0..tries(to) {
-    (exit, entry) = (tried_phase(from, i), tried_phase(to, j))
-    gap_at(performer, from, exit, to, entry, eased) returns _
-      and gap_at(performer, from, exit, to, entry, eased).is_within(limit)
+spec fn can_leave(search: Search, i: Int) -> Bool {
+  0 <= i < tries(search.from) and any j in 0..tries(search.to) {
+    (exit, entry) = (tried_phase(search.from, i), tried_phase(search.to, j))
+    search.gap_at(exit, entry) returns _ and search.gap_at(exit, entry).is_within(search.limit)
   }
 }
 
-// Whether no two moments that the search tries are smoother than `found` at its speeds, and none
-// that are as smooth come sooner after the phase `ready`.
-pub spec fn is_best(
-  performer: Performer,
-  limit: Smoothness,
-  from: Pattern,
-  to: Pattern,
-  ready: Phase,
-  found: Match,
-) -> Bool {
-  every i in 0..tries(from) {
-    every j in 0..tries(to) {
-      other = gap_at(performer, from, tried_phase(from, i), to, tried_phase(to, j), found.ease)
-      (found.gap.roughness(limit), phases_until(ready, found.exit))
-        <= (other.roughness(limit), phases_until(ready, tried_phase(from, i)))
+// Whether no two moments that the search tries are smoother than `found`, and none that are as
+// smooth come sooner after the phase `ready`.
+pub spec fn is_best(search: Search, ready: Phase, found: Match) -> Bool {
+  every i in 0..tries(search.from) {
+    every j in 0..tries(search.to) {
+      (exit, entry) = (tried_phase(search.from, i), tried_phase(search.to, j))
+      (found.gap.roughness(search.limit), phases_until(ready, found.exit))
+        <= (search.gap_at(exit, entry).roughness(search.limit), phases_until(ready, exit))
     }
   }
 }
 
-// For each moment of `from` that's tried, the moment of `to` that comes closest to it.
-pub fn closest_matches(
-  performer: Performer,
-  limit: Smoothness,
-  from: Pattern,
-  to: Pattern,
-  eased: Ease = Ease {},
-) -> List<Match> {
-  claim result.size == tries(from)
+// For each moment of `from` that's tried, the tried moment of `to` that comes closest to it.
+pub fn tried_matches(search: Search) -> List<Match> {
+  claim result.size == tries(search.from)
   claim every i, each in result {
-    each.exit == tried_phase(from, i) and any j in 0..tries(to) { each.entry == tried_phase(to, j) }
+    each.exit == tried_phase(search.from, i)
+      and any j in 0..tries(search.to) { each.entry == tried_phase(search.to, j) }
   }
 
   claim every each in result {
-    each.ease == eased and each.gap == gap_at(performer, from, each.exit, to, each.entry, eased)
+    each.ease == search.ease and each.gap == search.gap_at(each.exit, each.entry)
   }
 
   claim every each in result {
-    every j in 0..tries(to) {
-      each.gap.roughness(limit)
-        <= gap_at(performer, from, each.exit, to, tried_phase(to, j), eased).roughness(limit)
+    every j in 0..tries(search.to) {
+      each.gap.roughness(search.limit)
+        <= search.gap_at(each.exit, tried_phase(search.to, j)).roughness(search.limit)
     }
   }
 
-  claim result.any(each => each.gap.is_within(limit)) == can_flow(performer, limit, from, to, eased)
+  claim result.any(each => each.gap.is_within(search.limit)) == can_flow(search)
 
-  entries = samples(performer, to).map(entry => entry.at(eased.joining_speed()))
-  samples(performer, from).map(exit => {
-    entry = closest_entry(exit.at(eased.leaving_speed()), entries, limit)
-    gap = gap_at(performer, from, exit.phase, to, entry, eased)
-    Match { exit: exit.phase, entry, gap, ease: eased }
+  (leaving, joining) = (search.ease.leaving_speed(), search.ease.joining_speed())
+  entries = samples(search.performer, search.to).map(entry => entry.at(joining))
+  samples(search.performer, search.from).map(exit => {
+    entry = closest_tried_entry(exit.at(leaving), entries, search.limit)
+    search.match_at(exit.phase, entry)
   })
 }
 
-// The matches at one pair of speeds. Those between the tries are only needed if no try flows.
-fn matches_at(
-  performer: Performer,
-  limit: Smoothness,
-  from: Pattern,
-  to: Pattern,
-  eased: Ease,
-) -> List<Match> {
-  claim result.size >= tries(from)
-  claim result[..tries(from)] == closest_matches(performer, limit, from, to, eased)
-  claim if can_flow(performer, limit, from, to, eased) {
-    result.any(each => each.gap.is_within(limit))
-  }
-
+// The matches at the search's speeds. Those between the tries are only needed if no try flows.
+fn matches_at_one_ease(search: Search) -> List<Match> {
+  claim result.size >= tries(search.from)
+  claim result[..tries(search.from)] == tried_matches(search)
+  claim if can_flow(search) { result.any(each => each.gap.is_within(search.limit)) }
   claim every each in result {
-    each.ease == eased and each.gap == gap_at(performer, from, each.exit, to, each.entry, eased)
+    each.ease == search.ease and each.gap == search.gap_at(each.exit, each.entry)
   }
 
-  tried = closest_matches(performer, limit, from, to, eased)
-  if tried.any(each => each.gap.is_within(limit)) { return tried }
+  tried = tried_matches(search)
+  if tried.any(each => each.gap.is_within(search.limit)) { return tried }
 
-  search = Search { performer, limit, from, to, ease: eased }
-  tried + search.near_misses(tried).map(miss => search.closest_in(miss.0, miss.1))
+  tried + near_misses(search, tried).map(miss => closest_between_tries(search, miss.0, miss.1))
 }
 
 // The matches to choose from: those at the first speeds that flow, or else at the written ones.
-pub fn find_matches(
-  performer: Performer,
-  limit: Smoothness,
-  from: Pattern,
-  to: Pattern,
-  allowed: Allowance = 0,
-) -> List<Match> {
+pub fn matches_at_smallest_ease(written: Search, allowed: Allowance) -> List<Match> {
+  require not written.ease.is_needed()
+
   claim result.size > 0
-  claim result == matches_at(performer, limit, from, to, result[0].ease)
+  claim result == matches_at_one_ease(Search { ..written, ease: result[0].ease })
   claim result[0].ease.is_allowed(allowed)
 
-  spec flows = result.any(each => each.gap.is_within(limit))
+  spec flows = result.any(each => each.gap.is_within(written.limit))
   claim flows or not result[0].ease.is_needed()
   claim every other: Ease {
-    if other.is_allowed(allowed) and can_flow(performer, limit, from, to, other) {
+    if other.is_allowed(allowed) and can_flow(Search { ..written, ease: other }) {
       flows and not other.comes_before(result[0].ease)
     }
   }
 
-  written = matches_at(performer, limit, from, to, Ease {})
-  if written.any(each => each.gap.is_within(limit)) { return written }
+  plain = matches_at_one_ease(written)
+  if plain.any(each => each.gap.is_within(written.limit)) { return plain }
 
   choices = ease.choices(allowed)
-  if choices.is_empty() { return written }
+  if choices.is_empty() { return plain }
 
-  is_promising = promising(performer, limit, from, to, choices)
+  is_promising = promising(written, choices)
   for index, eased in choices {
-    invariant every k in 0..index { not can_flow(performer, limit, from, to, choices[k]) }
+    invariant every k in 0..index { not can_flow(Search { ..written, ease: choices[k] }) }
 
     if not is_promising[index] { continue }
-    matches = matches_at(performer, limit, from, to, eased)
-    if matches.any(each => each.gap.is_within(limit)) { return matches }
+    matches = matches_at_one_ease(Search { ..written, ease: eased })
+    if matches.any(each => each.gap.is_within(written.limit)) { return matches }
   }
 
-  written
+  plain
 }
 
 // Whether each ease brings two tries near enough to be worth a search. Places don't depend on
 // speed, so one pass finds the few tries that meet, and only those are compared at each pair of
 // speeds.
-fn promising(
-  performer: Performer,
-  limit: Smoothness,
-  from: Pattern,
-  to: Pattern,
-  choices: [Ease],
-) -> List<Bool> {
+fn promising(written: Search, choices: [Ease]) -> List<Bool> {
   claim result.size == choices.size
   claim every k, eased in choices {
-    if can_flow(performer, limit, from, to, eased) { result[k] }
+    if can_flow(Search { ..written, ease: eased }) { result[k] }
   }
 
-  written = Search { performer, limit, from, to, ease: Ease {} }
-  position = max(written.leeway_of_tries().position_mm, u32(10 * limit.position))
-  velocities = choices.map(
-    eased => max(
-      Search { ..written, ease: eased }.leeway_of_tries().velocity_mm,
-      u32(10 * limit.velocity),
-    )
-  )
+  (performer, limit) = (written.performer, written.limit)
+  position = max(leeway_of_tries(written).position_mm, u32(10 * limit.position))
+  velocities = choices.map(eased => {
+    leeway = leeway_of_tries(Search { ..written, ease: eased })
+    max(leeway.velocity_mm, u32(10 * limit.velocity))
+  })
 
-  entries = samples(performer, to)
+  entries = samples(performer, written.to)
   var found = List.filled(choices.size, false)
-  for i, exit in samples(performer, from) {
+  for i, exit in samples(performer, written.from) {
     invariant every k in 0..choices.size {
-      found[k] or every done in 0..i { not can_leave(performer, limit, from, done, to, choices[k]) }
+      found[k] or every done in 0..i { not can_leave(Search { ..written, ease: choices[k] }, done) }
     }
 
     nearby = entries.filter(entry => position_gap(exit, entry) <= position)
     for k, eased in choices {
       invariant every other in 0..choices.size {
         found[other] or every done in 0..i {
-          not can_leave(performer, limit, from, done, to, choices[other])
+          not can_leave(Search { ..written, ease: choices[other] }, done)
         }
       }
 
       invariant every other in 0..k {
-        found[other] or not can_leave(performer, limit, from, i, to, choices[other])
+        found[other] or not can_leave(Search { ..written, ease: choices[other] }, i)
       }
 
       if found[k] { continue }
-      leaving = exit.at(eased.leaving_speed())
-      found[k] =
-        nearby.any(entry => velocity_gap(leaving, entry.at(eased.joining_speed())) <= velocities[k])
+      (leaving, joining) = (exit.at(eased.leaving_speed()), eased.joining_speed())
+      found[k] = nearby.any(entry => velocity_gap(leaving, entry.at(joining)) <= velocities[k])
 
       // Any try that's within the limit was among those that were compared.
-      prove every j in 0..tries(to) {
-        entry = tried_phase(to, j)
-        if gap_at(performer, from, tried_phase(from, i), to, entry, eased) returns gap {
+      spec search = Search { ..written, ease: eased }
+      prove every j in 0..tries(search.to) {
+        if search.gap_at(tried_phase(search.from, i), tried_phase(search.to, j)) returns gap {
           if gap.is_within(limit) {
             position_gap(exit, entries[j]) <= position
-              and velocity_gap(leaving, entries[j].at(eased.joining_speed())) <= velocities[k]
+              and velocity_gap(leaving, entries[j].at(joining)) <= velocities[k]
           }
         }
       }
 
       prove velocities[k] >= 10 * limit.velocity
-      prove found[k] or not can_leave(performer, limit, from, i, to, eased)
+      prove found[k] or not can_leave(search, i)
     }
   }
 
   found
 }
-
-// A search between the tries.
-data Search { performer: Performer, limit: Smoothness, from: Pattern, to: Pattern, ease: Ease }
 
 // The phases from `first` to `last`, including both.
 data Stretch { first: Phase, last: Phase }
@@ -292,33 +257,37 @@ fn drift(performer: Performer, pattern: Pattern, speed: Speed, phases: Int) -> (
 }
 
 // The widest gap that could still lead to a flow, if the exit and the entry may be this much later.
-fn Search.leeway(self, exit_phases: Int, entry_phases: Int) -> Gap {
-  (exit_place, exit_velocity) = drift(@performer, @from, @ease.leaving_speed(), exit_phases)
-  (entry_place, entry_velocity) = drift(@performer, @to, @ease.joining_speed(), entry_phases)
+fn leeway(search: Search, exit_phases: Int, entry_phases: Int) -> Gap {
+  (performer, limit) = (search.performer, search.limit)
+  (exit_place, exit_velocity) =
+    drift(performer, search.from, search.ease.leaving_speed(), exit_phases)
+  (entry_place, entry_velocity) =
+    drift(performer, search.to, search.ease.joining_speed(), entry_phases)
   Gap {
-    position_mm: millimeters(sure_share * F64(@limit.position) + exit_place + entry_place),
-    velocity_mm: millimeters(sure_share * F64(@limit.velocity) + exit_velocity + entry_velocity),
+    position_mm: millimeters(sure_share * F64(limit.position) + exit_place + entry_place),
+    velocity_mm: millimeters(sure_share * F64(limit.velocity) + exit_velocity + entry_velocity),
   }
 }
 
 // The same, from one try up to the next.
-fn Search.leeway_of_tries(self) -> Gap {
-  @leeway(phases_per_repeat / tries(@from), phases_per_repeat / tries(@to))
+fn leeway_of_tries(search: Search) -> Gap {
+  leeway(search, phases_per_repeat / tries(search.from), phases_per_repeat / tries(search.to))
 }
 
 // The stretches of exits and of entries that could hold a flow. `tried` has each exit's closest
 // match, which rules out most exits at once.
-fn Search.near_misses(self, tried: [Match]) -> List<(Stretch, Stretch)> {
-  leeway = @leeway_of_tries()
-  entries = samples(@performer, @to).map(entry => entry.at(@ease.joining_speed()))
+fn near_misses(search: Search, tried: [Match]) -> List<(Stretch, Stretch)> {
+  (leaving, joining) = (search.ease.leaving_speed(), search.ease.joining_speed())
+  widest = leeway_of_tries(search)
+  entries = samples(search.performer, search.to).map(entry => entry.at(joining))
   var misses = List<(Stretch, Stretch)>()
   for i, closest in tried {
-    if closest.gap.roughness(@limit) > leeway.roughness(@limit) { continue }
+    if closest.gap.roughness(search.limit) > widest.roughness(search.limit) { continue }
 
-    exit = sample(@performer, @from, closest.exit).at(@ease.leaving_speed())
+    exit = sample(search.performer, search.from, closest.exit).at(leaving)
     for j, entry in entries {
-      if gap_between(exit, entry).fits_in(leeway) {
-        misses.push((tried_stretch(@from, i), tried_stretch(@to, j)))
+      if gap_between(exit, entry).fits_in(widest) {
+        misses.push((tried_stretch(search.from, i), tried_stretch(search.to, j)))
       }
     }
   }
@@ -328,19 +297,18 @@ fn Search.near_misses(self, tried: [Match]) -> List<(Stretch, Stretch)> {
 
 // Halves both stretches again and again, until each pair of parts flows or is ruled out. That
 // ends, since two single phases have no leeway beyond the limit.
-fn Search.closest_in(self, exits: Stretch, entries: Stretch) -> Match {
-  claim result.gap == gap_at(@performer, @from, result.exit, @to, result.entry, @ease)
-  claim result.ease == @ease
+fn closest_between_tries(search: Search, exits: Stretch, entries: Stretch) -> Match {
+  claim result.gap == search.gap_at(result.exit, result.entry)
+  claim result.ease == search.ease
 
-  gap = gap_at(@performer, @from, exits.first, @to, entries.first, @ease)
-  var closest = Match { exit: exits.first, entry: entries.first, gap, ease: @ease }
-  leeway = @leeway(exits.last - exits.first, entries.last - entries.first)
-  if gap.is_within(@limit) or not gap.fits_in(leeway) { return closest }
+  var closest = search.match_at(exits.first, entries.first)
+  widest = leeway(search, exits.last - exits.first, entries.last - entries.first)
+  if closest.gap.is_within(search.limit) or not closest.gap.fits_in(widest) { return closest }
 
   for exit_half in exits.halves() {
     for entry_half in entries.halves() {
-      found = @closest_in(exit_half, entry_half)
-      if found.gap.roughness(@limit) < closest.gap.roughness(@limit) { closest = found }
+      found = closest_between_tries(search, exit_half, entry_half)
+      if found.gap.roughness(search.limit) < closest.gap.roughness(search.limit) { closest = found }
     }
   }
 

@@ -6,6 +6,10 @@ import ./samples { HumanLength, HumanTempo, limit_above }
 const antispin = Pattern { name: "antispin", arm_turns: 1, string_turns: -3 }
 const extension = Pattern { name: "extension", arm_turns: -1, string_turns: -1 }
 
+fn search_for(from: Pattern, to: Pattern, limit: Smoothness, eased: Ease = Ease {}) -> Search {
+  Search { performer: Performer {}, limit, from, to, ease: eased }
+}
+
 fn between(
   from: Pattern,
   to: Pattern,
@@ -13,7 +17,7 @@ fn between(
   limit: Smoothness = Smoothness {},
   allowed: Allowance = 0,
 ) -> Transition {
-  choose(find_matches(Performer {}, limit, from, to, allowed), limit, ready)
+  choose(matches_at_smallest_ease(search_for(from, to, limit), allowed), limit, ready)
 }
 
 fn exactly(exit: Phase, entry: Phase) -> Transition {
@@ -72,7 +76,7 @@ test "an eased flow between two of the tries is found" {
   from = Pattern { ..antispin, counts: 5 }
   to = Pattern { name: "inspin", arm_turns: -1, string_turns: -5, counts: 3 }
   limit = Smoothness { position: 1, velocity: 3 }
-  tried = closest_matches(Performer {}, limit, from, to, Ease { change: 25 })
+  tried = tried_matches(search_for(from, to, limit, Ease { change: 25 }))
   expect not tried.any(each => each.gap.is_within(limit))
   expect between(from, to, limit: limit, allowed: 75) is :flow(found) and found.ease.change == 25
 }
@@ -110,7 +114,8 @@ test "each gap is the one that a plain model measures" (
   change: ease.Change = each(0, any_change)
   performer = each(Performer {}, Performer { arm: lengths.0, string: lengths.1, tempo })
   (from, to) = (first.pattern(), second.pattern())
-  matches = closest_matches(performer, Smoothness {}, from, to, Ease { change })
+  matches =
+    tried_matches(Search { performer, limit: Smoothness {}, from, to, ease: Ease { change } })
   found = matches[Int(pick) % matches.size]
   (exit, entry) = (model.counts_at(from, found.exit), model.counts_at(to, found.entry))
 
@@ -172,7 +177,7 @@ test "skipping the speeds that aren't promising changes nothing" (
     Small { ..second, timing: first.timing, direction: first.direction }.pattern(),
   )
   eased = Ease { change: change / 5 * 5 }
-  closest = closest_matches(Performer {}, Smoothness {}, from, to, eased)
+  closest = tried_matches(search_for(from, to, Smoothness {}, eased))
       .min_by(each => each.gap.roughness(Smoothness {}))
     else panic("some moments are tried")
   spare = if is_between_tries { 0 } else { 1 }
@@ -181,10 +186,10 @@ test "skipping the speeds that aren't promising changes nothing" (
     velocity: (Int(closest.gap.velocity_mm) / 10 + spare).clamp(1, 1000),
   }
 
-  var expected = choose(matches_at(Performer {}, limit, from, to, Ease {}), limit, 0)
+  var expected = choose(matches_at_one_ease(search_for(from, to, limit)), limit, 0)
   for other in ease.choices(change.abs()) {
     if expected is :flow(_) { break }
-    found = choose(matches_at(Performer {}, limit, from, to, other), limit, 0)
+    found = choose(matches_at_one_ease(search_for(from, to, limit, other)), limit, 0)
     if found is :flow(_) { expected = found }
   }
 
