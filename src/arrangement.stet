@@ -2,11 +2,13 @@
 import ./body { Pose }
 import ./ease { Ease, Speed }
 import ./gaps { gap_at }
-import ./pattern { Pattern, Phase, phases_per_repeat }
+import ./pattern { Pattern, Phase, phases_per_repeat, phases_until }
 import ./ranges { Positive }
 import ./routine { Routine, Smoothness }
+import ./search { Match, Search }
 import ./sweep { Sweep }
-import ./transition { Match, Search, Transition, can_flow, is_best }
+import ./transition { Transition }
+import ./tries { can_flow, is_best }
 
 // If she'd close a gap within this many counts of settling, she does both at once. A move between
 // the two would be too short to be smooth.
@@ -283,7 +285,7 @@ fn plan_exit(routine: Routine, pattern: Pattern, entry: Phase, next: Pattern) ->
   matches = transition.matches_at_smallest_ease(written, routine.allowance(pattern))
   chosen = transition.choose(matches, limit, entry)
   run_on_phases = match chosen {
-    :flow(found) => transition.phases_until(entry, found.exit)
+    :flow(found) => phases_until(entry, found.exit)
     :stall(_) => 0
   }
 

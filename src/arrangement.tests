@@ -115,7 +115,7 @@ test "a pattern's ease is for the change out of it, and not the one into it" {
 
 // A small gap, found by trying ten times as many moments around the search's closest pair.
 fn narrow_gap(performer: Performer, from: Pattern, to: Pattern) -> Gap {
-  closest = transition.tried_matches(Search { performer, limit: Smoothness {}, from, to })
+  closest = tries.tried_matches(Search { performer, limit: Smoothness {}, from, to })
       .min_by(each => size_of(each.gap))
     else panic("some moments are tried")
 

@@ -118,6 +118,13 @@ proof fn euclid_keeps_multiples(a: Int, b: Int, factor: Int, divisor: Int) {
 pub const phases_per_repeat = full_turn
 pub type Phase = Int where 0 <= it < phases_per_repeat
 
+// How many phases it takes to get from one phase to another, going forward.
+pub fn phases_until(from: Phase, to: Phase) -> Phase {
+  claim (from + result) % phases_per_repeat == to
+
+  (to - from).floor_mod(phases_per_repeat)
+}
+
 // How long the pattern takes to advance by this many phases.
 pub fn Pattern.counts_for(self, phases: Int) -> F64 {
   claim if phases >= 0 { result >= 0.0 }

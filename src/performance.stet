@@ -6,9 +6,9 @@ import ./gaps { Gap }
 import ./motion { FadingOffset, Move, Timeline, counts_after }
 import ./ranges { Positive }
 import ./routine { Length, Mistake, Routine }
+import ./search { Match }
 import ./slack { Span }
 import ./sweep { Sweep }
-import ./transition { Match }
 
 const wind_counts = 2     // to get going from rest, or to come back to it
 const ramp_counts = 1.5   // to brake into a stall, or to launch out of one

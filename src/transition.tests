@@ -1,6 +1,7 @@
-import ./body { Side }
+import ./body { Performer, Side }
+import ./gaps { gap_at }
 import ./model
-import ./pattern { Direction, Timing }
+import ./pattern { Direction, Pattern, Timing }
 import ./samples { HumanLength, HumanTempo, limit_above }
 
 const antispin = Pattern { name: "antispin", arm_turns: 1, string_turns: -3 }
@@ -194,26 +195,4 @@ test "skipping the speeds that aren't promising changes nothing" (
   }
 
   expect between(from, to, limit: limit, allowed: change.abs()) == expected
-}
-
-// The search rules out whole stretches by this, so a drift that's too small would lose flows.
-test "no place or velocity changes by more than a pattern's drift" (
-  performer: Performer,
-  pattern: Pattern,
-  phase: Phase,
-  later: u16,
-  eased: Speed,
-) {
-  next: Phase = (phase + Int(later)) % phases_per_repeat
-  gap = gap_at(performer, pattern, phase, pattern, next)
-  (place, velocity) = drift(performer, pattern, 100, Int(later))
-  expect F64(gap.position_mm) <= place * 10.0 + 0.501
-  expect F64(gap.velocity_mm) <= velocity * 10.0 + 0.501
-
-  // Two moments that are both sped up may differ by more than a Gap holds, so this uses floats.
-  before = sample(performer, pattern, phase).at(eased).right
-  after = sample(performer, pattern, next).at(eased).right
-  (eased_place, eased_velocity) = drift(performer, pattern, eased, Int(later))
-  expect (after.light - before.light).length() <= eased_place + 0.001
-  expect (after.velocity - before.velocity).length() <= eased_velocity + 0.001
 }
