@@ -3,7 +3,8 @@ import ./arrangement { Passage, arrange }
 import ./body { Joint, Limb, Pose, Side, full_turn }
 import ./ease
 import ./gaps { Gap }
-import ./motion { FadingOffset, Move, Timeline, counts_after }
+import ./lead_in
+import ./motion { Move, Timeline, counts_after }
 import ./ranges { Positive }
 import ./routine { Length, Mistake, Routine }
 import ./search { Match }
@@ -76,44 +77,19 @@ spec fn carries_out(part: Part, moves: [Move], first: Int, end: Int) -> Bool {
 
 // Whether the moves are a passage's lead-in, its steady part and its ease, for those that it has.
 spec fn plays(passage: Passage, moves: [Move], first: Int, end: Int) -> Bool {
-  settled = first + lead_in_moves(passage)
+  settled = first + lead_in.move_count(passage)
   steady_end = passage.phases() - passage.easing_phases()
   eased = if passage.lead_in_phases() < steady_end { settled + 1 } else { settled }
   0 <= first
     and end == (if passage.leaving_speed() == 100 { eased } else { eased + 1 })
     and end <= moves.size
-    and (settled == first or reaches_figure(passage, moves, first))
+    and (settled == first or lead_in.reaches_figure(passage, moves, first))
     and (eased == settled or is_steady(passage, moves[settled], steady_end))
     and (end == eased or eases_out(passage, moves[eased], steady_end))
 }
 
-spec fn lead_in_moves(passage: Passage) -> Int {
-  if passage.lead_in_phases() == 0 { return 0 }
-  if passage.settling_phases() == 0 or passage.settling_phases() == passage.closing_phases {
-    1
-  } else {
-    2
-  }
-}
-
-// Whether the moves from `first` take her onto the figure, in the lead-in's time. They make the
-// figure's turns, give or take an offset that's made up the short way round.
-spec fn reaches_figure(passage: Passage, moves: [Move], first: Int) -> Bool {
-  (phases, last) = (passage.lead_in_phases(), first + lead_in_moves(passage) - 1)
-  if not (0 <= first <= last < moves.size) { return false }
-
-  (turns, counts) = (passage.pattern.sweep(phases), passage.counts_until(phases))
-  identical(moves[last].to, passage.pose_after(phases))
-    and if last == first {
-      takes(passage, moves[last], phases, counts) and moves[last].sweep.is_near(turns)
-    } else {
-      takes(passage, moves[last], phases, counts - moves[first].counts)
-        and sweep.is_sum_near(moves[first].sweep, moves[last].sweep, turns)
-    }
-}
-
 // Whether a move that ends after `phases` takes `counts`, or else is timed to meet an end count.
-spec fn takes(passage: Passage, move: Move, phases: Int, counts: F64) -> Bool {
+pub spec fn takes(passage: Passage, move: Move, phases: Int, counts: F64) -> Bool {
   if passage.end_count is none { return identical(move.counts, counts) }
   identical(move.counts, passage.timed(move.start, phases, counts))
 }
@@ -167,7 +143,9 @@ spec fn follows(part: Part, passage: Passage) -> Bool {
 }
 
 // Proofs allow for the worst that floats could round.
-spec fn is_on(time: F64, count: Positive, error: F64) -> Bool { (time - F64(count)).abs() <= error }
+pub spec fn is_on(time: F64, count: Positive, error: F64) -> Bool {
+  (time - F64(count)).abs() <= error
+}
 
 pub fn Performance.moves_of(self, section: Section) -> [Move] {
   @timeline.moves[section.first_move..section.end_move]
@@ -318,7 +296,7 @@ fn Performance.play(edit self, passage: Passage) {
     is_on(@timeline.counts(), count, 1e-11)
   }
 
-  if passage.lead_in_phases() > 0 { join(edit @timeline, passage) }
+  if passage.lead_in_phases() > 0 { lead_in.play(edit @timeline, passage) }
 
   steady_end = passage.phases() - passage.easing_phases()
   if passage.lead_in_phases() < steady_end {
@@ -351,7 +329,7 @@ fn Performance.play(edit self, passage: Passage) {
 }
 
 // A move that's timed to leave just `rest` before a count does so, but for rounding.
-proof fn lands_on(count: Positive, start: F64, rest: F64) {
+pub proof fn lands_on(count: Positive, start: F64, rest: F64) {
   spec counts = F64(count) - rest - start
   claim if start >= 0.0 and rest >= 0.0 and counts > 0.0 {
     is_on(start + counts * 1.0 + rest * 1.0, count, 1e-11)
@@ -364,77 +342,6 @@ proof fn lands_on(count: Positive, start: F64, rest: F64) {
 
 proof fn winds_down_on(count: Positive, start: F64) {
   claim if count > 2 and is_on(start, count - 2, 1e-11) { is_on(start + 2.0, count, 1e-9) }
-}
-
-// A flow leaves a small gap. So the pattern's first move starts from where the last pattern really
-// ended, and closes the gap smoothly, on top of the pattern's own turns. After an ease she settles
-// too, and a move ends with each.
-fn join(edit timeline: Timeline, passage: Passage) {
-  proved require passage.lead_in_phases() > 0
-
-  spec first = (old timeline).moves.size
-  claim timeline.moves.size == first + lead_in_moves(passage)
-  claim every i in 0..first { identical(timeline.moves[i], (old timeline).moves[i]) }
-  claim reaches_figure(passage, timeline.moves, first)
-
-  spec steady = passage.phases() - passage.lead_in_phases()
-  claim if 0 <= steady < passage.lead_in_phases() and passage.end_count is some(count) {
-    if steady == 0 {
-      is_on(timeline.counts(), count, 1e-11)
-    } else {
-      is_on(timeline.counts() + passage.pattern.counts_for(steady) * 1.0, count, 1e-11)
-    }
-  }
-
-  (pattern, speed) = (passage.pattern, passage.joining_speed)
-  (from, end) = (timeline.pose(), passage.pose_after(passage.lead_in_phases()))
-  var counts_left = passage.counts_until(passage.lead_in_phases())
-  var sweep_left = passage.sweep_from(from, passage.lead_in_phases())
-  if passage.closing_phases < passage.settling_phases() {
-    (reached, counts) = ease.partway(speed, pattern.counts_for(passage.closing_phases))
-    (closed, angles) =
-      (passage.pose_after(passage.closing_phases), passage.sweep_from(from, passage.closing_phases))
-    proof {
-      sweep.ignores_speed(from, angles, closed, reached)
-      sweep.splits(from, sweep_left, end, angles, closed.at(reached))
-    }
-
-    timeline.move_to(closed.at(reached), angles, counts)
-    counts_left -= counts
-    sweep_left = sweep_left.minus(angles)
-  } else if 0 < passage.settling_phases() < passage.closing_phases {
-    offset = FadingOffset {
-      from,
-      joined: passage.joined(),
-      angles: passage.offset_from(from),
-      counts: counts_left,
-    }
-
-    counts = passage.counts_until(passage.settling_phases())
-    (due, whole) = (
-      passage.pose_after(passage.settling_phases()),
-      passage.sweep_from(from, passage.settling_phases()),
-    )
-    (settled, offset_left) = offset.after(due, counts)
-    angles = whole.minus(offset_left)
-    proof {
-      sweep.splits(from, whole, due, offset_left, settled)
-      sweep.splits(from, sweep_left, end, angles, settled)
-    }
-
-    timeline.move_to(settled, angles, counts)
-    counts_left -= counts
-    sweep_left = sweep_left.minus(angles)
-  }
-
-  proof {
-    if 0 <= steady < passage.lead_in_phases() and passage.end_count is some(count) {
-      lands_on(count, timeline.counts(), pattern.counts_for(steady))
-    }
-  }
-
-  counts_left = passage.timed(timeline.counts(), passage.lead_in_phases(), counts_left)
-  timeline.move_to(end, sweep_left, counts_left)
 }
 
 fn Performance.stall(edit self, closest: Gap, to: Pose) {
