@@ -3,7 +3,6 @@ import ./body { Pose }
 import ./ease { Ease, Speed }
 import ./gaps { gap_at }
 import ./pattern { Pattern, Phase, phases_per_repeat, phases_until }
-import ./ranges { Positive }
 import ./routine { Routine, Smoothness }
 import ./search { Match, Search }
 import ./sweep { Sweep }
@@ -20,22 +19,22 @@ pub data Passage {
   entry: Phase,
   joining_speed: Speed = 100,
   closing_phases: Phase = 0,       // how long she takes to close the gap, if she flows in
-  added_repeats: Size = 0,         // to make room for an ease, or to fill a length
-  run_on_phases: Phase = 0,        // how long it goes on after its repeats, to its exit or end
+  added_repeats: Size = 0,         // to make room for an ease
+  run_on_phases: Phase = 0,        // after its repeats, to reach its exit
+  fill_phases: Size = 0,           // after its repeats, to fill the routine's length
   transition: Transition? = none,  // none for the last pattern
   smooth_exits: List<Phase> = [],  // every moment that was found at which it could flow on
-  end_count: Positive? = none,     // for the last pattern, if the routine has a length
 }
 
 pub fn Passage.phases(self) -> Int {
   spec repeats = @pattern.repeats + @added_repeats
-  claim repeats * phases_per_repeat <= result < (repeats + 1) * phases_per_repeat
+  claim repeats * phases_per_repeat <= result - @fill_phases < (repeats + 1) * phases_per_repeat
 
-  (@pattern.repeats + @added_repeats) * phases_per_repeat + @run_on_phases
+  (@pattern.repeats + @added_repeats) * phases_per_repeat + @run_on_phases + @fill_phases
 }
 
 pub fn Passage.exit(self) -> Phase {
-  claim result == (@entry + @run_on_phases) % phases_per_repeat
+  claim result == (@entry + @run_on_phases + @fill_phases) % phases_per_repeat
 
   (@entry + @phases()) % phases_per_repeat
 }
@@ -108,50 +107,6 @@ pub fn Passage.counts_until(self, phases: Int) -> F64 {
 
 pub spec fn Passage.has_room(self) -> Bool { @lead_in_phases() + @easing_phases() <= @phases() }
 
-// The last pattern can't end before she has played its own repeats, closed any gap and settled.
-fn Passage.fewest_phases(self) -> Int {
-  max(@pattern.repeats * phases_per_repeat, @lead_in_phases())
-}
-
-// The first whole count on which it can end, if it begins on `start`. Less than a phase is put down
-// to rounding, so that an exact fit still fits.
-pub fn Passage.earliest_end(self, start: F64) -> Int {
-  too_soon = start + @counts_until(@fewest_phases() - 1)
-  (too_soon.floor().to_int() else panic("a count is finite")) + 1
-}
-
-// The last pattern, played from `start` up to `end_count`, which mustn't be too early for it.
-pub fn Passage.played_until(self, start: F64, end_count: Positive) -> Passage {
-  claim result == Passage {
-    ..self,
-    added_repeats: result.added_repeats,
-    run_on_phases: result.run_on_phases,
-    end_count,
-  }
-
-  claim result.phases() >= max(@pattern.repeats * phases_per_repeat, result.lead_in_phases())
-
-  written = F64(end_count) - start + ease.gain(@joining_speed)
-  nearest = (written / @pattern.counts_for(1)).round().to_int() else panic("a count is finite")
-  phases = max(nearest, @fewest_phases())
-  Passage {
-    ..self,
-    added_repeats: phases / phases_per_repeat - @pattern.repeats,
-    run_on_phases: phases % phases_per_repeat,
-    end_count,
-  }
-}
-
-// The time for a move from `start` to the end of its first `phases`, which is `counts` as written.
-// An end count can fall between two phases, and the longer of the lead-in and the steady part makes
-// up the difference. The other may be so brief that even that would jolt a string.
-pub fn Passage.timed(self, start: F64, phases: Int, counts: F64) -> F64 {
-  end_count = @end_count else return counts
-  longer_part_end = if 2 * @lead_in_phases() > @phases() { @lead_in_phases() } else { @phases() }
-  if phases != longer_part_end { return counts }
-  F64(end_count) - @pattern.counts_for(@phases() - phases) - start
-}
-
 // Repeats are added only for an ease, and with one fewer there'd be no room.
 spec fn Passage.adds_no_spare_repeat(self) -> Bool {
   @added_repeats == 0
@@ -215,7 +170,7 @@ pub fn arrange(routine: Routine) -> List<Passage> {
 
   claim if result.last() is some(last) { last.transition is none and last.run_on_phases == 0 }
   claim every passage in result { passage.has_room() and passage.adds_no_spare_repeat() }
-  claim every passage in result { passage.end_count is none }
+  claim every passage in result { passage.fill_phases == 0 }
 
   // She never goes faster or slower than she allowed, and what one ramp gains, the other loses.
   claim every i in 1..result.size {
@@ -272,7 +227,7 @@ fn Passage.closing_phases_after(self, previous: Passage) -> Phase {
 fn plan_exit(routine: Routine, pattern: Pattern, entry: Phase, next: Pattern) -> Passage {
   claim result.pattern == pattern and result.entry == entry
   claim result.joining_speed == 100 and result.closing_phases == 0 and result.added_repeats == 0
-  claim result.end_count is none
+  claim result.fill_phases == 0
   claim exits_as_allowed(routine, result, next)
   claim if result.transition is some(:flow(found)) {
     result.smooth_exits.has(found.exit)

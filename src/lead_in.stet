@@ -6,8 +6,7 @@
 import ./arrangement { Passage }
 import ./body { Pose }
 import ./ease
-import ./motion { FadingOffset, Move, Timeline }
-import ./performance { is_on, lands_on, takes }
+import ./motion { FadingOffset, Move, Timeline, extends }
 import ./sweep { Sweep }
 
 pub spec fn move_count(passage: Passage) -> Int {
@@ -16,59 +15,48 @@ pub spec fn move_count(passage: Passage) -> Int {
   if settling == 0 or settling == passage.closing_phases { 1 } else { 2 }
 }
 
-// Whether the moves from `first` take her onto the figure, in the lead-in's time. They make the
-// figure's turns, give or take an offset that's made up the short way round.
+// Whether the moves from `first` take her onto the figure. They make the figure's turns, give or
+// take an offset that's made up the short way round.
 pub spec fn reaches_figure(passage: Passage, moves: [Move], first: Int) -> Bool {
   (phases, last) = (passage.lead_in_phases(), first + move_count(passage) - 1)
   if not (0 <= first <= last < moves.size) { return false }
 
-  (turns, counts) = (passage.pattern.sweep(phases), passage.counts_until(phases))
+  turns = passage.pattern.sweep(phases)
   identical(moves[last].to, passage.pose_after(phases))
     and if last == first {
-      takes(passage, moves[last], phases, counts) and moves[last].sweep.is_near(turns)
+      moves[last].sweep.is_near(turns)
     } else {
-      takes(passage, moves[last], phases, counts - moves[first].counts)
-        and sweep.is_sum_near(moves[first].sweep, moves[last].sweep, turns)
+      sweep.is_sum_near(moves[first].sweep, moves[last].sweep, turns)
     }
 }
 
+// Whether those moves, if there are any, take the lead-in's time between them.
+pub spec fn is_on_time(passage: Passage, moves: [Move], first: Int) -> Bool {
+  last = first + move_count(passage) - 1
+  if last < first { return true }
+  if not (0 <= first and last < moves.size) { return false }
+
+  counts = passage.counts_until(passage.lead_in_phases())
+  identical(moves[last].counts, if last == first { counts } else { counts - moves[first].counts })
+}
+
 pub fn play(edit timeline: Timeline, passage: Passage) {
-  proved require passage.lead_in_phases() > 0
-
   spec first = (old timeline).moves.size
-  claim timeline.moves.size == first + move_count(passage)
-  claim every i in 0..first { identical(timeline.moves[i], (old timeline).moves[i]) }
-  claim reaches_figure(passage, timeline.moves, first)
+  claim extends(timeline, old timeline) and timeline.moves.size == first + move_count(passage)
+  claim passage.lead_in_phases() == 0 or reaches_figure(passage, timeline.moves, first)
+  claim is_on_time(passage, timeline.moves, first)
 
-  spec steady = passage.phases() - passage.lead_in_phases()
-  claim if 0 <= steady < passage.lead_in_phases() and passage.end_count is some(count) {
-    if steady == 0 {
-      is_on(timeline.counts(), count, 1e-11)
-    } else {
-      is_on(timeline.counts() + passage.pattern.counts_for(steady) * 1.0, count, 1e-11)
-    }
-  }
+  if passage.lead_in_phases() == 0 { return }
 
   from = timeline.pose()
-  var rest = on_figure_after(passage, from, passage.lead_in_phases())
+  whole = on_figure_after(passage, from, passage.lead_in_phases())
   if first_of_two(passage, from) is some(step) {
-    proof sweep.splits(from, rest.sweep, rest.to, step.sweep, step.to)
+    proof sweep.splits(from, whole.sweep, whole.to, step.sweep, step.to)
     timeline.move_to(step.to, step.sweep, step.counts)
-    rest = Step {
-      to: rest.to,
-      sweep: rest.sweep.minus(step.sweep),
-      counts: rest.counts - step.counts,
-    }
+    timeline.move_to(whole.to, whole.sweep.minus(step.sweep), whole.counts - step.counts)
+  } else {
+    timeline.move_to(whole.to, whole.sweep, whole.counts)
   }
-
-  proof {
-    if 0 <= steady < passage.lead_in_phases() and passage.end_count is some(count) {
-      lands_on(count, timeline.counts(), passage.pattern.counts_for(steady))
-    }
-  }
-
-  counts = passage.timed(timeline.counts(), passage.lead_in_phases(), rest.counts)
-  timeline.move_to(rest.to, rest.sweep, counts)
 }
 
 // A move that's still to be made.

@@ -2,6 +2,9 @@
 import ./body { Joint, Limb, Pose, Side, Spin, Swing, full_turn, to_turns }
 import ./sweep { LimbSweep, Sweep, Tie }
 
+// She takes this long to get going from rest, or to come back to it.
+pub const wind_counts = 2
+
 // Each joint turns through its sweep, along the cubic that has the right rate at both ends. In the
 // middle of a pattern, that cubic is a straight line. `start` and `counts` are its time and length.
 pub data Move { from: Pose, to: Pose, sweep: Sweep, start: F64, counts: F64 }
@@ -92,6 +95,12 @@ pub spec fn counts_after(moves: [Move], done: Int) -> F64 {
   if 0 < done <= moves.size { moves[done - 1].time_at(1.0) } else { 0.0 }
 }
 
+// Whether `after` begins with all the moves of `before`.
+pub spec fn extends(after: Timeline, before: Timeline) -> Bool {
+  before.moves.size <= after.moves.size
+    and every i in 0..before.moves.size { identical(after.moves[i], before.moves[i]) }
+}
+
 pub fn Timeline.new() -> Timeline { Timeline {} }
 
 // The pose that it has reached. It begins at rest.
@@ -110,6 +119,14 @@ pub fn Timeline.move_to(edit self, pose: Pose, angles: Sweep, counts: F64) {
   proved require angles.connects(@pose(), pose)
 
   @moves.push(Move { from: @pose(), to: pose, sweep: angles, start: @counts(), counts })
+}
+
+// Makes the last move take more or less time, between the same two poses.
+pub fn Timeline.end_last_move_on(edit self, count: F64) {
+  require @moves.last() is some(move) and count - move.start > 0.0
+
+  edit last = @moves[@moves.size - 1]
+  last.counts = count - last.start
 }
 
 // For a wind or a stall, where no pattern says how many turns to make.

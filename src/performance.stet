@@ -1,17 +1,15 @@
 // Turns an arranged routine into movement, from rest to rest, so that it can loop.
 import ./arrangement { Passage, arrange }
 import ./body { Joint, Limb, Pose, Side, full_turn }
-import ./ease
 import ./gaps { Gap }
-import ./lead_in
-import ./motion { Move, Timeline, counts_after }
-import ./ranges { Positive }
-import ./routine { Length, Mistake, Routine }
+import ./length { fill, is_on, play_until, plays_until, winds_down_on }
+import ./motion { Move, Timeline, counts_after, wind_counts }
+import ./playing
+import ./routine { Length, Routine }
 import ./search { Match }
 import ./slack { Span }
 import ./sweep { Sweep }
 
-const wind_counts = 2     // to get going from rest, or to come back to it
 const ramp_counts = 1.5   // to brake into a stall, or to launch out of one
 const stall_counts = 4.0  // give or take half a count, so that it ends on a whole count
 
@@ -57,58 +55,26 @@ pub type Performance {
 
   // She does what each section says.
   claim every section in @sections {
-    carries_out(section.part, @timeline.moves, section.first_move, section.end_move)
+    carries_out(@routine, section.part, @timeline.moves, section.first_move, section.end_move)
   }
 
 // Whether the moves from `first` up to `end` are what `part` calls for.
-spec fn carries_out(part: Part, moves: [Move], first: Int, end: Int) -> Bool {
+spec fn carries_out(routine: Routine, part: Part, moves: [Move], first: Int, end: Int) -> Bool {
   if not (0 <= first <= end <= moves.size) { return false }
 
   match part {
     :wind_up => end == first + 1
-    :play(passage) => plays(passage, moves, first, end)
+    :play(passage) => if passage.transition is none and routine.length is some(length) {
+      plays_until(passage, length.counts - 2, moves, first, end)
+    } else {
+      playing.plays(passage, moves, first, end)
+    }
     :flow(_) => end == first
     :stall(_) => end == first + 3 and is_full_stop(moves[first + 1]) and any has_eased: Bool {
       identical(moves[first + 1].counts, hold_counts(moves[first].start, has_eased))
     }
     :wind_down => end == first + 1 and identical(moves[first].to, Pose {})
   }
-}
-
-// Whether the moves are a passage's lead-in, its steady part and its ease, for those that it has.
-spec fn plays(passage: Passage, moves: [Move], first: Int, end: Int) -> Bool {
-  settled = first + lead_in.move_count(passage)
-  steady_end = passage.phases() - passage.easing_phases()
-  eased = if passage.lead_in_phases() < steady_end { settled + 1 } else { settled }
-  0 <= first
-    and end == (if passage.leaving_speed() == 100 { eased } else { eased + 1 })
-    and end <= moves.size
-    and (settled == first or lead_in.reaches_figure(passage, moves, first))
-    and (eased == settled or is_steady(passage, moves[settled], steady_end))
-    and (end == eased or eases_out(passage, moves[eased], steady_end))
-}
-
-// Whether a move that ends after `phases` takes `counts`, or else is timed to meet an end count.
-pub spec fn takes(passage: Passage, move: Move, phases: Int, counts: F64) -> Bool {
-  if passage.end_count is none { return identical(move.counts, counts) }
-  identical(move.counts, passage.timed(move.start, phases, counts))
-}
-
-// Whether a move plays the phases from the lead-in to `last`, in the time that they take.
-spec fn is_steady(passage: Passage, move: Move, last: Int) -> Bool {
-  identical(move.from, passage.pose_after(passage.lead_in_phases()))
-    and identical(move.to, passage.pose_after(last))
-    and move.sweep == passage.pattern.sweep(last - passage.lead_in_phases())
-    and takes(passage, move, last, passage.pattern.counts_for(last - passage.lead_in_phases()))
-}
-
-// Whether a move goes from the written speed after `done` phases to the leaving speed at the exit.
-spec fn eases_out(passage: Passage, move: Move, done: Int) -> Bool {
-  (pattern, speed) = (passage.pattern, passage.leaving_speed())
-  identical(move.from, passage.pose_after(done))
-    and identical(move.to, pattern.pose(passage.exit()).at(ease.share(speed)))
-    and move.sweep == pattern.sweep(passage.phases() - done)
-    and identical(move.counts, pattern.counts_for(passage.easing_phases()) - ease.gain(speed))
 }
 
 spec fn is_full_stop(hold: Move) -> Bool {
@@ -125,12 +91,7 @@ spec fn hangs_still(limb: Limb) -> Bool {
 // Whether `played` is what was arranged. A length changes only how long the last pattern goes on.
 spec fn is_as_arranged(routine: Routine, played: Passage, arranged: Passage) -> Bool {
   if routine.length is none or arranged.transition is not none { return played == arranged }
-  played == Passage {
-    ..arranged,
-    added_repeats: played.added_repeats,
-    run_on_phases: played.run_on_phases,
-    end_count: played.end_count,
-  }
+  played == Passage { ..arranged, added_repeats: 0, fill_phases: played.fill_phases }
 }
 
 // Whether `part` is the flow or the stall that was arranged to follow a passage.
@@ -140,11 +101,6 @@ spec fn follows(part: Part, passage: Passage) -> Bool {
     some(:flow(found)) => part is :flow(taken) and taken == found
     some(:stall(closest)) => part is :stall(gap) and gap == closest
   }
-}
-
-// Proofs allow for the worst that floats could round.
-pub spec fn is_on(time: F64, count: Positive, error: F64) -> Bool {
-  (time - F64(count)).abs() <= error
 }
 
 pub fn Performance.moves_of(self, section: Section) -> [Move] {
@@ -210,7 +166,7 @@ pub fn perform(routine: Routine) -> Performance {
     }
 
     if passage.transition is none and routine.length is some(length) {
-      performance.play(fill(length, passage, performance.timeline.counts()))
+      performance.play_to_length(fill(length, passage, performance.timeline.counts()), length)
     } else {
       performance.play(passage)
     }
@@ -222,19 +178,6 @@ pub fn perform(routine: Routine) -> Performance {
 
   performance.wind(:wind_down, Pose {})
   performance
-}
-
-// The last pattern, which begins on `start`, goes on until it's time to wind down.
-fn fill(length: Length, last: Passage, start: F64) -> Passage {
-  shortest = last.earliest_end(start) + wind_counts
-  if length.counts < shortest {
-    fail Mistake {
-      line_number: length.line_number,
-      message: "the length is too short: these patterns need at least {shortest} counts",
-    }
-  }
-
-  last.played_until(start, length.counts - wind_counts)
 }
 
 // How many of the moves belong to a section.
@@ -253,7 +196,7 @@ spec fn adds_section(before: Performance, part: Part, after: Performance) -> Boo
 
 // Gives a name to the moves that were made since the last section.
 fn Performance.end_section(edit self, take part: Part) {
-  proved require carries_out(part, @timeline.moves, @named_moves(), @timeline.moves.size)
+  proved require carries_out(@routine, part, @timeline.moves, @named_moves(), @timeline.moves.size)
 
   claim adds_section(old self, old part, self) and identical(@timeline, old @timeline)
 
@@ -290,58 +233,24 @@ fn Performance.wind(edit self, take part: Part, to: Pose) {
 fn Performance.play(edit self, passage: Passage) {
   proved require @named_moves() == @timeline.moves.size and passage.has_room()
   proved require passage.lead_in_phases() > 0 or identical(@timeline.pose(), passage.pose_after(0))
+  proved require passage.transition is not none or @routine.length is none
 
   claim adds_section(old self, :play(passage), self)
-  claim if passage.transition is none and passage.end_count is some(count) {
-    is_on(@timeline.counts(), count, 1e-11)
-  }
 
-  if passage.lead_in_phases() > 0 { lead_in.play(edit @timeline, passage) }
-
-  steady_end = passage.phases() - passage.easing_phases()
-  if passage.lead_in_phases() < steady_end {
-    written = passage.pattern.counts_for(steady_end - passage.lead_in_phases())
-    if passage.end_count is some(count) {
-      proof lands_on(count, @timeline.counts(), passage.pattern.counts_for(0))
-    }
-
-    counts = passage.timed(@timeline.counts(), steady_end, written)
-    angles = passage.sweep(passage.lead_in_phases(), steady_end)
-    @timeline.move_to(passage.pose_after(steady_end), angles, counts)
-  }
-
-  // Between two poses of the figure whose rates differ, a move's cubic is an even ramp.
-  speed = passage.leaving_speed()
-  if speed != 100 {
-    exit = passage.pattern.pose(passage.exit()).at(ease.share(speed))
-    counts = passage.pattern.counts_for(passage.easing_phases()) - ease.gain(speed)
-    angles = passage.sweep(steady_end, passage.phases())
-    proof sweep.ignores_speed(
-      @timeline.pose(),
-      angles,
-      passage.pose_after(passage.phases()),
-      ease.share(speed),
-    )
-    @timeline.move_to(exit, angles, counts)
-  }
-
+  playing.play(edit @timeline, passage)
   @end_section(:play(passage))
 }
 
-// A move that's timed to leave just `rest` before a count does so, but for rounding.
-pub proof fn lands_on(count: Positive, start: F64, rest: F64) {
-  spec counts = F64(count) - rest - start
-  claim if start >= 0.0 and rest >= 0.0 and counts > 0.0 {
-    is_on(start + counts * 1.0 + rest * 1.0, count, 1e-11)
-  }
+fn Performance.play_to_length(edit self, filled: Passage, length: Length) {
+  proved require @named_moves() == @timeline.moves.size and filled.has_room()
+  proved require filled.lead_in_phases() > 0 or identical(@timeline.pose(), filled.pose_after(0))
+  proved require filled.transition is none and @routine.length == length and length.counts > 2
 
-  claim if start >= 0.0 and rest == 0.0 and counts > 0.0 {
-    is_on(start + counts * 1.0, count, 1e-11)
-  }
-}
+  claim adds_section(old self, :play(filled), self)
+  claim is_on(@timeline.counts(), length.counts - 2, 1e-11)
 
-proof fn winds_down_on(count: Positive, start: F64) {
-  claim if count > 2 and is_on(start, count - 2, 1e-11) { is_on(start + 2.0, count, 1e-9) }
+  play_until(edit @timeline, filled, length.counts - wind_counts)
+  @end_section(:play(filled))
 }
 
 fn Performance.stall(edit self, closest: Gap, to: Pose) {
