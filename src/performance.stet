@@ -1,22 +1,14 @@
 // Turns an arranged routine into movement, from rest to rest, so that it can loop.
 import ./arrangement { Passage, arrange }
-import ./body { Joint, Limb, Pose, Side, full_turn }
+import ./body { Pose, Side }
 import ./gaps { Gap }
-import ./length { fill, is_on, play_until, plays_until, winds_down_on }
+import ./length { fill, is_on, play_until, winds_down_on }
 import ./motion { Move, Timeline, counts_after, wind_counts }
+import ./plan { Part, carries_out, follows, is_as_arranged }
 import ./playing
 import ./routine { Length, Routine }
-import ./search { Match }
 import ./slack { Span }
-import ./sweep { Sweep }
-
-const ramp_counts = 1.5   // to brake into a stall, or to launch out of one
-const stall_counts = 4.0  // give or take half a count, so that it ends on a whole count
-
-// A flow takes no time of its own, since the next pattern begins at once.
-pub type Part = wind_up | play(Passage) | flow(Match) | stall(closest: Gap) | wind_down
-
-pub fn Part.is_eased(self) -> Bool { self is :flow(found) and found.ease.is_needed() }
+import ./stall
 
 // A line of the count sheet. Its moves are those from `first_move` up to `end_move`.
 pub data Section {
@@ -57,51 +49,6 @@ pub type Performance {
   claim every section in @sections {
     carries_out(@routine, section.part, @timeline.moves, section.first_move, section.end_move)
   }
-
-// Whether the moves from `first` up to `end` are what `part` calls for.
-spec fn carries_out(routine: Routine, part: Part, moves: [Move], first: Int, end: Int) -> Bool {
-  if not (0 <= first <= end <= moves.size) { return false }
-
-  match part {
-    :wind_up => end == first + 1
-    :play(passage) => if passage.transition is none and routine.length is some(length) {
-      plays_until(passage, length.counts - 2, moves, first, end)
-    } else {
-      playing.plays(passage, moves, first, end)
-    }
-    :flow(_) => end == first
-    :stall(_) => end == first + 3 and is_full_stop(moves[first + 1]) and any has_eased: Bool {
-      identical(moves[first + 1].counts, hold_counts(moves[first].start, has_eased))
-    }
-    :wind_down => end == first + 1 and identical(moves[first].to, Pose {})
-  }
-}
-
-spec fn is_full_stop(hold: Move) -> Bool {
-  identical(hold.from, hold.to)
-    and hold.sweep == Sweep {}
-    and hangs_still(hold.to.left)
-    and hangs_still(hold.to.right)
-}
-
-spec fn hangs_still(limb: Limb) -> Bool {
-  limb.arm.rate == 0.0 and limb.string.rate == 0.0 and limb.string.angle == 0
-}
-
-// Whether `played` is what was arranged. A length changes only how long the last pattern goes on.
-spec fn is_as_arranged(routine: Routine, played: Passage, arranged: Passage) -> Bool {
-  if routine.length is none or arranged.transition is not none { return played == arranged }
-  played == Passage { ..arranged, added_repeats: 0, fill_phases: played.fill_phases }
-}
-
-// Whether `part` is the flow or the stall that was arranged to follow a passage.
-spec fn follows(part: Part, passage: Passage) -> Bool {
-  match passage.transition {
-    none => part is :wind_down
-    some(:flow(found)) => part is :flow(taken) and taken == found
-    some(:stall(closest)) => part is :stall(gap) and gap == closest
-  }
-}
 
 pub fn Performance.moves_of(self, section: Section) -> [Move] {
   @timeline.moves[section.first_move..section.end_move]
@@ -258,33 +205,6 @@ fn Performance.stall(edit self, closest: Gap, to: Pose) {
 
   claim adds_section(old self, :stall(closest), self) and identical(@timeline.pose(), to)
 
-  from = @timeline.pose()
-  still = Pose { left: still_limb(from.left, to.left), right: still_limb(from.right, to.right) }
-  hold = hold_counts(@timeline.counts(), @sections.any(section => section.part.is_eased()))
-
-  @timeline.coast_to(still, ramp_counts, :longer)
-  @timeline.move_to(still, Sweep {}, hold)
-  @timeline.coast_to(to, ramp_counts, :longer)
+  stall.play(edit @timeline, to, @sections.any(section => section.part.is_eased()))
   @end_section(:stall(closest))
-}
-
-// How long to hold still, so that a stall that begins at `start` ends on a whole count.
-fn hold_counts(start: F64, has_eased: Bool) -> F64 {
-  // The stop is long enough to see. Far past a billion counts, a float is too coarse to say so.
-  claim if 0.0 <= start <= 1e9 { 0.499 <= result <= 1.501 }
-
-  // An ease's ramps can add up to a hair under a half count, which mustn't move the stall's end.
-  hair = if has_eased { 1e-6 } else { 0.0 }
-  (start + stall_counts + hair).round() - start - 2.0 * ramp_counts
-}
-
-// A light can only be held still if it hangs straight down. The arm stops halfway between where it
-// would coast to, and where it would best start from.
-fn still_limb(from: Limb, to: Limb) -> Limb {
-  claim hangs_still(result)
-
-  braking = sweep.coasted(from.arm, Joint {}, ramp_counts)
-  coasted = braking + sweep.coasted(Joint {}, to.arm, ramp_counts)
-  extra = sweep.way_round(from.arm, to.arm, coasted, :longer) - coasted
-  Limb { arm: Joint { angle: (from.arm.angle + braking + extra / 2).floor_mod(full_turn) } }
 }

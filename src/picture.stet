@@ -3,7 +3,8 @@ import markup
 import ./cards
 import ./drawing { Block, label }
 import ./lettering
-import ./performance { Part, Performance }
+import ./performance { Performance }
+import ./plan { Part }
 import ./sheet
 import ./stage
 

@@ -6,7 +6,8 @@ import ./body { Angle, full_turn }
 import ./ease { Ease }
 import ./gaps { Gap }
 import ./pattern { Pattern, phases_per_repeat }
-import ./performance { Part, Performance, Section }
+import ./performance { Performance, Section }
+import ./plan { Part }
 import ./routine { Routine }
 import ./slack { Span }
 
