@@ -18,6 +18,7 @@ pub data Passage {
   pattern: Pattern,
   entry: Phase,
   joining_speed: Speed = 100,
+  is_after_ease: Bool = false,     // whether any flow before it was eased
   closing_phases: Phase = 0,       // how long she takes to close the gap, if she flows in
   added_repeats: Size = 0,         // to make room for an ease
   run_on_phases: Phase = 0,        // after its repeats, to reach its exit
@@ -178,6 +179,12 @@ pub fn arrange(routine: Routine) -> List<Passage> {
       and result[i - 1].leaving_speed() + result[i].joining_speed == 200
   }
 
+  // Once she has eased, every later pattern is after an ease.
+  claim every i, passage in result {
+    passage.is_after_ease
+      == (passage.joining_speed != 100 or (i > 0 and result[i - 1].is_after_ease))
+  }
+
   var passages = List<Passage>()
   for index, pattern in routine.patterns {
     invariant every i in 0..passages.size {
@@ -199,6 +206,8 @@ pub fn arrange(routine: Routine) -> List<Passage> {
       passage.closing_phases = passage.closing_phases_after(previous)
     }
 
+    passage.is_after_ease = passage.joining_speed != 100 or passages.last()?.is_after_ease == true
+
     missing = passage.lead_in_phases() + passage.easing_phases() - passage.phases()
     if missing > 0 { passage.added_repeats = missing.ceil_div(phases_per_repeat) }
     passages.push(passage)
@@ -217,9 +226,9 @@ fn Passage.closing_phases_after(self, previous: Passage) -> Phase {
   counts = 1.0 / 3.0 / max(old_rate, new_rate)
   if @joining_speed != 100 and (counts - 1.0).abs() < shortest_move { return @settling_phases() }
 
-  // A float can be a hair over a whole number of phases, which mustn't spoil an exact fit.
-  hair = if @leaving_speed() == 100 { 0.0 } else { 1e-6 }
-  phases = ease.covered(@joining_speed, counts) / @pattern.counts_for(1) - hair
+  // If she eases out too, a phase too many could spoil an exact fit, and add a repeat.
+  margin = ease.rounding_margin(@leaving_speed() != 100)
+  phases = ease.covered(@joining_speed, counts) / @pattern.counts_for(1) - margin
   phases.ceil().to_int(1, phases_per_repeat - 1)
     else panic("a third of a turn is less than a repeat")
 }

@@ -102,6 +102,13 @@ test "after a plain flow, she needs room to close the gap before she eases" {
   expect repeats_added(spin(5, 9) + spin(145, 99))[0] == 0
 }
 
+// In floats, a third of this repeat is a hair over 1,200,000 phases.
+test "the time to close a gap is rounded with a margin only if she eases out" {
+  sevens = "ease = 75\nvelocity limit = 1\n" + spin(1, 7) + spin(1, 7)
+  expect arranged(sevens)[1].closing_phases == 1_200_001
+  expect arranged(sevens + spin(3, 14))[1].closing_phases == 1_200_000
+}
+
 test "a pattern's ease is for the change out of it, and not the one into it" {
   passages = arranged("""
     A: arm 1 cw, string 1 cw, ease 20

@@ -61,3 +61,13 @@ pub fn partway(speed: Speed, written: F64) -> (F64, F64) {
   reached = (share(speed).powi(2) - 4.0 * gain(speed) * written).sqrt()
   (reached, written / ((share(speed) + reached) / 2.0))
 }
+
+// A float that should be just on a boundary can miss it by a hair, and then round the wrong way.
+// That would break two rules about eases: that one costs no time, and that an exact fit is enough.
+// So where one of those is at stake, a number is moved by this margin before it's rounded.
+//
+// Floats miss by a hair elsewhere too, but there either answer keeps every rule. A margin would
+// only change routines that are already right, by as much as a whole count in a stall.
+pub fn rounding_margin(is_at_stake: Bool) -> F64 {
+  if is_at_stake { 1e-6 } else { 0.0 }
+}

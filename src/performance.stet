@@ -1,10 +1,9 @@
 // Turns an arranged routine into movement, from rest to rest, so that it can loop.
 import ./arrangement { Passage, arrange }
 import ./body { Pose, Side }
-import ./gaps { Gap }
 import ./length { fill, is_on, play_until, winds_down_on }
 import ./motion { Move, Timeline, counts_after, wind_counts }
-import ./plan { Part, carries_out, follows, is_as_arranged }
+import ./plan { Part, Stall, carries_out, follows, is_as_arranged }
 import ./playing
 import ./routine { Length, Routine }
 import ./slack { Span }
@@ -109,7 +108,10 @@ pub fn perform(routine: Routine) -> Performance {
     match arrival {
       none => performance.wind(:wind_up, first_pose)
       some(:flow(found)) => performance.end_section(:flow(found))
-      some(:stall(closest)) => performance.stall(closest, first_pose)
+      some(:stall(closest)) => {
+        stop = Stall { closest, is_after_ease: passages[index - 1].is_after_ease }
+        performance.stall(stop, first_pose)
+      }
     }
 
     if passage.transition is none and routine.length is some(length) {
@@ -200,11 +202,11 @@ fn Performance.play_to_length(edit self, filled: Passage, length: Length) {
   @end_section(:play(filled))
 }
 
-fn Performance.stall(edit self, closest: Gap, to: Pose) {
+fn Performance.stall(edit self, stop: Stall, to: Pose) {
   proved require @named_moves() == @timeline.moves.size
 
-  claim adds_section(old self, :stall(closest), self) and identical(@timeline.pose(), to)
+  claim adds_section(old self, :stall(stop), self) and identical(@timeline.pose(), to)
 
-  stall.play(edit @timeline, to, @sections.any(section => section.part.is_eased()))
-  @end_section(:stall(closest))
+  stall.play(edit @timeline, to, stop.is_after_ease)
+  @end_section(:stall(stop))
 }

@@ -314,3 +314,18 @@ test "a stall after an ease ends on the count that it would after a plain flow" 
     and stall.start.is_near(17.5, 1e-9)
     and stall.end.is_near(22.0, 1e-9)
 }
+
+// In floats, 2 + 3 + 14/5 + 7/10 is a hair under 8.5.
+test "with no ease before it, a stall's end is rounded with no margin" {
+  played = samples.perform("""
+    velocity limit = 1000
+    A: arm 0, string 1 cw, 1 count, 3 repeats
+    B: arm 0, string 5 cw, 7 counts, 2 repeats
+    C: arm 0, string 10 cw, 7 counts
+    Back: arm 0, string 1 ccw, 1 count, split
+    """)
+  stall = played.sections[6]
+  expect stall.part is :stall(_)
+    and stall.start.is_near(8.5, 1e-9)
+    and stall.end.is_near(12.0, 1e-9)
+}

@@ -10,7 +10,9 @@ import ./search { Match }
 import ./stall
 
 // A flow takes no time of its own, since the next pattern begins at once.
-pub type Part = wind_up | play(Passage) | flow(Match) | stall(closest: Gap) | wind_down
+pub type Part = wind_up | play(Passage) | flow(Match) | stall(Stall) | wind_down
+
+pub data Stall { closest: Gap, is_after_ease: Bool }
 
 pub fn Part.is_eased(self) -> Bool { self is :flow(found) and found.ease.is_needed() }
 
@@ -26,7 +28,7 @@ pub spec fn carries_out(routine: Routine, part: Part, moves: [Move], first: Int,
       playing.plays(passage, moves, first, end)
     }
     :flow(_) => end == first
-    :stall(_) => any has_eased: Bool { stall.stalls(has_eased, moves, first, end) }
+    :stall(stop) => stall.stalls(stop.is_after_ease, moves, first, end)
     :wind_down => end == first + 1 and identical(moves[first].to, Pose {})
   }
 }
@@ -42,6 +44,8 @@ pub spec fn follows(part: Part, passage: Passage) -> Bool {
   match passage.transition {
     none => part is :wind_down
     some(:flow(found)) => part is :flow(taken) and taken == found
-    some(:stall(closest)) => part is :stall(gap) and gap == closest
+    some(:stall(closest)) => part is :stall(stop)
+      and stop.closest == closest
+      and stop.is_after_ease == passage.is_after_ease
   }
 }

@@ -98,10 +98,10 @@ fn notes(played: Performance, section: Section) -> List<Text> {
       cue = "with the right hand at {clock_hour(arm.angle)} o'clock, off by {gap_text(found.gap)}"
       if found.ease.is_needed() { [cue, ease_text(found.ease, section.start)] } else { [cue] }
     }
-    :stall(closest) => {
+    :stall(stop) => {
       [_, hold, launch] = played.moves_of(section) else panic("a stall has three moves")
       [
-        "no smooth moment: the closest is off by {gap_text(closest)}",
+        "no smooth moment: the closest is off by {gap_text(stop.closest)}",
         "brake, hang still from count {count_text(hold.start)} to {count_text(launch.start)}, "
           + "and launch",
       ]

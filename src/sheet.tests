@@ -130,9 +130,9 @@ fn check_entry(played: Performance, index: Size, entry: Entry) {
         ])
       }
     }
-    :stall(closest) => {
+    :stall(stop) => {
       expect numbers_in(entry.notes[0])
-        == [F64(closest.position_mm) / 10.0, F64(closest.velocity_mm) / 10.0]
+        == [F64(stop.closest.position_mm) / 10.0, F64(stop.closest.velocity_mm) / 10.0]
       expect_counts(numbers_in(entry.notes[1]), [section.start + 1.5, section.end - 1.5])
     }
     :wind_up | :wind_down => {}
