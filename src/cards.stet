@@ -40,7 +40,7 @@ fn card(performer: Performer, passage: Passage) -> Html {
     exits(view, passage),
     glowing_petals(view, pattern),
     slack_marks(view, pattern),
-    label(14.0, 232.0, "name", lettering.fit(pattern.name, :name, name_width)),
+    lettering.bold(14.0, 232.0, :name, pattern.name, name_width),
     label(14.0, 251.0, "small", figure),
     label(14.0, 268.0, "small", sheet.turns_text(pattern)),
     label(14.0, 285.0, "small", sheet.repeat_text(pattern)),

@@ -3,16 +3,21 @@ import markup
 import printf
 import ./body { Performer, Point, Side, Swing }
 import ./pattern { Pattern, Phase, phases_per_repeat }
+import ./style
 
 pub const width = 960.0
 
 // Curves are drawn with this many straight pieces to each turn of the fastest joint.
 pub const steps_per_turn = 60
 
-pub const flow_color = "#5dffa8"
+pub const flow_color = style.value("text.flow", "fill")
+pub const stall_color = style.value("text.stall", "fill")
+pub const slack_color = style.value("text.slack", "fill")
+pub const body_color = style.value(".body", "fill")
+pub const arm_color = style.value(".arm", "stroke")
+
+// The style sheet has no rule in these colors.
 pub const ease_color = "#2c9c6b"
-pub const stall_color = "#ffc24b"
-pub const slack_color = "#ff6a4d"
 
 pub table light_color(side: Side) -> Str {
   :left  => "#27d3ff"
@@ -71,8 +76,8 @@ pub fn line_through(points: [Point]) -> Text {
 // Path data that a round line cap turns into dots.
 pub fn dots(points: [Point]) -> Text { points.map(point => "M{point.x},{point.y}h0").join("") }
 
-pub fn label(x: F64, y: F64, style: Str, words: Str) -> Html {
-  "<text x='{x}' y='{y}' class='{style}'>{printf.replace_control_chars(words)}</text>\n"
+pub fn label(x: F64, y: F64, classes: Str, words: Str) -> Html {
+  "<text x='{x}' y='{y}' class='{classes}'>{printf.replace_control_chars(words)}</text>\n"
 }
 
 pub fn panel(panel_width: F64, height: F64) -> Html {

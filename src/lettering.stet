@@ -1,14 +1,15 @@
 // Shortens titles and names to fit the picture. An SVG can't measure its own text, so this goes by
 // DejaVu Sans, which is wider than most fonts.
+import markup
 import printf
 import unicode
+import ./drawing
+import ./style
 
-// The bold styles, with the sizes in pixels that style.svg gives them.
-pub table Style | size: F64 {
-  title         | 28.0
-  caption       | 22.0
-  name          | 16.0
-}
+// Each is the class of that name in style.svg, which gives its size.
+pub type Bold = title | caption | name
+
+const sizes: List<F64> = Bold.all.map(kind => style.font_size(".{kind.name}"))
 
 // Widths are in hundredths of the font's size.
 const width_table: Str = embed "widths.txt"
@@ -38,10 +39,16 @@ fn width_of(grapheme: Str) -> Int {
   if unicode.display_width(grapheme) == 2 { max(own, 2 * column_width) } else { own }
 }
 
+// A bold line that's at most `pixels` wide. `tone` is a second class, which gives it another color.
+pub fn bold(x: F64, y: F64, kind: Bold, words: Str, pixels: F64, tone: Str = "") -> Html {
+  classes = "{kind.name} {tone}"
+  drawing.label(x, y, classes.trim_end(), fit(words, sizes[Int(kind)], pixels))
+}
+
 // The words as they'll be drawn, cut short with an ellipsis if they're wider than `pixels`.
-pub fn fit(words: Str, style: Style, pixels: F64) -> Text {
+fn fit(words: Str, size: F64, pixels: F64) -> Text {
   shown = printf.replace_control_chars(words)
-  room = pixels / style.size * 100.0
+  room = pixels / size * 100.0
   var width = 0, kept = ""
   for grapheme in unicode.graphemes(shown) {
     width += width_of(grapheme)

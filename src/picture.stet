@@ -7,8 +7,8 @@ import ./performance { Performance }
 import ./plan { Part }
 import ./sheet
 import ./stage
+import ./style
 
-const style: Html = embed "style.svg"
 const margin = 20.0
 const label_columns = 20
 const line_height = 19.0
@@ -24,7 +24,7 @@ pub fn draw(played: Performance) -> Text {
   document: Html = """
     <svg xmlns='http://www.w3.org/2000/svg' width='{width}' height='{y}' viewBox='0 0 {width} {y}'>
     <title>{played.routine.title}</title>
-    {style}<rect width='{width}' height='{y}' fill='#05060e'/>
+    {style.definitions}<rect width='{width}' height='{y}' fill='#05060e'/>
     {blocks}</svg>
 
     """
@@ -32,7 +32,7 @@ pub fn draw(played: Performance) -> Text {
 }
 
 fn heading(played: Performance) -> Block {
-  title = label(0.0, 26.0, "title", lettering.fit(played.routine.title, :title, drawing.width))
+  title = lettering.bold(0.0, 26.0, :title, played.routine.title, drawing.width)
   Block {
     markup: "{title}{label(0.0, 50.0, "note", sheet.settings(played.routine))}",
     height: 50.0,

@@ -22,6 +22,17 @@ const bar_left = 24.0
 const bar_top = 608.0
 const bar_width = drawing.width - 2.0 * bar_left
 
+// Where a mark lies across the bar, in pixels from its top. A flow's sticks out above and below the
+// track, and slack is marked underneath.
+table Lane | top: F64 | thickness: F64 {
+  track    | 0.0      | 8.0
+  across   | -4.0     | 16.0
+  below    | 11.0     | 4.0
+}
+
+// So that an instant shows.
+const narrowest_mark = 3.0
+
 pub fn draw(played: Performance) -> Block {
   performer = played.routine.performer
   counts = played.timeline.counts()
@@ -47,11 +58,11 @@ fn eases(played: Performance) -> List<(F64, F64)> {
 
 // What's shown behind the performer during one section.
 fn cue(view: View, clock: Loop, section: Section) -> Html {
-  name = lettering.fit(sheet.label(section.part), :caption, caption_width)
+  name = sheet.label(section.part)
   whole = [(section.start, section.end)]
   match section.part {
-    :wind_up | :wind_down => clock.during(whole, label(24.0, 42.0, "caption quiet", name))
-    :stall(_) => clock.during(whole, label(24.0, 42.0, "caption stall", name))
+    :wind_up | :wind_down => clock.during(whole, caption(name, "quiet"))
+    :stall(_) => clock.during(whole, caption(name, "stall"))
     :flow(_) => clock.during(
       [(section.start, section.start + flow_caption_counts)],
       label(24.0, 104.0, "flow", name),
@@ -59,7 +70,7 @@ fn cue(view: View, clock: Loop, section: Section) -> Html {
     :play(passage) => {
       pattern = passage.pattern
       var parts: List<Html> = [
-        label(24.0, 42.0, "caption", name),
+        caption(name),
         label(24.0, 64.0, "note", pattern.figure().text()),
         label(24.0, 82.0, "note", sheet.hands_text(pattern)),
       ]
@@ -73,28 +84,33 @@ fn cue(view: View, clock: Loop, section: Section) -> Html {
   }
 }
 
+fn caption(words: Str, tone: Str = "") -> Html {
+  lettering.bold(24.0, 42.0, :caption, words, caption_width, tone)
+}
+
 fn progress_bar(played: Performance, clock: Loop) -> Html {
   var marks = List<Html>()
   for section in played.sections {
-    marks.push(match section.part {
+    color = match section.part {
       :flow(_) => continue
-      :stall(_) => bar_mark(clock, section.start, section.end, 0.0, 8.0, drawing.stall_color)
-      :play(_) => bar_mark(clock, section.start, section.end, 0.0, 8.0, "#4a528a")
-      :wind_up | :wind_down => bar_mark(clock, section.start, section.end, 0.0, 8.0, "#252a4a")
-    })
+      :stall(_) => drawing.stall_color
+      :play(_) => drawing.arm_color
+      :wind_up | :wind_down => drawing.body_color
+    }
 
+    marks.push(bar_mark(clock, section.start, section.end, :track, color))
     for span in section.left_slack + section.right_slack {
-      marks.push(bar_mark(clock, span.from, span.to, 11.0, 4.0, drawing.slack_color))
+      marks.push(bar_mark(clock, span.from, span.to, :below, drawing.slack_color))
     }
   }
 
   // Eases and then flows come last, so that they're on top.
   for (from, to) in eases(played) {
-    marks.push(bar_mark(clock, from, to, 0.0, 8.0, drawing.ease_color))
+    marks.push(bar_mark(clock, from, to, :track, drawing.ease_color))
   }
 
   for flow in played.sections.filter(section => section.part is :flow(_)) {
-    marks.push(bar_mark(clock, flow.start, flow.end, -4.0, 16.0, drawing.flow_color))
+    marks.push(bar_mark(clock, flow.start, flow.end, :across, drawing.flow_color))
   }
 
   sweep = [Key { count: 0.0, value: 0.0 }, Key { count: clock.counts, value: bar_width }]
@@ -102,9 +118,8 @@ fn progress_bar(played: Performance, clock: Loop) -> Html {
   drawing.placed(bar_left, bar_top, Html.join(marks))
 }
 
-// A mark is at least 3 pixels wide, so that an instant shows.
-fn bar_mark(clock: Loop, from: F64, to: F64, top: F64, thickness: F64, color: Str) -> Html {
-  length = max((to - from) / clock.counts * bar_width, 3.0)
+fn bar_mark(clock: Loop, from: F64, to: F64, lane: Lane, color: Str) -> Html {
+  length = max((to - from) / clock.counts * bar_width, narrowest_mark)
   left = (from + to) / 2.0 / clock.counts * bar_width - length / 2.0
-  "<rect x='{left.round_to(1)}' y='{top}' width='{length.round_to(1)}' height='{thickness}' fill='{color}'/>\n"
+  "<rect x='{left.round_to(1)}' y='{lane.top}' width='{length.round_to(1)}' height='{lane.thickness}' fill='{color}'/>\n"
 }
