@@ -1,7 +1,6 @@
 // Decides where each pattern of a routine is joined and left.
 import ./body { Pose }
 import ./ease { Ease, Speed }
-import ./gaps { gap_at }
 import ./pattern { Pattern, Phase, phases_per_repeat, phases_until }
 import ./routine { Routine, Smoothness }
 import ./search { Match, Search }
@@ -128,7 +127,7 @@ spec fn exits_as_allowed(routine: Routine, passage: Passage, next: Pattern) -> B
       not (other.is_allowed(allowed) and can_flow(Search { ..written, ease: other }))
     }
     some(:flow(found)) => found.exit == passage.exit()
-      and found.gap == gap_at(performer, from, found.exit, next, found.entry, found.ease)
+      and found.gap == Search { ..written, ease: found.ease }.gap_at(found.exit, found.entry)
       and found.gap.is_within(limit)
       and is_best(Search { ..written, ease: found.ease }, passage.entry, found)
       and found.ease.is_allowed(allowed)

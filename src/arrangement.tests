@@ -1,5 +1,5 @@
 import ./body { Performer }
-import ./gaps { Gap }
+import ./gaps { Gap, gap_at }
 import ./samples { HumanLength, HumanTempo, Small, limit_above }
 
 fn arranged(text: Str) -> List<Passage> { arrange(routine.parse(text)) }

@@ -48,20 +48,16 @@ fn earliest_end(last: Passage, start: F64) -> Int {
 
 // The count can fall between two phases, and the longer of the lead-in and the steady part makes up
 // the difference. The other may be so brief that even that would jolt a string.
-pub fn play_until(edit timeline: Timeline, filled: Passage, end_count: Positive) {
-  proved require filled.transition is none and filled.has_room()
+pub fn play_until(edit timeline: Timeline, filled: Passage, length: Length) {
+  proved require filled.transition is none and filled.has_room() and length.counts > 2
   proved require filled.lead_in_phases() > 0 or identical(timeline.pose(), filled.pose_after(0))
 
+  spec first = (old timeline).moves.size
   claim extends(timeline, old timeline)
-  claim plays_until(
-    filled,
-    end_count,
-    timeline.moves,
-    (old timeline).moves.size,
-    timeline.moves.size,
-  )
-  claim is_on(timeline.counts(), end_count, 1e-11)
+  claim plays_until(filled, length, timeline.moves, first, timeline.moves.size)
+  claim is_on(timeline.counts(), length.counts - 2, 1e-11)
 
+  end_count: Positive = length.counts - wind_counts
   lead_in.play(edit timeline, filled)
   steady_phases = filled.phases() - filled.lead_in_phases()
   if filled.lead_in_phases() > steady_phases {
@@ -77,18 +73,22 @@ pub fn play_until(edit timeline: Timeline, filled: Passage, end_count: Positive)
 }
 
 // Whether the moves from `first` up to `end` play the last pattern. The shorter of its two parts
-// takes its written time, and the longer is timed for the pattern to end on `end_count`.
+// takes its written time, and the longer is timed for the pattern to end two counts before the
+// length.
 pub spec fn plays_until(
   filled: Passage,
-  end_count: Int,
+  length: Length,
   moves: [Move],
   first: Int,
   end: Int,
 ) -> Bool {
-  if not (0 <= first < end <= moves.size) { return false }
+  if not (0 <= first < end <= moves.size and length.counts > 2) { return false }
 
-  settled = first + lead_in.move_count(filled)
-  steady_counts = filled.pattern.counts_for(filled.phases() - filled.lead_in_phases())
+  steady_phases = filled.phases() - filled.lead_in_phases()
+  if not (0 <= steady_phases <= Int.max_value()) { return false }
+
+  (settled, end_count) = (first + lead_in.move_count(filled), length.counts - 2)
+  steady_counts = filled.pattern.counts_for(steady_phases)
   playing.has_every_part(filled, moves, first, end)
     and if 2 * filled.lead_in_phases() > filled.phases() {
       is_timed_for(moves[settled - 1], F64(end_count) - steady_counts)

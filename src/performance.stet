@@ -198,7 +198,7 @@ fn Performance.play_to_length(edit self, filled: Passage, length: Length) {
   claim adds_section(old self, :play(filled), self)
   claim is_on(@timeline.counts(), length.counts - 2, 1e-11)
 
-  play_until(edit @timeline, filled, length.counts - wind_counts)
+  play_until(edit @timeline, filled, length)
   @end_section(:play(filled))
 }
 

@@ -23,7 +23,7 @@ pub spec fn carries_out(routine: Routine, part: Part, moves: [Move], first: Int,
   match part {
     :wind_up => end == first + 1
     :play(passage) => if passage.transition is none and routine.length is some(length) {
-      plays_until(passage, length.counts - 2, moves, first, end)
+      plays_until(passage, length, moves, first, end)
     } else {
       playing.plays(passage, moves, first, end)
     }

@@ -35,8 +35,10 @@ spec fn is_steady(passage: Passage, move: Move, last: Int) -> Bool {
 // Whether the steady part, which is move `at` if there is one, takes its written time.
 pub spec fn is_steady_on_time(passage: Passage, moves: [Move], at: Int) -> Bool {
   phases = passage.phases() - passage.easing_phases() - passage.lead_in_phases()
-  phases <= 0
-    or (0 <= at < moves.size and identical(moves[at].counts, passage.pattern.counts_for(phases)))
+  if phases <= 0 { return true }
+  if not (0 <= at < moves.size and phases <= Int.max_value()) { return false }
+
+  identical(moves[at].counts, passage.pattern.counts_for(phases))
 }
 
 // Whether a move goes from the written speed after `done` phases to the leaving speed at the exit.

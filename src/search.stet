@@ -19,6 +19,8 @@ pub data Search {
 pub data Match { exit: Phase, entry: Phase, gap: Gap, ease: Ease = Ease {} }
 
 pub fn Search.gap_at(self, exit: Phase, entry: Phase) -> Gap {
+  claim result == gaps.gap_at(@performer, @from, exit, @to, entry, @ease)
+
   gaps.gap_at(@performer, @from, exit, @to, entry, @ease)
 }
 
