@@ -1,6 +1,6 @@
 import ./body { Performer }
 import ./gaps { Gap, gap_at }
-import ./samples { HumanLength, HumanTempo, Small, limit_above }
+import ./samples { HumanLength, HumanTempo, SmallRoutine, limit_above }
 
 fn arranged(text: Str) -> List<Passage> { arrange(routine.parse(text)) }
 
@@ -150,7 +150,7 @@ fn size_of(gap: Gap) -> Int { max(Int(gap.position_mm) * 75, Int(gap.velocity_mm
 
 // Two patterns come close if both joints differ by the same turns, so those are tried as well.
 test "she never stalls if any two moments at all are within the limit, with a little to spare" (
-  small: Small,
+  small: SmallRoutine,
   tempo: HumanTempo,
   length: HumanLength,
 ) {

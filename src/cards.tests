@@ -1,6 +1,6 @@
 import ./model
 import ./performance { Section }
-import ./samples { Small }
+import ./samples { SmallRoutine }
 import ./viewer { Element, Scene }
 
 // A card as it's drawn, with the section that it's about.
@@ -52,7 +52,7 @@ fn around(pattern: Pattern, pieces: Int) -> List<F64> {
   List.filled_by(pieces + 1, step => repeat * F64(step) / F64(pieces))
 }
 
-test "a card has each light's whole flower, smoothly drawn" (small: Small, side: Side) {
+test "a card has each light's whole flower, smoothly drawn" (small: SmallRoutine, side: Side) {
   page = read_page(performance.perform(small.routine()))
   for card in page.cards {
     [flower] = page.paths(card, drawing.light_color(side)) else panic("a light has one flower")
@@ -98,7 +98,7 @@ test "in a varied routine, a card marks where she could flow on, and rings where
 }
 
 test "in any routine, a card marks where she could flow on, and rings where she does" (
-  small: Small,
+  small: SmallRoutine,
 ) {
   check_exits(performance.perform(small.routine()))
 }

@@ -1,18 +1,12 @@
 // Where a length ends a routine, and what it leaves alone.
-import ./body { Side }
 import ./model { Pace }
+import ./pacing { Tolerance, check_on_figure, pace_of, written_rate }
 import ./performance { Performance, Section, perform }
 import ./picture
 import ./ranges { Positive }
 import ./routine { Length, Mistake, Routine }
-import ./samples { Small, moments_in }
+import ./samples { SmallRoutine, Spare, with_length }
 import ./sheet
-
-type Spare = Int where 0 <= it <= 12
-
-fn lasting(listed: Routine, counts: Int) -> Performance {
-  perform(Routine { ..listed, length: Length { counts, line_number: 7 } })
-}
 
 fn too_short(needed: Int) -> Mistake {
   Mistake {
@@ -22,21 +16,18 @@ fn too_short(needed: Int) -> Mistake {
 }
 
 fn refusal(listed: Routine, counts: Int) -> Mistake? {
-  _ = lasting(listed, counts) catch e { return e }
+  _ = perform(with_length(listed, counts)) catch e { return e }
   none
 }
 
 fn last_pattern(played: Performance) -> Section { played.sections[played.sections.size - 2] }
 
-fn joining_share(played: Performance) -> F64 {
-  arrival = played.sections[played.sections.size - 3]
-  if arrival.part is :flow(found) { 1.0 - F64(found.ease.change) / 100.0 } else { 1.0 }
-}
+fn last_pace(played: Performance) -> Pace { pace_of(played, played.sections.size - 2) }
 
 // The counts that she needs for everything but added repeats, going by a routine with no length.
 fn needed_counts(free: Performance) -> F64 {
   pattern = free.routine.patterns[free.routine.patterns.size - 1]
-  joining = joining_share(free)
+  joining = last_pace(free).joining
   repeats = F64(pattern.repeats * pattern.counts) / F64(pattern.arm_turns.gcd(pattern.string_turns))
   playing = if joining == 1.0 { repeats } else { max(repeats - (joining - 1.0) / 2.0, 1.0) }
   last_pattern(free).start + playing + 2.0
@@ -53,45 +44,36 @@ fn check_ending(played: Performance, counts: Int) {
 
   :play(passage) = section.part else panic("she winds down from a pattern")
   pattern = passage.pattern
-  pace = Pace { counts: section.end - section.start, joining: joining_share(played), leaving: 1.0 }
+  pace = last_pace(played)
   phase = model.counts_at(pattern, 1)
   expect (F64(passage.phases()) * phase).is_near(pace.written(pace.counts), 1.001 * phase)
   expect passage.phases() >= pattern.repeats * 3_600_000
 
-  rate = F64(max(pattern.arm_turns.abs(), pattern.string_turns.abs())) / F64(pattern.counts)
-  for move in samples.on_figure(played, section) {
-    for progress in moments_in(0.0, 1.0) {
-      elapsed = move.time_at(progress) - section.start
-      due = model.counts_at(pattern, passage.entry) + pace.written(elapsed)
-      for side in Side.all {
-        expected = model.places(performer, pattern, side, due)
-        expect (performer.light(move.swing(side, progress)) - expected.light).length()
-          < 2.0 * phase * rate * 6.3 * F64(performer.arm + performer.string)
-      }
-
-      swing = move.swing(:right, progress)
-      speed = max(swing.arm.rate.abs(), swing.string.rate.abs()) / rate
-      expect speed.is_near(pace.speed(elapsed), 1e-5)
-    }
+  rate = written_rate(pattern)
+  tolerance = Tolerance {
+    centimeters: 2.0 * phase * rate * 6.3 * F64(performer.arm + performer.string),
+    rate: 1e-5 * rate,
   }
+
+  check_on_figure(played, played.sections.size - 2, _ => tolerance)
 }
 
 test "she keeps to the last figure until two counts before the length, and ends on it exactly" (
-  small: Small,
+  small: SmallRoutine,
   spare: Spare,
 ) {
   listed = small.or_easing().routine()
   counts = roomy_length(perform(listed), spare)
-  check_ending(lasting(listed, counts), counts)
+  check_ending(perform(with_length(listed, counts)), counts)
 }
 
 test "a length changes nothing before the last pattern, or how she begins it" (
-  small: Small,
+  small: SmallRoutine,
   spare: Spare,
 ) {
   listed = small.or_easing().routine()
   free = perform(listed)
-  played = lasting(listed, roomy_length(free, spare))
+  played = perform(with_length(listed, roomy_length(free, spare)))
   expect played.sections.size == free.sections.size
   expect played.sections[..5] == free.sections[..5]
   expect sheet.entries(played)[..5] == sheet.entries(free)[..5]
@@ -103,7 +85,7 @@ test "a length changes nothing before the last pattern, or how she begins it" (
 }
 
 test "a length is refused only if it's too short, and the mistake names the shortest" (
-  small: Small,
+  small: SmallRoutine,
   counts: Positive,
 ) {
   listed = small.or_easing().routine()
@@ -115,7 +97,7 @@ test "a length is refused only if it's too short, and the mistake names the shor
   expect F64(shortest - 1) < needed - 1e-9 and needed < F64(shortest) + 2.3e-6
   expect refusal(listed, shortest - 1) == too_short(shortest)
   expect refusal(listed, min(counts, shortest - 1)) == too_short(shortest)
-  check_ending(lasting(listed, shortest), shortest)
+  check_ending(perform(with_length(listed, shortest)), shortest)
 }
 
 test "a length that the patterns add up to gives the same picture as none" {
@@ -125,14 +107,14 @@ test "a length that the patterns add up to gives the same picture as none" {
     Big circles: arm 1 cw, string 1 cw, 2 counts, 2 repeats
     Four petals: arm 1 ccw, string 3 cw, 2 repeats
     """)
-  expect picture.draw(lasting(listed, 16)) == picture.draw(perform(listed))
+  expect picture.draw(perform(with_length(listed, 16))) == picture.draw(perform(listed))
   expect refusal(listed, 15) == too_short(16)
 }
 
 test "the slowest pattern ends on the very count, though its phases are long" {
   listed = routine.parse("tempo = 1\nSlow: arm 1 cw, string 0, 991 counts")
   counts = each(995..=1000)
-  check_ending(lasting(listed, counts), counts)
+  check_ending(perform(with_length(listed, counts)), counts)
   expect refusal(listed, 994) == too_short(995)
 }
 
@@ -154,8 +136,9 @@ test "a length has to leave time to settle, but not to finish the repeats that m
   free = perform(listed)
   expect sheet.entries(free)[3].notes[1] == "repeats every 1/2 count, played 3x"
   expect free.timeline.counts() > 9.0
-  expect sheet.entries(lasting(listed, 9))[3].notes[1] == "repeats every 1/2 count, played 2.67x"
-  check_ending(lasting(listed, 9), 9)
+  expect sheet.entries(perform(with_length(listed, 9)))[3].notes[1]
+    == "repeats every 1/2 count, played 2.67x"
+  check_ending(perform(with_length(listed, 9)), 9)
   expect refusal(listed, 8) == too_short(9)
 }
 
@@ -168,8 +151,8 @@ test "she can wind down at the very moment that she settles" {
     Fast: arm 0, string 20 cw, 3 counts, 11 repeats
     Last: arm 0, string 20 cw, 17 counts
     """)
-  played = lasting(listed, 7)
-  expect last_pattern(played).start.is_near(4.0, 1e-9) and joining_share(played) == 1.7
+  played = perform(with_length(listed, 7))
+  expect last_pattern(played).start.is_near(4.0, 1e-9) and last_pace(played).joining == 1.7
   check_ending(played, 7)
   expect refusal(listed, 6) == too_short(7)
 }
@@ -184,7 +167,7 @@ test "a twenty-thousandth of a count between settling and winding down is as smo
     First: arm 998 cw, string 0, 905 counts, 11 repeats
     Last: arm 1 cw, string 0, 1 count
     """)
-  played = lasting(listed, 15)
+  played = perform(with_length(listed, 15))
   expect last_pattern(played).start.is_near(11.99995, 1e-6)
   expect not last_pattern(played).has_slack()
   check_ending(played, 15)

@@ -3,8 +3,8 @@ import ./body { Side, Spin }
 import ./motion { Move }
 import ./pattern { Pattern, Timing }
 import ./performance { Performance, perform }
-import ./routine { Length, Routine }
-import ./samples { Small, moments_in }
+import ./routine { Routine }
+import ./samples { SmallRoutine, Spare, moments_in, with_length }
 import ./sheet
 
 fn expect_mirrored(a: Spin, b: Spin) {
@@ -86,34 +86,32 @@ fn check_ways_round(played: Performance) {
   }
 }
 
-type Spare = Int where 0 <= it <= 12
-
 // With a length, she winds down from partway through a figure.
-fn lengthened(listed: Routine, spare: Spare) -> Routine {
+fn with_spare_counts(listed: Routine, spare: Spare) -> Routine {
   if spare == 0 { return listed }
   counts = perform(listed).timeline.counts().ceil().to_int() else panic("a count is finite")
-  Routine { ..listed, length: Length { counts: counts + spare, line_number: 1 } }
+  with_length(listed, counts + spare)
 }
 
 test "if every pattern is together and opposite, her left side mirrors her right" (
-  small: Small,
+  small: SmallRoutine,
   spare: Spare,
 ) {
-  check_hands_mirror(lengthened(mirrored_hands(small.in_any_style()), spare))
+  check_hands_mirror(with_spare_counts(mirrored_hands(small.in_any_style()), spare))
 }
 
 test "any routine's mirror image has the same counts, gaps and warnings" (
-  small: Small,
+  small: SmallRoutine,
   spare: Spare,
 ) {
-  check_mirror_image(lengthened(small.in_any_style(), spare))
+  check_mirror_image(with_spare_counts(small.in_any_style(), spare))
 }
 
 test "of two equally good ways round, a wind takes the shorter and a stall the longer" (
-  small: Small,
+  small: SmallRoutine,
   spare: Spare,
 ) {
-  check_ways_round(perform(lengthened(small.routine(), spare)))
+  check_ways_round(perform(with_spare_counts(small.routine(), spare)))
 }
 
 fn check_everything(listed: Routine) {
@@ -133,7 +131,7 @@ test "all three hold for everyday flowers, wherever a length ends them" {
     timing: each(Timing.all),
   }
 
-  check_everything(lengthened(Routine { patterns: [flower] }, each(0, 1, 3, 6)))
+  check_everything(with_spare_counts(Routine { patterns: [flower] }, each(0, 1, 3, 6)))
 }
 
 test "all three hold for everyday stalls, and for offsets of just half a turn" {

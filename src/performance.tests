@@ -1,7 +1,7 @@
 import ./body { Side }
-import ./model { Pace }
-import ./pattern { Pattern }
-import ./samples { Small, moments_in }
+import ./model
+import ./pacing { Tolerance, change_in, check_on_figure, pace_of, written_rate }
+import ./samples { SmallRoutine }
 
 test "sections follow one another, and a stall ends on a whole count" {
   played = samples.perform(samples.three_patterns + "\nLast: arm 1 cw, string 1 cw")
@@ -18,7 +18,7 @@ test "sections follow one another, and a stall ends on a whole count" {
   ]
 }
 
-test "a light never jumps, even from the end back to the start" (any_small: Small) {
+test "a light never jumps, even from the end back to the start" (any_small: SmallRoutine) {
   small = any_small.or_easing()
   moves = perform(small.routine()).timeline.moves
   for index, move in moves {
@@ -33,28 +33,10 @@ test "a light never jumps, even from the end back to the start" (any_small: Smal
   }
 }
 
-// The speeds of a pattern's section, from the flows on either side of it.
-fn pace_of(played: Performance, index: Size) -> Pace {
-  section = played.sections[index]
-  Pace {
-    counts: section.end - section.start,
-    joining: 1.0 - change_in(played.sections[index - 1]),
-    leaving: 1.0 + change_in(played.sections[index + 1]),
-  }
-}
-
-fn change_in(section: Section) -> F64 {
-  if section.part is :flow(found) { F64(found.ease.change) / 100.0 } else { 0.0 }
-}
-
-fn written_rate(pattern: Pattern) -> F64 {
-  F64(max(pattern.arm_turns.abs(), pattern.string_turns.abs())) / F64(pattern.counts)
-}
-
 // A jump could hide in a very fast move. At worst, under a loose limit, a joint has half a turn to
 // make up, and a cubic's peak is 1.5 times its average. One that reverses has its new third of a
 // turn to make as well, and peaks at just under 3.82 times the top rate.
-test "no joint is whipped around to close a gap" (small: Small, side: Side) {
+test "no joint is whipped around to close a gap" (small: SmallRoutine, side: Side) {
   played = perform(small.in_any_style())
   for index, section in played.sections {
     moves = played.moves_of(section)
@@ -85,7 +67,7 @@ test "no joint is whipped around to close a gap" (small: Small, side: Side) {
 }
 
 test "each pattern is played in order, for its repeats and less than one more, or to make room" (
-  small: Small,
+  small: SmallRoutine,
 ) {
   listed = small.or_easing().routine()
   played = perform(listed)
@@ -124,29 +106,19 @@ fn check_figures(played: Performance) {
   for index, section in played.sections {
     :play(passage) = section.part else continue
     (pattern, pace) = (passage.pattern, pace_of(played, index))
-    for move in samples.on_figure(played, section) {
+    check_on_figure(played, index, move => {
       is_ramp = pace.speed(move.time_at(0.5) - section.start) != 1.0
       rounding = if is_ramp { model.counts_at(pattern, 1) * written_rate(pattern) } else { 0.0 }
-      for progress in moments_in(0.0, 1.0) {
-        elapsed = move.time_at(progress) - section.start
-        counts = model.counts_at(pattern, passage.entry) + pace.written(elapsed)
-        for side in Side.all {
-          expected = model.places(performer, pattern, side, counts)
-          expect (performer.light(move.swing(side, progress)) - expected.light).length()
-            < 1e-6 + rounding * 6.3 * F64(performer.arm + performer.string)
-        }
-
-        swing = move.swing(:right, progress)
-        per_count = pace.speed(elapsed) / F64(pattern.counts)
-        expect swing.arm.rate.is_near(F64(pattern.arm_turns) * per_count, 1e-9 + rounding)
-        expect swing.string.rate.is_near(F64(pattern.string_turns) * per_count, 1e-9 + rounding)
+      Tolerance {
+        centimeters: 1e-6 + rounding * 6.3 * F64(performer.arm + performer.string),
+        rate: 1e-9 + rounding,
       }
-    }
+    })
   }
 }
 
 test "once any gap is closed, each light has the place and speed that a plain model gives" (
-  small: Small,
+  small: SmallRoutine,
 ) {
   check_figures(perform(small.or_easing().routine()))
 }
@@ -159,7 +131,7 @@ test "an eased routine follows the model, whichever of closing and settling ends
 }
 
 test "an ease never changes her speed by more than she allowed, or her petals' shape" (
-  small: Small,
+  small: SmallRoutine,
 ) {
   listed = small.or_easing().routine()
   played = perform(listed)
@@ -183,7 +155,9 @@ test "an ease never changes her speed by more than she allowed, or her petals' s
   }
 }
 
-test "an ease costs no time: a pattern ends when the written lengths before it say" (small: Small) {
+test "an ease costs no time: a pattern ends when the written lengths before it say" (
+  small: SmallRoutine,
+) {
   played = perform(small.or_easing().routine())
   var due = 0.0
   for index, section in played.sections {
@@ -196,7 +170,9 @@ test "an ease costs no time: a pattern ends when the written lengths before it s
   }
 }
 
-test "closing a gap takes a third of a turn of the fastest joint in either pattern" (small: Small) {
+test "closing a gap takes a third of a turn of the fastest joint in either pattern" (
+  small: SmallRoutine,
+) {
   listed = small.or_easing().routine()
   played = perform(listed)
   for index in [1, 2] {
@@ -223,12 +199,10 @@ test "closing a gap takes a third of a turn of the fastest joint in either patte
 }
 
 // If it bent there, a string could seem to go slack.
-test "a gap that's still closing when she settles goes on along the same curve" (small: Small) {
-  // With four times the counts at four times the tempo, most gaps take over a count to close.
-  var listed = Routine { ..small.easing().routine(), performer: body.Performer { tempo: 480 } }
-  for edit pattern in listed.patterns { pattern.counts *= 4 }
-
-  played = each(perform(listed), samples.perform(samples.eased))
+test "a gap that's still closing when she settles goes on along the same curve" (
+  small: SmallRoutine,
+) {
+  played = each(perform(small.easing().slowly_counted()), samples.perform(samples.eased))
   check_figures(played)
   for index, section in played.sections {
     :play(passage) = section.part else continue
@@ -248,7 +222,9 @@ test "a gap that's still closing when she settles goes on along the same curve" 
   }
 }
 
-test "a stall brakes and launches in 1.5 counts each, and ends on a whole count" (small: Small) {
+test "a stall brakes and launches in 1.5 counts each, and ends on a whole count" (
+  small: SmallRoutine,
+) {
   played = perform(small.routine())
   for section in played.sections {
     if section.part is not :stall(_) { continue }
@@ -258,7 +234,9 @@ test "a stall brakes and launches in 1.5 counts each, and ends on a whole count"
   }
 }
 
-test "between two patterns, the lights flow within the limit or come to a stop" (any_small: Small) {
+test "between two patterns, the lights flow within the limit or come to a stop" (
+  any_small: SmallRoutine,
+) {
   small = any_small.or_easing()
   played = perform(small.routine())
   performer = small.performer

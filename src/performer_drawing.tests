@@ -1,15 +1,12 @@
 // These tests read the markup back and replay it, as a browser would.
 import ./performance
-import ./samples { HumanLength, Small, moments_in, seconds_at }
-import ./stage
-import ./viewer { Element, Scene }
+import ./samples { HumanLength, SmallRoutine, moments_in, seconds_at, watch }
+import ./viewer { Element, Scene, number }
 
 // Each value of this attribute in the markup, in order.
 fn attributes(markup: Str, name: Str) -> List<Text> {
   markup.split_text(" {name}='").list()[1..].map(rest => Text(rest.cut('\'').0))
 }
-
-fn number(text: Str) -> F64 { text.to_float() else panic("not a number: {text}") }
 
 fn numbers(text: Str) -> List<F64> { text.split(';').map(number) }
 
@@ -18,7 +15,7 @@ fn rotated_down(degrees: F64, length: F64) -> Point {
 }
 
 test "a rigid arm and string carry the light along its trail, with no jump" (
-  small: Small,
+  small: SmallRoutine,
   side: Side,
 ) {
   played = performance.perform(small.routine())
@@ -112,8 +109,6 @@ test "a light is ringed during its stalls, and a string is red while it's slack"
   expect slack[1].is_near(2.706 / 20.0, 0.001) and slack[2].is_near(3.294 / 20.0, 0.001)
 }
 
-fn watch(played: Performance) -> Scene { viewer.open(stage.draw(played).markup.xml()) }
-
 // One side's arm, string and light, as they're drawn.
 data Drawn { arm: Element, string: Element, light: Element }
 
@@ -131,7 +126,7 @@ fn drawn(scene: Scene, side: Side) -> Drawn {
 }
 
 test "at any second, each light is where she has it, on an arm and a string of fixed length" (
-  small: Small,
+  small: SmallRoutine,
   side: Side,
 ) {
   played = performance.perform(small.or_easing().routine())
@@ -226,13 +221,13 @@ type ManyTurns = Int where 1 <= it <= 200
 
 // Each pattern goes on for about `turns` turns of its faster joint.
 test "in any routine, however long, each trail ends at its light" (
-  small: Small,
+  small: SmallRoutine,
   lengths: (HumanLength, HumanLength),
   turns: ManyTurns,
   side: Side,
 ) {
   performer = Performer { ..small.performer, arm: lengths.0, string: lengths.1 }
-  var listed = Small { ..small, performer }.routine()
+  var listed = SmallRoutine { ..small, performer }.routine()
   for edit pattern in listed.patterns {
     pattern.repeats = turns.ceil_div(pattern.most_turns_per_repeat())
   }
@@ -277,7 +272,7 @@ test "in a varied routine, only a slack string is red, and only a stalled light 
 }
 
 test "in any routine, only a slack string is red, and only a stalled light is ringed" (
-  small: Small,
+  small: SmallRoutine,
   side: Side,
 ) {
   check_alerts(performance.perform(small.routine()), side)

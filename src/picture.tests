@@ -1,5 +1,5 @@
 import ./performance
-import ./samples { Small }
+import ./samples { SmallRoutine }
 import ./viewer
 
 test "a stall is on the stage, on its pattern's card and on the count sheet" {
@@ -28,7 +28,7 @@ test "a name can't add markup" {
 }
 
 // A browser drops an animation whose times are out of order or out of range.
-test "every animation is valid, and every stall is shown" (small: Small) {
+test "every animation is valid, and every stall is shown" (small: SmallRoutine) {
   played = performance.perform(small.or_easing().routine())
   svg = draw(played)
   for rest in svg.split_text("keyTimes='").list()[1..] {
@@ -52,7 +52,7 @@ test "the picture has the same count sheet as is printed" {
   expect words[start + 4..].join(" ").words().list() == printed[4..].join(" ").words().list()
 }
 
-test "no panel or line of text covers another, or is off the page" (small: Small) {
+test "no panel or line of text covers another, or is off the page" (small: SmallRoutine) {
   scene = viewer.open(draw(performance.perform(small.routine())))
   page = scene.elements[0]
   expect page.text("viewbox") == "0 0 {page.text("width")} {page.text("height")}"

@@ -1,10 +1,12 @@
-// Routines for other modules' tests.
+// Routines and helpers that other modules' tests share.
 import ./body { Performer }
 import ./motion { Move }
 import ./pattern { Direction, Pattern, Timing }
 import ./performance { Performance, Section }
 import ./ranges { Allowance, Positive }
-import ./routine { Routine, Smoothness }
+import ./routine { Length, Routine, Smoothness }
+import ./stage
+import ./viewer { Scene }
 
 // One flow, and then one stall.
 pub const three_patterns = """
@@ -56,6 +58,16 @@ pub const out_of_order = """
 
 pub fn perform(text: Str) -> Performance { performance.perform(routine.parse(text)) }
 
+pub fn watch(played: Performance) -> Scene { viewer.open(stage.draw(played).markup.xml()) }
+
+// As if the length were set on line 7.
+pub fn with_length(listed: Routine, counts: Int) -> Routine {
+  Routine { ..listed, length: Length { counts, line_number: 7 } }
+}
+
+// Counts that a length has to spare.
+pub type Spare = Int where 0 <= it <= 12
+
 pub fn seconds_at(played: Performance, count: F64) -> F64 {
   count / F64(played.routine.performer.tempo) * 60.0
 }
@@ -100,9 +112,14 @@ pub data Step {
 } where arm_turns != 0 or string_turns != 0
 
 // A routine that's small enough to generate and perform many times.
-pub data Small { performer: Performer, smoothness: Smoothness, ease: Allowance, steps: [Step; 3] }
+pub data SmallRoutine {
+  performer: Performer,
+  smoothness: Smoothness,
+  ease: Allowance,
+  steps: [Step; 3],
+}
 
-pub fn Small.routine(self) -> Routine {
+pub fn SmallRoutine.routine(self) -> Routine {
   var patterns = List<Pattern>(), hands = (Timing.together, Direction.same)
   for index, step in @steps {
     hands = step.hands else hands
@@ -123,11 +140,11 @@ pub fn Small.routine(self) -> Routine {
 
 // Few small routines need an ease. With one timing, a loose position limit and a tight velocity
 // limit, most changes do.
-pub fn Small.easing(self) -> Small {
+pub fn SmallRoutine.easing(self) -> SmallRoutine {
   var steps = @steps
   for edit step in steps { step = Step { ..step, hands: none, ease: none } }
 
-  Small {
+  SmallRoutine {
     performer: Performer { tempo: 120 },
     smoothness: Smoothness { position: 10 + @smoothness.position % 200, velocity: 30 },
     ease: 75,
@@ -135,11 +152,11 @@ pub fn Small.easing(self) -> Small {
   }
 }
 
-pub fn Small.or_easing(self) -> Small { each(self, @easing()) }
+pub fn SmallRoutine.or_easing(self) -> SmallRoutine { each(self, @easing()) }
 
 // With a short string and no limit on position, she flows with joints up to half a turn off.
-fn Small.loose(self) -> Small {
-  Small {
+fn SmallRoutine.loose(self) -> SmallRoutine {
+  SmallRoutine {
     ..@easing(),
     performer: Performer { string: 1 + @performer.string % 60, tempo: 120 },
     smoothness: Smoothness { position: 1000, velocity: 1 + @smoothness.velocity % 300 },
@@ -147,13 +164,13 @@ fn Small.loose(self) -> Small {
 }
 
 // With four times the counts at four times the tempo, most gaps take over a count to close.
-fn Small.slowly_counted(self) -> Routine {
+pub fn SmallRoutine.slowly_counted(self) -> Routine {
   var listed = @routine()
   listed.performer.tempo *= 4
   for edit pattern in listed.patterns { pattern.counts *= 4 }
   listed
 }
 
-pub fn Small.in_any_style(self) -> Routine {
+pub fn SmallRoutine.in_any_style(self) -> Routine {
   each(@routine(), @easing().routine(), @loose().routine(), @loose().slowly_counted())
 }

@@ -2,7 +2,7 @@ import math { tau }
 import ./body { Side }
 import ./model
 import ./performance
-import ./samples { Small, seconds_at }
+import ./samples { SmallRoutine, seconds_at }
 
 test "the sheet lists each pattern, flow and stall on its count" {
   expect text(samples.perform(samples.three_patterns)) == """
@@ -149,14 +149,14 @@ fn check_entry(played: Performance, index: Size, entry: Entry) {
   }
 }
 
-test "each entry of any sheet reads back as what she does" (small: Small) {
+test "each entry of any sheet reads back as what she does" (small: SmallRoutine) {
   played = performance.perform(small.or_easing().routine())
   for index, entry in entries(played) { check_entry(played, index, entry) }
 }
 
 fn squeezed(line: Str) -> Text { line.words().list().join(" ") }
 
-test "any sheet prints all of its entries, and sums them up" (small: Small) {
+test "any sheet prints all of its entries, and sums them up" (small: SmallRoutine) {
   played = performance.perform(small.or_easing().routine())
   listed = entries(played)
   lines = text(played).lines()

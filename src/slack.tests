@@ -3,7 +3,7 @@ import ./body { Joint, Limb, Pose }
 import ./pattern { Pattern }
 import ./performance
 import ./ranges { Positive }
-import ./samples { HumanLength, HumanTempo, Small }
+import ./samples { HumanLength, HumanTempo, SmallRoutine }
 
 fn wheel_slack(tempo: Int) -> List<Span> {
   played = samples.perform("tempo = {tempo}\nWheel: arm 0, string 1 cw, 2 counts, 2 repeats")
@@ -38,13 +38,13 @@ fn measured_tension(performer: Performer, move: Move, side: Side, progress: F64)
 }
 
 test "a span covers each moment when a string would have to push, and little more" (
-  small: Small,
+  small: SmallRoutine,
   tempo: HumanTempo,
   lengths: (HumanLength, HumanLength),
   side: Side,
 ) {
   performer = Performer { arm: lengths.0, string: lengths.1, tempo }
-  played = performance.perform(Small { ..small.or_easing(), performer }.routine())
+  played = performance.perform(SmallRoutine { ..small.or_easing(), performer }.routine())
   for section in played.sections {
     for move in played.moves_of(section) {
       steps = F64(move.steps(steps_per_turn))
@@ -68,7 +68,10 @@ test "a span covers each moment when a string would have to push, and little mor
   }
 }
 
-test "a section's spans are in order and apart, and lie within it" (small: Small, side: Side) {
+test "a section's spans are in order and apart, and lie within it" (
+  small: SmallRoutine,
+  side: Side,
+) {
   for section in performance.perform(small.routine()).sections {
     spans = section.slack(side)
     for index, span in spans {

@@ -1,8 +1,6 @@
 import ./performance
-import ./samples { Small, moments_in, seconds_at }
+import ./samples { SmallRoutine, moments_in, seconds_at, watch }
 import ./viewer { Element, Scene }
-
-fn watch(played: Performance) -> Scene { viewer.open(draw(played).markup.xml()) }
 
 // The count sheet has the flow at 0:05.0, the stall from 0:07.0 to 0:09.0, and the end at 0:11.3.
 test "the captions keep time with the count sheet, and then loop" {
@@ -147,7 +145,9 @@ test "each part of a varied routine is captioned and marked on the bar while it 
   check_progress_bar(played)
 }
 
-test "each part of any routine is captioned and marked on the bar while it happens" (small: Small) {
+test "each part of any routine is captioned and marked on the bar while it happens" (
+  small: SmallRoutine,
+) {
   played = performance.perform(small.or_easing().routine())
   check_captions(played)
   check_progress_bar(played)

@@ -84,7 +84,7 @@ test "an eased flow between two of the tries is found" {
 
 type Few = Int where 1 <= it <= 3
 
-data Small {
+data SmallPattern {
   arm: Few,
   string: Few,
   is_antispin: Bool,
@@ -93,7 +93,7 @@ data Small {
   direction: Direction,
 }
 
-fn Small.pattern(self) -> Pattern {
+fn SmallPattern.pattern(self) -> Pattern {
   Pattern {
     name: "small",
     arm_turns: @arm,
@@ -105,8 +105,8 @@ fn Small.pattern(self) -> Pattern {
 }
 
 test "each gap is the one that a plain model measures" (
-  first: Small,
-  second: Small,
+  first: SmallPattern,
+  second: SmallPattern,
   pick: u16,
   any_change: ease.Change,
   tempo: HumanTempo,
@@ -137,8 +137,8 @@ test "each gap is the one that a plain model measures" (
 }
 
 test "any two moments that are clearly within the limit lead to a flow" (
-  first: Small,
-  second: Small,
+  first: SmallPattern,
+  second: SmallPattern,
   exit: Phase,
   entry: Phase,
 ) {
@@ -150,8 +150,8 @@ test "any two moments that are clearly within the limit lead to a flow" (
 }
 
 test "so do any two that are clearly within it at allowed speeds, with no more of an ease" (
-  first: Small,
-  second: Small,
+  first: SmallPattern,
+  second: SmallPattern,
   exit: Phase,
   entry: Phase,
   change: ease.Change,
@@ -168,14 +168,14 @@ test "so do any two that are clearly within it at allowed speeds, with no more o
 
 // The limit is set around the closest try at one pair of speeds, where a flow is easiest to lose.
 test "skipping the speeds that aren't promising changes nothing" (
-  first: Small,
-  second: Small,
+  first: SmallPattern,
+  second: SmallPattern,
   change: ease.Change,
   is_between_tries: Bool,
 ) {
   (from, to) = (
     first.pattern(),
-    Small { ..second, timing: first.timing, direction: first.direction }.pattern(),
+    SmallPattern { ..second, timing: first.timing, direction: first.direction }.pattern(),
   )
   eased = Ease { change: change / 5 * 5 }
   closest = tried_matches(search_for(from, to, Smoothness {}, eased))

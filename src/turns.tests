@@ -1,15 +1,12 @@
 // How many turns each arm and string makes in the animation, against what the sheet lists.
 import ./body { Side }
 import ./performance { Performance, Section }
-import ./samples { Small, seconds_at }
+import ./samples { SmallRoutine, seconds_at, watch }
 import ./sheet
-import ./stage
 import ./viewer { Scene }
 
 // Clockwise, and measured against the room.
 data Made { arm: F64, string: F64 }
-
-fn watch(played: Performance) -> Scene { viewer.open(stage.draw(played).markup.xml()) }
 
 // The left side is drawn first. A string's rotation is drawn from its arm's.
 fn made_in(scene: Scene, played: Performance, section: Section, side: Side) -> Made {
@@ -40,7 +37,7 @@ fn check_turns(played: Performance) {
 }
 
 test "every arm and string makes the turns that are listed, give or take a flow's gap" (
-  small: Small,
+  small: SmallRoutine,
 ) {
   check_turns(performance.perform(small.in_any_style()))
 }

@@ -23,7 +23,7 @@ pub data Element {
 // The elements are in the order in which they're painted.
 pub data Scene { elements: List<Element> }
 
-fn number(text: Str) -> F64 { text.to_float() else panic("not a number: {text}") }
+pub fn number(text: Str) -> F64 { text.to_float() else panic("not a number: {text}") }
 
 pub fn open(svg: Str) -> Scene {
   var elements = List<Element>(), unclosed = List<Size>()
