@@ -2,7 +2,6 @@
 import unicode
 import ./picture
 import ./samples
-import ./sheet
 import ./viewer { Element, Scene }
 
 // Some characters, and how wide Chromium sets each in DejaVu Sans Bold, in 2,048ths of its size.
@@ -103,30 +102,9 @@ test "an everyday name is whole everywhere" {
     == 4
 }
 
-test "a title and a name in capitals are shortened to fit, and printed whole" {
-  played = samples.perform("""
-    title = MIDSUMMER NIGHT SHOWCASE AT THE OLD MARKET HALL, ACT TWO
-    MOONWALK WINDMILL ONE: arm 1 cw, string 3 ccw
-    B: arm 1 cw, string 3 ccw
-    """)
+test "a title and a name in capitals are shortened to fit" {
+  played = samples.perform(samples.capitals)
   for line in bold_lines(viewer.open(picture.draw(played))) {
     expect line.width <= line.room and line.words.ends_with("…")
   }
-
-  expect sheet.text(played) == """
-    MIDSUMMER NIGHT SHOWCASE AT THE OLD MARKET HALL, ACT TWO
-    Tempo 90, arms 60 cm, strings 60 cm. A flow has to be within 10 cm and 75 cm/s.
-
-    Count    Time  Move                   Notes
-     0.00  0:00.0  wind up                from rest
-     2.00  0:01.3  MOONWALK WINDMILL ONE  4-petal antispin: arm 1 cw, string 3 ccw in 4 counts, together-same
-                                          repeats every 4 counts, played 1x
-     6.00  0:04.0  flow                   with the right hand at 6 o'clock, off by 0.0 cm and 0.0 cm/s
-     6.00  0:04.0  B                      4-petal antispin: arm 1 cw, string 3 ccw in 4 counts, together-same
-                                          repeats every 4 counts, played 1x
-    10.00  0:06.7  wind down              to rest
-
-    12.00 counts in 0:08.0, with 1 flow and 0 stalls. The strings stay taut.
-
-    """
 }

@@ -45,6 +45,29 @@ pub const eased = """
   Slow spin: arm 0, string 1 cw, 2 counts, split
   """
 
+// Each arm has two equally good ways to wind down.
+pub const mirrored_wind_down = "length = 13\nA: arm 1 cw, string 2 ccw, opposite"
+
+// Each arm has two equally good ways through the stall.
+pub const mirrored_stall = """
+  A: arm 1 cw, string 3 ccw, 3 counts, opposite
+  B: arm 1 cw, string 5 cw, 3 counts, opposite
+  """
+
+// The strings turn back in a flow.
+pub const reversing_flow = """
+  string = 15
+  A: arm 1 cw, string 3 ccw, 2 counts
+  B: arm 0, string 3 cw, 2 counts
+  """
+
+// The title and the first name are too wide for the picture.
+pub const capitals = """
+  title = MIDSUMMER NIGHT SHOWCASE AT THE OLD MARKET HALL, ACT TWO
+  MOONWALK WINDMILL ONE: arm 1 cw, string 3 ccw
+  B: arm 1 cw, string 3 ccw
+  """
+
 pub const out_of_order = """
   title = Act 2: fire = light\r
   \r

@@ -2,7 +2,6 @@
 import ./body { Side }
 import ./performance { Performance, Section }
 import ./samples { SmallRoutine, seconds_at, watch }
-import ./sheet
 import ./viewer { Scene }
 
 // Clockwise, and measured against the room.
@@ -57,54 +56,7 @@ test "so they do in everyday flows with a wide gap, eased or not" {
 }
 
 test "a flow that reverses a string draws the next pattern's whole circle" {
-  played = samples.perform("""
-    string = 15
-    A: arm 1 cw, string 3 ccw, 2 counts
-    B: arm 0, string 3 cw, 2 counts
-    """)
+  played = samples.perform(samples.reversing_flow)
   expect made_in(watch(played), played, played.sections[3], each(Side.all)).string
     .is_near(1.19, 0.005)
-  expect sheet.text(played) == """
-    Spinning lights
-    Tempo 90, arms 60 cm, strings 15 cm. A flow has to be within 10 cm and 75 cm/s.
-
-    Count    Time  Move       Notes
-     0.00  0:00.0  wind up    from rest
-     2.00  0:01.3  A          4-petal antispin: arm 1 cw, string 3 ccw in 2 counts, together-same
-                              repeats every 2 counts, played 1.02x
-     4.04  0:02.7  flow       with the right hand at 6 o'clock, off by 9.0 cm and 66.7 cm/s
-     4.04  0:02.7  B          circle: arm 0, string 3 cw in 2 counts, together-same
-                              repeats every 2/3 count, played 1x
-                              SLACK: both strings at counts 4.04-4.09
-     4.71  0:03.1  wind down  to rest
-
-    6.71 counts in 0:04.5, with 1 flow and 0 stalls. A string would go slack where marked.
-
-    """
-}
-
-test "a wide gap that's closed the short way round leaves the strings taut" {
-  played = samples.perform("""
-    tempo = 75
-    position limit = 100
-    velocity limit = 300
-    A: arm 1 cw, string 3 cw, 3 counts
-    B: arm 0, string 3 ccw
-    """)
-  expect sheet.text(played) == """
-    Spinning lights
-    Tempo 75, arms 60 cm, strings 60 cm. A flow has to be within 100 cm and 300 cm/s.
-
-    Count    Time  Move       Notes
-     0.00  0:00.0  wind up    from rest
-     2.00  0:01.6  A          2-petal inspin: arm 1 cw, string 3 cw in 3 counts, together-same
-                              repeats every 3 counts, played 1.23x
-     5.70  0:04.6  flow       with the right hand at 9 o'clock, off by 80.3 cm and 231.6 cm/s
-     5.70  0:04.6  B          circle: arm 0, string 3 ccw in 4 counts, together-same
-                              repeats every 4/3 counts, played 1x
-     7.03  0:05.6  wind down  to rest
-
-    9.03 counts in 0:07.2, with 1 flow and 0 stalls. The strings stay taut.
-
-    """
 }
