@@ -3,13 +3,6 @@ import ./performance
 import ./samples { HumanLength, SmallRoutine, moments_in, seconds_at, watch }
 import ./viewer { Element, Scene, number }
 
-// Each value of this attribute in the markup, in order.
-fn attributes(markup: Str, name: Str) -> List<Text> {
-  markup.split_text(" {name}='").list()[1..].map(rest => Text(rest.cut('\'').0))
-}
-
-fn numbers(text: Str) -> List<F64> { text.split(';').map(number) }
-
 fn rotated_down(degrees: F64, length: F64) -> Point {
   Point { x: -degrees.to_radians().sin(), y: degrees.to_radians().cos() } * length
 }
@@ -22,18 +15,19 @@ test "a rigid arm and string carry the light along its trail, with no jump" (
   view = View(small.performer, Point { x: 480.0, y: 300.0 }, 290.0)
   clock = Loop { counts: played.timeline.counts(), seconds: 10.0 }
   frames = frames_of(played, view, side)
-  limb_markup = limb(view, clock, side, frames, "").xml()
+  scene = viewer.open(limb(view, clock, side, frames, "").xml())
   trail_markup = trail(view, clock, side, frames).xml()
 
   // Nothing but the two rotations is animated, and the lengths are to scale.
-  expect attributes(limb_markup, "type") == ["rotate", "rotate"]
-  [arm, string] = attributes(limb_markup, "y2").map(text => number(text)) else panic("two lines")
+  [arm_turning, string_turning] = scene.animations() else panic("two animations")
+  expect arm_turning.target == "rotate" and string_turning.target == "rotate"
+  [arm, string] =
+    scene.elements.filter_map(each => number(try each.get("y2"))) else panic("two lines")
   expect arm.is_near(F64(small.performer.arm) * view.pixels_per_cm, 0.006)
   expect string.is_near(F64(small.performer.string) * view.pixels_per_cm, 0.006)
 
-  [arm_angles, string_angles] =
-    attributes(limb_markup, "values").map(text => numbers(text)) else panic("two rotations")
-  times = numbers(attributes(limb_markup, "keyTimes")[0])
+  (arm_angles, string_angles) = (arm_turning.values, string_turning.values)
+  times = arm_turning.times
   expect times[0] == 0.0 and times.last() == 1.0 and times.is_sorted()
   for index in 1..times.size {
     expect (arm_angles[index] - arm_angles[index - 1]).abs() < 15.0
@@ -101,12 +95,13 @@ test "a light is ringed during its stalls, and a string is red while it's slack"
     Back: arm 0, string 1 ccw, 1 count, 10 repeats
     """)
   view = View(played.routine.performer, Point { x: 0.0, y: 0.0 }, 100.0)
-  shown = alerts(played, view, Loop { counts: 20.0, seconds: 20.0 }, :right).xml()
-  expect attributes(shown, "class") == ["stall-ring", "slack-string"]
+  scene = viewer.open(alerts(played, view, Loop { counts: 20.0, seconds: 20.0 }, :right).xml())
+  expect scene.elements.filter_map(each => Text(try each.get("class")))
+    == ["stall-ring", "slack-string"]
 
-  [stall, slack] = attributes(shown, "keyTimes").map(text => numbers(text)) else panic("two alerts")
-  expect stall == [0.0, 0.2, 0.4] and attributes(shown, "values")[0] == "0;1;0"
-  expect slack[1].is_near(2.706 / 20.0, 0.001) and slack[2].is_near(3.294 / 20.0, 0.001)
+  [stall, slack] = scene.animations() else panic("two alerts")
+  expect stall.times == [0.0, 0.2, 0.4] and stall.values == [0.0, 1.0, 0.0]
+  expect slack.times[1].is_near(2.706 / 20.0, 0.001) and slack.times[2].is_near(3.294 / 20.0, 0.001)
 }
 
 // One side's arm, string and light, as they're drawn.

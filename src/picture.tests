@@ -1,45 +1,53 @@
 import ./performance
 import ./samples { SmallRoutine }
-import ./viewer
+import ./viewer { Scene }
+
+fn view(text: Str) -> Scene { viewer.open(draw(samples.perform(text))) }
+
+// The classes of each line that says just this, whenever it shows.
+fn classes_of(scene: Scene, words: Str) -> List<Text> {
+  scene.elements.filter(each => each.words == words).map(each => Text(each.text("class")))
+}
 
 test "a stall is on the stage, on its pattern's card and on the count sheet" {
-  svg = draw(samples.perform(samples.three_patterns))
-  expect svg.count("class='caption stall'>STALL<") == 1
-  expect svg.count(">flows into the next<") == 1
-  expect svg.count(">STALL before the next<") == 1
-  expect svg.count("class='stall'>STALL<") == 1
-  expect svg.contains(">repeats every 5/2 counts<")
+  scene = view(samples.three_patterns)
+  expect classes_of(scene, "STALL") == ["caption stall", "stall"]
+  expect classes_of(scene, "flows into the next") == ["small flow"]
+  expect classes_of(scene, "STALL before the next") == ["small stall"]
+  expect classes_of(scene, "repeats every 5/2 counts") == ["small"]
+}
+
+fn has_slack_dots(scene: Scene) -> Bool {
+  scene.elements.any(
+    each => each.get("stroke") == drawing.slack_color and each.get("stroke-width") == "4.5"
+  )
 }
 
 test "slack is drawn and listed only where there is some" {
-  mark = "stroke='{drawing.slack_color}' stroke-width='4.5'"
-  slow = draw(samples.perform("tempo = 60\nWheel: arm 0, string 1 cw, 2 counts"))
-  expect slow.contains(mark)
-  expect slow.contains("class='slack'>SLACK: both strings at counts 2.71-3.29<")
+  slow = view("tempo = 60\nWheel: arm 0, string 1 cw, 2 counts")
+  expect has_slack_dots(slow)
+  expect classes_of(slow, "SLACK: both strings at counts 2.71-3.29") == ["slack"]
 
-  taut = draw(samples.perform(samples.three_patterns))
-  expect not taut.contains(mark) and not taut.contains("SLACK")
+  taut = view(samples.three_patterns)
+  expect not has_slack_dots(taut) and not taut.elements.any(each => each.words.contains("SLACK"))
 }
 
+// The viewer would undo the escapes, so this looks at the markup itself.
 test "a name can't add markup" {
   svg = draw(samples.perform("title = </title><b>\n<b>&\u{1}: arm 1 cw, string 3 cw"))
   expect not svg.contains("<b>") and not svg.contains("\u{1}")
   expect svg.contains("&lt;b&gt;&amp;")
 }
 
-// A browser drops an animation whose times are out of order or out of range.
+// The viewer checks each animation that it reads, by the rules that would make a browser drop it.
 test "every animation is valid, and every stall is shown" (small: SmallRoutine) {
   played = performance.perform(small.or_easing().routine())
   svg = draw(played)
-  for rest in svg.split_text("keyTimes='").list()[1..] {
-    parts = rest.split('\'').list()
-    times = parts[0].split(';').map(time => time.to_float() else panic("not a number: {time}"))
-    expect times[0] == 0.0 and times.is_sorted() and times[times.size - 1] <= 1.0
-    expect parts[2].split(';').count() == times.size
-  }
+  scene = viewer.open(svg)
+  expect scene.animations().size == svg.count("keyTimes=")
 
   stalls = played.sections.count(section => section.part is :stall(_))
-  expect svg.count(">STALL<") == 2 * stalls
+  expect classes_of(scene, "STALL").size == 2 * stalls
   expect not svg.contains("NaN") and not svg.contains("Infinity")
 }
 
@@ -92,7 +100,7 @@ test "names are in the case that SVG needs, and every reference leads somewhere"
 
 // A line has no color of its own, so it can't be seen without its rule.
 test "the style sheet colors the arms, the strings and the alerts" {
-  scene = viewer.open(draw(samples.perform(samples.varied)))
+  scene = view(samples.varied)
   [rules] =
     scene.elements.filter(each => each.name == "style") else panic("there's one style sheet")
   (selector, color) = each(

@@ -137,6 +137,10 @@ pub fn Scene.rest_of_group(self, index: Size) -> [Element] {
   @elements[index..index + size]
 }
 
+pub fn Scene.animations(self) -> List<Animation> {
+  @elements.flat_map(element => element.animations)
+}
+
 pub fn Scene.words_at(self, seconds: F64) -> List<Text> {
   @showing(seconds, element => element.name == "text").map(element => element.words)
 }
