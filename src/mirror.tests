@@ -113,15 +113,9 @@ test "of two equally good ways round, a wind takes the shorter and a stall the l
   check_ways_round(perform(with_spare_counts(small.routine(), spare)))
 }
 
-fn check_everything(listed: Routine) {
-  check_hands_mirror(mirrored_hands(listed))
-  check_mirror_image(listed)
-  check_ways_round(perform(listed))
-}
-
 // Round numbers are where the ties are. A length ends a flower of 14 counts between two phases, and
 // one whose arm and string make a turn each has no tension at all when they're level.
-test "all three hold for everyday flowers, wherever a length ends them" {
+fn everyday_flower() -> Routine {
   flower = Pattern {
     name: "A",
     arm_turns: 1,
@@ -130,16 +124,41 @@ test "all three hold for everyday flowers, wherever a length ends them" {
     timing: each(Timing.all),
   }
 
-  check_everything(with_spare_counts(Routine { patterns: [flower] }, each(0, 1, 3, 6)))
+  with_spare_counts(Routine { patterns: [flower] }, each(0, 1, 3, 6))
 }
 
-test "all three hold for everyday stalls, and for offsets of just half a turn" {
+test "her left side mirrors her right in an everyday flower, wherever a length ends it" {
+  check_hands_mirror(mirrored_hands(everyday_flower()))
+}
+
+test "an everyday flower's mirror image has the same counts and warnings" {
+  check_mirror_image(everyday_flower())
+}
+
+test "an everyday flower winds up and down the shorter of two equally good ways" {
+  check_ways_round(perform(everyday_flower()))
+}
+
+// Under the tight limits these stall, and under the loose ones a joint can be just half a turn off.
+fn everyday_change() -> Routine {
   limits = each("position limit = 1\nvelocity limit = 1", "string = 15\nposition limit = 100")
-  check_everything(routine.parse("""
+  routine.parse("""
     {limits}
     A: arm {each("0", "1 cw")}, string 2 ccw, 3 counts, {each("together", "split")}
     B: arm {each("0", "1 cw", "1 ccw")}, string 2 cw, {each(1, 3)} counts
-    """))
+    """)
+}
+
+test "her left side mirrors her right through an everyday stall, or an offset of half a turn" {
+  check_hands_mirror(mirrored_hands(everyday_change()))
+}
+
+test "an everyday change's mirror image has the same counts, gaps and warnings" {
+  check_mirror_image(everyday_change())
+}
+
+test "an everyday stall takes the longer of two equally good ways, and its winds the shorter" {
+  check_ways_round(perform(everyday_change()))
 }
 
 // The turns that an arm makes in each move of a section.
