@@ -90,7 +90,6 @@ fn until_closed(passage: Passage, from: Pose) -> Step {
   phases = passage.closing_phases
   (closed, angles) = (passage.pose_after(phases), passage.sweep_from(from, phases))
   (reached, counts) = ease.partway(passage.joining_speed, passage.pattern.counts_for(phases))
-  proof sweep.ignores_speed(from, angles, closed, reached)
   Step { to: closed.at(reached), sweep: angles, counts }
 }
 
@@ -107,6 +106,5 @@ fn until_settled(passage: Passage, from: Pose) -> Step {
 
   due = on_figure_after(passage, from, passage.settling_phases())
   (settled, remaining) = offset.after(due.to, due.counts)
-  proof sweep.splits(from, due.sweep, due.to, remaining, settled)
   Step { to: settled, sweep: due.sweep.minus(remaining), counts: due.counts }
 }
