@@ -21,16 +21,16 @@
     gets the same warnings.
 
 ## Other rules that a user would notice
-- **The space.** Everything happens in one upright plane, drawn from behind. Nothing checks whether a
-  light would hit her body, the floor or the other light.
-- **The routine's text.** A setting applies to the whole routine, wherever it stands. Giving one twice
-  is a mistake, and so is repeating part of a pattern. A name can't hold `:` or `=`.
+- **The space.** Everything happens in one upright plane, drawn from behind. Nothing checks whether
+  a light would hit her body, the floor or the other light.
+- **The routine's text.** A setting applies to the whole routine, wherever it stands. Giving one
+  twice is a mistake, and so is repeating part of a pattern. A name can't hold `:` or `=`.
 - **Hanging down.** The first pattern, and any after a stall, starts with the right arm and string
   hanging down. An arm or a string with 0 turns always hangs down, whatever the timing. They can't
   both have 0.
-- **Measuring a gap.** The position limit covers each hand and each light, and the velocity limit only
-  the lights, so a flow can reverse her arm and slacken a string. Gaps are measured to the nearest mm
-  and mm/s, and one at the limit flows.
+- **Measuring a gap.** The position limit covers each hand and each light, and the velocity limit
+  only the lights, so a flow can reverse her arm and slacken a string. Gaps are measured to the
+  nearest mm and mm/s, and one at the limit flows.
 - **Choosing a moment.** Both hands change pattern at the same moment. If none of the moments 2
   degrees apart will flow, the search looks between them, so it can miss only a flow that uses over
   99% of the limit. A stall's "closest" is the closest that was tried at the written speeds.
@@ -40,29 +40,29 @@
   for both arms and both strings.
 - **Closing a gap.** She closes it in the next pattern's first third of a turn, on top of that
   pattern's own turns, and the time counts toward its repeats. The third is measured by the fastest
-  arm or string of either pattern. Across a wide gap, one can briefly go nearly four times as fast as
-  that. In an ease, the old pattern is measured at its leaving speed, and the new at its joining speed
-  or 100%, whichever is faster. She closes the gap while she settles, and either may end first. If
-  they'd end within a hundredth of a count, they end together.
-- **Making room.** A pattern needs room to close any gap and settle, and after that for its own ease.
-  Even a flow that's off by 0.0 needs it, since her hands may still have to change speed. An exact fit
-  is enough. "Played" is how much of the figure she draws, with any repeats that were added. A length
-  has to leave the last pattern that room too, but she needn't finish its added repeats. A length
-  that's too short is reported on its own line, and goes by the exact counts, so a routine whose
-  sheet ends at 14.00 may need 15.
+  arm or string of either pattern. Across a wide gap, one can briefly go nearly four times as fast
+  as that. In an ease, the old pattern is measured at its leaving speed, and the new at its joining
+  speed or 100%, whichever is faster. She closes the gap while she settles, and either may end
+  first. If they'd end within a hundredth of a count, they end together.
+- **Making room.** A pattern needs room to close any gap and settle, and after that for its own
+  ease. Even a flow that's off by 0.0 needs it, since her hands may still have to change speed. An
+  exact fit is enough. "Played" is how much of the figure she draws, with any repeats that were
+  added. A length has to leave the last pattern that room too, but she needn't finish its added
+  repeats. A length that's too short is a mistake on the setting's line. That goes by the exact
+  counts, so a routine whose sheet ends at 14.00 may need 15.
 - **Stalls.** A stall brakes for 1.5 counts, holds still until it can end on a whole count, and
   launches for 1.5.
-- **Ways round.** Each arm and string closes a gap the short way round. In a wind or a stall, it takes
-  the way that's nearest to changing speed evenly, and an arm's way is counted through the whole
-  stall. Two ways count as equally good to a twentieth of a degree. Where it's half a turn either
-  way, in a gap or a stall that reverses an arm, it goes the way that it was turning. If it was still,
-  or is speeding up, it drops back by half a turn.
+- **Ways round.** Each arm and string closes a gap the short way round. In a wind or a stall, it
+  takes the way that's nearest to changing speed evenly, and an arm's way is counted through the
+  whole stall. Two ways count as equally good to a twentieth of a degree. Where it's half a turn
+  either way, in a gap or a stall that reverses an arm, it goes the way that it was turning. If it
+  was still, or is speeding up, it drops back by half a turn.
 - **Slack.** A string is slack where gravity and the hand's motion would need it to push. That's
   checked in transitions and eases too, and an ease's is listed under the pattern where it happens.
   Its start and end are rounded outward to about a degree of a turn, and then printed to a hundredth
   like every count, so a very brief one can read as `2.13-2.13`. The animation keeps the string
-  straight and turns it red. A card dots its pattern's slack at the written speed, every 3 degrees, so
-  a briefer one or one in an ease may be missing there.
+  straight and turns it red. A card dots its pattern's slack at the written speed, every 3 degrees,
+  so a briefer one or one in an ease may be missing there.
 - **Showing an ease.** An eased flow is a `flow` row with its gap at the eased speeds, and a second
   line for the ease. The summary counts the eased flows, if there are any. Through both counts the
   stage says "ease", and the progress bar marks them. The card says "eases into the next", and marks
@@ -70,5 +70,5 @@
 - **Room for names.** In the SVG, a title has the page's width, a name has its card's, and a caption
   ends before the circle that the lights can reach. The SVG's count sheet has 20 columns for a name.
 - **Saving.** `-o` replaces its file all at once, and refuses to overwrite the routine's file, even
-  one that's redirected to standard input. If it leads to standard output, as `/dev/stdout` does, the
-  sheet is printed to standard error.
+  one that's redirected to standard input. If it leads to standard output, as `/dev/stdout` does,
+  the sheet is printed to standard error.

@@ -1,18 +1,18 @@
 # Spinning Lights on Strings
 
 `lights` helps a performer plan a routine with poi, which are weighted lights that are swung on a
-string from each hand. The performer, called "she" here, circles her arms while the strings turn, and
-each light draws a figure in the air. A figure with petals is called a *flower*.
+string from each hand. The performer, called "she" here, circles her arms while the strings turn,
+and each light draws a figure in the air. A figure with petals is called a *flower*.
 
 You list the patterns that she's to play, in order. For each change of pattern, `lights` looks for a
-moment when the two patterns have her lights in nearly the same place, moving in nearly the same way.
-There she can go straight from one to the other, which is called a *flow*. If there's no such moment,
-it inserts a *stall*, in which she brakes, lets the lights hang still and starts again. It also warns
-wherever a string would go slack.
+moment when the two patterns have her lights in nearly the same place, moving in nearly the same
+way. There she can go straight from one to the other, which is called a *flow*. If there's no such
+moment, it inserts a *stall*, in which she brakes, lets the lights hang still and starts again. It
+also warns wherever a string would go slack.
 
-It prints a count sheet, which says what to do on each count, or beat, of the music. It can also save
-an SVG picture with the animated performer, her glowing trails, a card for each pattern and the same
-sheet.
+It prints a count sheet, which says what to do on each count, or beat, of the music. It can also
+save an SVG picture with the animated performer, her glowing trails, a card for each pattern and the
+same sheet.
 
 ## A first routine
 
@@ -54,13 +54,13 @@ It prints this sheet, and saves the picture. Open out/first.svg in a browser to 
 She takes two counts to wind up from rest, and two to wind down. On count 10 she flows into the
 circles. A flow's row gives its *gap*, which is how far apart the two patterns are in place and in
 velocity. She closes any gap as the new pattern begins. The wheel turns the other way, so she has to
-stall before it, and it's too slow to keep the strings taut at the top. A flower is *antispin* if the
-string turns against the arm, and *inspin* if it turns the same way.
+stall before it, and it's too slow to keep the strings taut at the top. A flower is *antispin* if
+the string turns against the arm, and *inspin* if it turns the same way.
 
 Without `-o`, the program only prints the sheet. Give it `-` as the file to read the routine from
-standard input. It exits with 1 for a mistake in the routine, and with 2 for a wrong option or a file
-that it can't read or write. Slack is only a warning, so the exit code is still 0. There's a longer
-routine in examples/evening.txt.
+standard input. It exits with 1 for a mistake in the routine, and with 2 for a wrong option or a
+file that it can't read or write. Slack is only a warning, so the exit code is still 0. There's a
+longer routine in examples/evening.txt.
 
 ## Writing a routine
 
@@ -102,16 +102,16 @@ counts. To reach its smoothest flow, a pattern may run on for part of one more r
 
 ### Changing speed to avoid a stall
 `ease = 50` lets her change speed by up to 50% where she would otherwise stall. It can be from 0 to
-75. In an *ease*, she speeds up or slows down through one pattern's last count, and joins the next as
-much slower or faster. Then she *settles* to that pattern's written speed through its first count. She
-eases as little as will flow, in steps of 5%. A pattern that's too short for this gets as many more
-whole repeats as it needs.
+75. In an *ease*, she speeds up or slows down through one pattern's last count, and joins the next
+as much slower or faster. Then she *settles* to that pattern's written speed through its first
+count. She eases as little as will flow, in steps of 5%. A pattern that's too short for this gets as
+many more whole repeats as it needs.
 
 ### Fitting a piece of music
-`length = 64` makes the whole routine 64 counts long, from the start of the wind-up to the end of the
-wind-down. It has no default. She keeps to the last pattern until two counts before the end, even
-partway through a repeat, and nothing before that pattern changes. A length that leaves no time for
-its repeats is a mistake, and the message says how many counts she needs.
+`length = 64` makes the whole routine 64 counts long, from the start of the wind-up to the end of
+the wind-down. It has no default. She keeps to the last pattern until two counts before the end,
+even partway through a repeat, and nothing before that pattern changes. A length that leaves no time
+for its repeats is a mistake, and the message says how many counts she needs.
 
 ## Limits
 
@@ -125,23 +125,24 @@ smoothly, but one that lasts most of a day begins to drop frames.
 An ordinary routine takes a few hundredths of a second to work out. The search for a flow slows with
 the square of the turns in one repeat, to about 3 seconds for two patterns of 100 turns, and 45 for
 two of 400. It can also take most of a minute over two very fast circles whose speeds differ by a
-thousandth, if they only just miss the limit. Twenty everyday patterns at `ease = 75` take about half
-a second, or up to 5 if the position limit is so loose that it rules nothing out. A length of 1,000
-counts takes a tenth of a second for an everyday flower, and 80 seconds for the sheet alone at 1,000
-turns a count.
+thousandth, if they only just miss the limit. Twenty everyday patterns at `ease = 75` take about
+half a second, or up to 5 if the position limit is so loose that it rules nothing out. A length of
+1,000 counts takes a tenth of a second for an everyday flower, and 80 seconds for the sheet alone at
+1,000 turns a count.
 
 ## What's proved
 
-The program plans a routine as a series of short stretches. The plan says how long each one takes, how
-her arms and strings stand and move at its two ends, and how far they turn in between. Stet's compiler
-proves these things about the plan of every routine.
+The program plans a routine as a series of short stretches. The plan says how long each one takes,
+how her arms and strings stand and move at its two ends, and how far they turn in between. Stet's
+compiler proves these things about the plan of every routine.
 
 - **A repeat is exact.** It's the shortest time in which the arm and the string both make whole
   turns, and its fraction is in lowest terms. Her right arm and string make just those turns, and
   never stand the same way twice within a repeat.
-- **She plays what you listed.** She winds up, plays every pattern in order for at least its repeats,
-  and winds down. She runs on for less than one more repeat, except to fill a length or to make room
-  for an ease. For an ease, she adds the fewest repeats that give the room that was worked out.
+- **She plays what you listed.** She winds up, plays every pattern in order for at least its
+  repeats, and winds down. She runs on for less than one more repeat, except to fill a length or to
+  make room for an ease. For an ease, she adds the fewest repeats that give the room that was worked
+  out.
 - **No turn is lost.** In each pattern, every arm and string makes the turns that it's played for,
   give or take at most half a turn while she closes a gap.
 - **Nothing jumps where two stretches meet.** Each begins when the last one ends, with exactly the
@@ -150,20 +151,20 @@ proves these things about the plan of every routine.
   the moments and the speeds at which she leaves one pattern and joins the next.
 - **She takes the best flow among the moments that are compared.** Those are every 2 degrees of each
   pattern's arm or string, whichever is faster. She stalls only if no two of them are within the
-  limits at any speeds that you allowed. She eases only if no two are at the written speeds or with a
-  smaller ease. At the chosen speeds, no two are smoother than her flow, or as smooth and earlier.
+  limits at any speeds that you allowed. She eases only if no two are at the written speeds or with
+  a smaller ease. At the chosen speeds, no two are smoother than her flow, or as smooth and earlier.
 - **An ease is planned within what you allowed.** The speeds for leaving and joining add up to 200%.
   She's on the figure when an ease begins, and again once she has settled and closed the gap.
-- **A stall comes to a full stop,** with both arms still and both strings hanging. The stop lasts for
-  0.5 to 1.5 counts, give or take a thousandth, in a routine's first billion counts.
-- **A length that's accepted is met.** She begins to wind down two counts before it and is at rest on
-  it, both to a billionth of a count. She still has room to close the last gap and settle. A routine
-  with no length is never refused as too short.
-- **The rule for choosing a way round has no favorite side.** Of two equally good ways for an arm or a
-  string to go, it takes the shorter or the longer, as it's asked. It sends the mirror image of one
-  that's turning just the other way.
-- **The sheet has an entry for everything that she does.** A stall's entry is labeled STALL, a flow's
-  is labeled flow, and a pattern's has its name.
+- **A stall comes to a full stop,** with both arms still and both strings hanging. The stop lasts
+  for 0.5 to 1.5 counts, give or take a thousandth, in a routine's first billion counts.
+- **A length that's accepted is met.** She begins to wind down two counts before it and is at rest
+  on it, both to a billionth of a count. She still has room to close the last gap and settle. A
+  routine with no length is never refused as too short.
+- **The rule for choosing a way round has no favorite side.** Of two equally good ways for an arm or
+  a string to go, it takes the shorter or the longer, as it's asked. It sends the mirror image of
+  one that's turning just the other way.
+- **The sheet has an entry for everything that she does.** A stall's entry is labeled STALL, a
+  flow's is labeled flow, and a pattern's has its name.
 
 The proofs don't rule out a crash, or a run that never finishes. That numbers stay finite and in
 range, and that each stretch takes some time, is checked as the program runs.
@@ -177,14 +178,15 @@ Everything else is only tested, on generated routines and worked examples.
   never jump, even when the animation loops, and that nothing is whipped around to close a gap. An
   ease's count is rounded to a 3,600,000th of a repeat, and so is the point where a length ends a
   figure.
-- **The measurements that the proofs rely on** are tested. They are the size of a gap, the room that
-  closing it and easing take, and the counts that some repeats last for.
+- **The measurements that the proofs rely on** are tested. They are where her left hand is, the size
+  of a gap, the room that closing it and easing take, and the counts that some repeats last for.
 - **The search between the moments that are compared** is tested. She never stalls where any two
   moments at all are within 99% of the limits, at speeds that you allowed.
 - **A length that's long enough** is accepted, and changes nothing before the last pattern.
-- **Left and right are treated alike.** If every pattern is `together, opposite`, her left side mirrors
-  her right. Swapping `cw` and `ccw` mirrors a routine, and keeps its counts, gaps and warnings. Of two
-  equally good ways round, winding up or down takes the shorter, and a stall takes the longer.
+- **Left and right are treated alike.** If every pattern is `together, opposite`, her left side
+  mirrors her right. Swapping `cw` and `ccw` mirrors a routine, and keeps its counts, gaps and
+  warnings. Of two equally good ways round, winding up or down takes the shorter, and a stall takes
+  the longer.
 - **Arms and strings keep their lengths.** The plan holds only their angles, and the picture only
   rotates them.
 - **Slack warnings** are compared with Newton's law, even for very brief slack.
